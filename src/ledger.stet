@@ -1,0 +1,28 @@
+// The publisher's memory of a site: what was published at each path, and by whom.
+import json { Json }
+import ./paths { SitePath }
+
+pub type Builder = Text where not it.is_empty(), "can't be empty"
+
+// The SHA-256 of a file's contents, in hex.
+pub type Digest = Text
+
+pub data Record {
+  digest: Digest,
+  // The builders whose latest output has this file.
+  owners: List<Builder>,
+  // The file was there before any builder published it, so builders only ever share it.
+  is_added_by_hand: Bool = false,
+}
+
+pub data Ledger { files: Map<SitePath, Record> = Map() }
+
+pub Ledger is Json { is_saved = true }
+
+pub fn Record.other_owners(self, builder: Builder) -> List<Builder> {
+  @owners.filter(owner => owner != builder)
+}
+
+pub fn Ledger.encode(self) -> Text { json.pretty(json.encode(self)) + "\n" }
+
+pub fn decode(saved: [u8]) -> Ledger { json.decode_saved<Ledger>(saved) }

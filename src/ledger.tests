@@ -1,0 +1,10 @@
+import json
+
+test "a ledger reads back as it was saved" (ledger: Ledger) {
+  expect decode(ledger.encode().bytes) == ledger
+}
+
+test "a ledger that names a file outside the site is refused" {
+  saved = `{"files": {"../secret": {"digest": "00", "owners": ["styles"]}}}`
+  expect decode(saved.bytes) fails json.Error { .. }
+}

@@ -1,0 +1,32 @@
+// Paths inside a site. Each has only one spelling, so two of them name the same place exactly when
+// they're equal.
+import system
+
+// The publisher's own folder, at the top of the site.
+pub const state_folder = ".sitepub"
+
+pub type SitePath = Text
+  where is_site_path(it), "must be a path below the site, such as css/main.css, and not in .sitepub"
+
+fn is_site_path(text: Str) -> Bool {
+  text.split('/').all(name => name != "" and name != "." and name != "..")
+    and text.cut('/').0 != state_folder
+    and not text.has(0)
+    and system.encode_file_name(text) is not none
+}
+
+// Returns the folder that holds this path, or none at the top of the site.
+pub fn parent(path: SitePath) -> SitePath? {
+  slash = try path.find_last('/')
+  SitePath(path[..slash])
+}
+
+// Returns the folders that this path is in, outermost first.
+pub fn folders_above(path: SitePath) -> List<SitePath> {
+  var folders = List<SitePath>()
+  for at, byte in path.bytes {
+    if byte == '/' { folders.push(SitePath(path[..at])) }
+  }
+
+  folders
+}
