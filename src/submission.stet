@@ -1,0 +1,27 @@
+// What a builder hands in.
+import io
+import ./contents
+import ./ledger { Builder, Digest }
+import ./paths { SitePath }
+
+pub data Output { digest: Digest }
+
+// `outputs` is complete, so the builder gives up any file of its own that isn't there.
+pub data Submission { builder: Builder, outputs: Map<SitePath, Output> = Map() }
+
+pub data Invalid { message: Text }
+
+// Takes every file in the builder's own folder as an output.
+pub fn read(builder: Builder, build: io.Folder) -> Submission {
+  var outputs = Map<SitePath, Output>()
+  for entry in build.walk(enter: _ => true) {
+    if entry.stat.kind is :folder { continue }
+    name = build.name_of(entry.name)
+    if entry.stat.kind is not :file { fail Invalid { message: "{name} isn't a regular file" } }
+    path = SitePath.of(entry.name)
+      else fail Invalid { message: "{name} has a name that the publisher keeps for itself" }
+    outputs[path] = Output { digest: contents.digest(build, path) }
+  }
+
+  Submission { builder, outputs }
+}

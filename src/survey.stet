@@ -1,0 +1,43 @@
+// What is really in the site, which people may have changed behind the ledger's back.
+import io
+import ./contents
+import ./ledger { Digest }
+import ./paths { SitePath, folders_above }
+
+pub type Found =
+  | nothing
+  | folder
+  | file(Digest?)  // The digest is none if there was no need to read the file.
+  | special        // a link, a pipe or a device
+
+pub data Survey { entries: Map<SitePath, Found> = Map() }
+
+pub fn Survey.at(self, path: SitePath) -> Found { @entries.get(path) else :nothing }
+
+// Lists each folder on the way to one of the `wanted` paths, and all that's below those paths. The
+// rest of the site isn't entered, since it may be huge or unreadable. Only the files in `to_read`
+// are read.
+pub fn look(site: io.Folder, wanted: Set<SitePath>, to_read: Set<SitePath>) -> Survey {
+  var on_the_way = Set<SitePath>()
+  for path in wanted { on_the_way.extend(folders_above(path)) }
+
+  listing = site.walk(enter: name => {
+    folder = SitePath.of(name) else return false
+    on_the_way.has(folder)
+      or wanted.has(folder)
+      or folders_above(folder).any(above => wanted.has(above))
+  })
+
+  var survey = Survey {}
+  for entry in listing {
+    path = SitePath.of(entry.name) else continue  // This is the publisher's own folder.
+    survey.entries[path] = match entry.stat.kind {
+      :folder => :folder
+      :file if to_read.has(path) => :file(contents.digest(site, path))
+      :file => :file(none)
+      else => :special
+    }
+  }
+
+  survey
+}
