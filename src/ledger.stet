@@ -11,17 +11,13 @@ pub data Record {
   digest: Digest,
   // The builders whose latest output has this file.
   owners: List<Builder>,
-  // The file was there before any builder published it, so builders only ever share it.
-  is_added_by_hand: Bool = false,
+  // A person put these contents here before any builder did, so builders only ever share them.
+  is_by_hand: Bool = false,
 }
 
 pub data Ledger { files: Map<SitePath, Record> = Map() }
 
 pub Ledger is Json { is_saved = true }
-
-pub fn Record.other_owners(self, builder: Builder) -> List<Builder> {
-  @owners.filter(owner => owner != builder)
-}
 
 pub fn Ledger.encode(self) -> Text { json.pretty(json.encode(self)) + "\n" }
 

@@ -1,0 +1,100 @@
+// The reasons to refuse a publication.
+import ./ledger { Builder, Digest }
+import ./paths { SitePath, folders_above }
+import ./state { State }
+import ./submission { Submission }
+
+// Who stands in the way.
+pub type Holder = builders(List<Builder>) | hand
+
+pub type Conflict =
+  | different_contents(path: SitePath, holder: Holder)
+  | needs_folder(output: SitePath, file: SitePath, holder: Holder)
+  | needs_file(output: SitePath, entry: SitePath, holder: Holder)
+
+pub data Refused { conflicts: List<Conflict> }
+
+fn Holder.text(self) -> Text {
+  match self {
+    :builders(names) => "published by {names.join(", ")}"
+    :hand => "added or edited by hand"
+  }
+}
+
+pub fn Conflict.text(self) -> Text {
+  match self {
+    :different_contents(path, holder) => "{path} has different contents, {holder.text()}"
+    :needs_folder(output, file, holder) =>
+      "{output} needs a folder, but {file} is a file {holder.text()}"
+    :needs_file(output, entry, holder) if entry == output => "{output} is a folder {holder.text()}"
+    :needs_file(output, entry, holder) => "{output} is a folder that holds {entry}, {holder.text()}"
+  }
+}
+
+fn holder_of(state: State, path: SitePath) -> Holder {
+  if state.ledger.files.get(path) is some(record) and not record.owners.is_empty() {
+    return :builders(record.owners)
+  }
+
+  :hand
+}
+
+// Returns whoever stops this builder from having these contents at this path.
+fn rival(state: State, builder: Builder, path: SitePath, digest: Digest) -> Holder? {
+  // Another builder's file counts even if it has gone from the disk, since that one will restore
+  // it.
+  others = state.other_owners(path, builder)
+  if not others.is_empty() and state.ledger.files[path].digest != digest {
+    return :builders(others)
+  }
+
+  match state.disk.at(path) {
+    :nothing | :folder => none
+    :file(found) if found == digest or state.is_as_published(path) => none
+    :file(_) | :special => :hand
+  }
+}
+
+pub fn in_contents(state: State, submission: Submission) -> List<Conflict> {
+  var conflicts = List<Conflict>()
+  for path, output in submission.outputs {
+    if rival(state, submission.builder, path, output.digest) is some(holder) {
+      conflicts.push(:different_contents(path, holder))
+    }
+  }
+
+  conflicts
+}
+
+// Finds each place where one side has a file and the other needs a folder.
+pub fn in_layout(state: State, submission: Submission) -> List<Conflict> {
+  var needed_by = Map<SitePath, SitePath>()
+  for output, _ in submission.outputs {
+    for folder in folders_above(output) { _ = needed_by.get_or_insert(folder, output) }
+  }
+
+  // Files come before folders, since a file says more about whose folder it is.
+  var files = Set.of(state.ledger.files.keys()), folders = List<SitePath>()
+  for path, found in state.disk.entries {
+    if found is :folder { folders.push(path) } else { files.add(path) }
+  }
+
+  // One conflict is enough for each contested path.
+  var conflicts = Map<SitePath, Conflict>()
+  for file in files {
+    if needed_by.get(file) is some(output) {
+      conflicts[file] = :needs_folder(output, file, holder_of(state, file))
+    } else if folders_above(file).first_where(above => submission.outputs.has(above))
+        is some(output) {
+      _ = conflicts.get_or_insert(output, :needs_file(output, file, holder_of(state, file)))
+    }
+  }
+
+  for folder in folders {
+    if submission.outputs.has(folder) {
+      _ = conflicts.get_or_insert(folder, :needs_file(folder, folder, :hand))
+    }
+  }
+
+  conflicts.values()
+}

@@ -1,0 +1,18 @@
+// A site as a publication finds it: what the ledger says, beside what the disk holds.
+import ./ledger { Builder, Ledger }
+import ./paths { SitePath }
+import ./survey { Survey }
+
+pub data State { ledger: Ledger = Ledger {}, disk: Survey = Survey {} }
+
+// Whether the file at this path is one that the publisher wrote, and that nobody has changed since.
+// No other file may be replaced or removed.
+pub fn State.is_as_published(self, path: SitePath) -> Bool {
+  record = @ledger.files.get(path) else return false
+  not record.is_by_hand and @disk.at(path) == :file(record.digest)
+}
+
+pub fn State.other_owners(self, path: SitePath, builder: Builder) -> List<Builder> {
+  record = @ledger.files.get(path) else return []
+  record.owners.filter(owner => owner != builder)
+}
