@@ -1,0 +1,38 @@
+// One publication, from taking the lock to saving the ledger.
+import io
+import ./plan
+import ./schedule { Step }
+import ./site
+import ./submission { Submission }
+
+// A failure that came after the site had begun to change.
+pub data Interrupted { cause: io.Error }
+
+// Returns the steps that `publish` would take.
+pub fn preview(site_path: Path, submission: Submission) -> List<Step> {
+  state = site.open_to_read(site_path).read_state(submission)
+  schedule.waves(state, plan.decide(state, submission)).flat_map(wave => wave)
+}
+
+// Returns the steps that it took.
+pub fn publish(site_path: Path, submission: Submission, build: io.Folder) -> List<Step> {
+  target = site.open_to_edit(site_path)
+  state = target.read_state(submission)
+  decided = plan.decide(state, submission)
+  waves = schedule.waves(state, decided)
+
+  target.stage(build, submission, decided.writes) catch e {
+    target.clear_staging()
+    fail e
+  }
+
+  {
+    for wave in waves { target.apply(state, submission, wave) }
+    target.save_ledger(decided.ledger)
+    target.clear_staging()
+  } catch cause {
+    fail Interrupted { cause }
+  }
+
+  waves.flat_map(wave => wave)
+}

@@ -1,0 +1,103 @@
+// The site's folder. Nothing else in the program changes a file.
+import io
+import ./contents
+import ./ledger { Digest, Ledger }
+import ./paths { SitePath, parent, state_folder }
+import ./schedule { Step, Wave }
+import ./state { State }
+import ./submission { Submission }
+import ./survey
+
+const ledger_file = "{state_folder}/ledger.json"
+const staging_folder = "{state_folder}/staging"
+
+// A Site holds its lock for as long as it's open. The lock is on the folder itself, so taking it
+// creates nothing, and it ends with the process, however that ends.
+pub type Site { folder: io.Folder, lock: io.Lock }
+
+pub data DamagedLedger { message: Text }
+
+pub fn open_to_edit(path: Path) -> Site {
+  folder = io.Folder.open_to_edit(path)
+  lock = folder.lock()
+  Site { folder, lock }
+}
+
+pub fn open_to_read(path: Path) -> Site {
+  folder = io.Folder.open_to_read(path)
+  lock = folder.lock(shared: true)
+  Site { folder, lock }
+}
+
+fn Site.read_ledger(self) -> Ledger {
+  saved = @folder.read(ledger_file) catch io.Error { reason: :missing, .. } { return Ledger {} }
+  ledger.decode(saved) catch e {
+    fail DamagedLedger { message: "{@folder.name_of(ledger_file)} is damaged: {e}" }
+  }
+}
+
+// Reads all that a plan for this submission depends on.
+pub fn Site.read_state(self, submission: Submission) -> State {
+  saved = @read_ledger()
+  outputs = Set.of(submission.outputs.keys())
+  State { ledger: saved, disk: survey.look(@folder, outputs, outputs) }
+}
+
+pub fn Site.save_ledger(self, next: Ledger) {
+  @folder.make_folders(state_folder)
+  @folder.save(ledger_file, next.encode())
+}
+
+fn staged_name(submission: Submission, path: SitePath) -> Text {
+  "{staging_folder}/{submission.outputs.position(path) else panic("only outputs are staged")}"
+}
+
+pub fn Site.clear_staging(self) { @folder.remove_tree(staging_folder, durable: false) }
+
+// Copies these outputs onto the site's disk, where no page can see them yet. So a full disk, or a
+// build that's still changing, stops a publication before it has changed the site.
+pub fn Site.stage(self, build: io.Folder, submission: Submission, writes: [SitePath]) {
+  @clear_staging()
+  @folder.make_folders(staging_folder, durable: false)
+  for path in writes {
+    replacing: Str? = if @folder.stat(path)?.kind is some(:file) { path } else { none }
+    draft = @folder.create_new(staged_name(submission, path), replacing)
+    copied = contents.stream(build, path, piece => draft.add(piece))
+    if copied != submission.outputs[path].digest { fail build.error(path, :changed) }
+    draft.close()
+  }
+
+  @folder.sync_tree(staging_folder)
+}
+
+// People don't take the lock, so a file is checked again just before it's destroyed.
+fn Site.check_untouched(self, path: SitePath, published: Digest) {
+  before = @folder.stat(path)
+  if contents.digest(@folder, path) != published
+      or @folder.is_open_for_writing(path) == true
+      or @folder.stat(path) != before {
+    fail @folder.error(path, :changed)
+  }
+}
+
+fn Site.take_step(self, state: State, submission: Submission, step: Step) {
+  path = step.path
+  match step.action {
+    :make_folder => @folder.make_folders(path, durable: false)
+    :add => @folder.rename_new(staged_name(submission, path), path, durable: false)
+    :replace => {
+      @check_untouched(path, state.ledger.files[path].digest)
+      @folder.rename(staged_name(submission, path), path, durable: false)
+    }
+  }
+}
+
+pub fn Site.apply(self, state: State, submission: Submission, wave: Wave) {
+  var changed_folders = Set<Text>()
+  for step in wave {
+    @take_step(state, submission, step)
+    changed_folders.add(parent(step.path) else "")
+  }
+
+  @folder.sync_all(changed_folders.keys())
+}
