@@ -15,7 +15,11 @@ pub data Record {
   is_by_hand: Bool = false,
 }
 
-pub data Ledger { files: Map<SitePath, Record> = Map() }
+pub data Ledger {
+  files: Map<SitePath, Record> = Map(),
+  // The folders that the publisher made. It never removes any other.
+  folders: Set<SitePath> = Set(),
+}
 
 pub Ledger is Json { is_saved = true }
 

@@ -7,18 +7,25 @@ import ./ledger { Builder }
 import ./publisher { Interrupted }
 import ./schedule { Step }
 import ./site { DamagedLedger }
-import ./submission { Invalid }
+import ./submission { Invalid, Submission }
 
 // Lets several builders publish into one folder.
 type Command =
   // make the files in BUILD this builder's whole part of SITE
   | publish(site: cli.File, builder: Builder, build: cli.File, PublishOptions)
+  // give up all of this builder's files
+  | withdraw(site: cli.File, builder: Builder, WithdrawOptions)
 
 data PublishOptions {
   dry_run: Bool,  // say what would change, and change nothing
 }
 
+data WithdrawOptions {
+  dry_run: Bool,  // say what would change, and change nothing
+}
+
 Command is cli.Cli
+WithdrawOptions is cli.Cli { dry_run as "-n --dry-run" }
 PublishOptions is cli.Cli { dry_run as "-n --dry-run" }
 
 const exit_refused = 1
@@ -40,10 +47,20 @@ fn stop(exit_code: u8, message: Str) -> u8 {
 fn print_steps(steps: [Step]) {
   for step in steps {
     match step.action {
-      :add | :replace => print("{step.action.name} {step.path}")
-      :make_folder => {}
+      :add | :replace | :remove => print("{step.action.name} {step.path}")
+      :make_folder | :remove_folder => {}
     }
   }
+}
+
+fn submit(site_path: Path, submitted: Submission, build: read io.Folder?, dry_run: Bool) {
+  steps = if dry_run {
+    publisher.preview(site_path, submitted)
+  } else {
+    publisher.publish(site_path, submitted, build)
+  }
+
+  print_steps(steps)
 }
 
 fn publish(site_path: Path, builder: Builder, build_path: Path, dry_run: Bool) {
@@ -52,20 +69,15 @@ fn publish(site_path: Path, builder: Builder, build_path: Path, dry_run: Bool) {
   }
 
   build = io.Folder.open_to_read(build_path)
-  submitted = submission.read(builder, build)
-  print_steps(
-    if dry_run {
-      publisher.preview(site_path, submitted)
-    } else {
-      publisher.publish(site_path, submitted, build)
-    }
-  )
+  submit(site_path, submission.read(builder, build), build, dry_run)
 }
 
 fn run(command: Command) {
   match command {
     :publish(site_folder, builder, build, options) =>
       publish(site_folder.path(), builder, build.path(), options.dry_run)
+    :withdraw(site_folder, builder, options) =>
+      submit(site_folder.path(), Submission { builder }, none, options.dry_run)
   }
 }
 

@@ -1,5 +1,7 @@
 // These tests run the real main on a simulated machine.
-import server/scenarios { CommandResult, main_host, read_file, run_command, write_file }
+import server/scenarios {
+  CommandResult, main_host, read_file, remove_file, run_command, write_file,
+}
 
 // Starts a machine with an empty site, and these other files.
 fn with_site(files: [(Str, [u8])], scene: fn()) {
@@ -82,5 +84,22 @@ test "a full disk stops a publication before the site changes" with scenarios {
     main_host().edit_disk(disk => disk.free_bytes = 50_000)
     expect run_command("publish site styles s").exit_code == 2
     expect all_files().size == 2
+  })
+}
+
+test "a builder's cleanup takes only its own files and folders" with scenarios {
+  with_site([("s/css/old/a.css", "1"), ("s/css/b.css", "1"), ("p/index.html", "i")], () => {
+    _ = lines_of("publish site styles s")
+    _ = lines_of("publish site pages p")
+    write_file("site/css/mine.css", "by hand")
+
+    remove_file("s/css/old/a.css")
+    expect lines_of("publish site styles s") == ["remove css/old/a.css"]
+    expect not main_host().edit_disk(disk => disk.is_folder("site/css/old"))
+
+    expect lines_of("withdraw site styles -n") == ["remove css/b.css"]
+    expect lines_of("withdraw site styles") == ["remove css/b.css"]
+    expect read_file("site/css/b.css") is none
+    expect read_file("site/css/mine.css") == "by hand" and read_file("site/index.html") == "i"
   })
 }

@@ -1,13 +1,18 @@
 // Decides what a publication changes, without touching the disk.
 import ./conflicts { Refused }
 import ./ledger { Builder, Ledger, Record }
-import ./paths { SitePath }
+import ./paths { SitePath, folders_above }
 import ./state { State }
 import ./submission { Output, Submission }
 
 pub data Plan {
   // The outputs whose contents aren't in the site yet.
   writes: List<SitePath>,
+  // The files that nobody owns or needs any longer.
+  removals: List<SitePath>,
+  // Both of these are sorted, so a folder comes before those inside it.
+  new_folders: List<SitePath>,
+  emptied_folders: List<SitePath>,
   // The ledger as it will be afterwards.
   ledger: Ledger,
 }
@@ -17,20 +22,68 @@ fn claimed(state: State, builder: Builder, path: SitePath, output: Output) -> Re
   Record {
     digest: output.digest,
     owners: (state.other_owners(path, builder) + [builder]).sorted(),
-    is_by_hand: state.disk.at(path) is :file(_) and not state.is_as_published(path),
+    is_by_hand: state.disk.has_file(path) and not state.is_as_published(path),
   }
 }
 
-pub fn decide(state: State, submission: Submission) -> Plan {
-  var files = copy state.ledger.files
+// Returns every record once the builder owns its outputs and nothing else.
+fn records_after(state: State, submission: Submission) -> Map<SitePath, Record> {
+  var files = Map<SitePath, Record>()
+  for path, record in state.ledger.files {
+    owners = state.other_owners(path, submission.builder)
+    if not owners.is_empty() or state.disk.has_file(path) {
+      files[path] = Record { ..record, owners }
+    }
+  }
+
   for path, output in submission.outputs {
     files[path] = claimed(state, submission.builder, path, output)
   }
 
+  files
+}
+
+fn unneeded(state: State, files: Map<SitePath, Record>) -> List<SitePath> {
+  files.keys().filter(path => files[path].owners.is_empty() and state.is_as_published(path))
+}
+
+// Returns the folders that have something in them after these changes.
+fn occupied_folders(state: State, writes: [SitePath], removals: [SitePath]) -> Set<SitePath> {
+  removed = Set.of(removals)
+  var occupied = Set.of(writes.flat_map(path => folders_above(path)))
+  for path, found in state.disk.entries {
+    stays = if found is :folder {
+      not state.ledger.folders.has(path)
+    } else {
+      not removed.has(path)
+    }
+
+    if stays { occupied.extend(folders_above(path)) }
+  }
+
+  occupied
+}
+
+pub fn decide(state: State, submission: Submission) -> Plan {
+  var files = records_after(state, submission)
+  removals = unneeded(state, files)
+  for path in removals { files.swap_remove(path) }
+
   found = conflicts.in_contents(state, submission) + conflicts.in_layout(state, submission)
   if not found.is_empty() { fail Refused { conflicts: found } }
 
-  writes = submission.outputs.keys()
-    .filter(path => state.disk.at(path) != :file(submission.outputs[path].digest))
-  Plan { writes, ledger: Ledger { files } }
+  writes = submission.outputs.keys().filter(path => {
+    state.disk.at(path) != :file(submission.outputs[path].digest)
+  })
+
+  occupied = occupied_folders(state, writes, removals)
+  new_folders = occupied.filter(folder => state.disk.at(folder) is not :folder)
+  own_folders = state.ledger.folders.filter(folder => state.disk.at(folder) is :folder)
+  Plan {
+    writes,
+    removals,
+    new_folders: new_folders.keys().sorted(),
+    emptied_folders: own_folders.difference(occupied).keys().sorted(),
+    ledger: Ledger { files, folders: own_folders.intersection(occupied).union(new_folders) },
+  }
 }

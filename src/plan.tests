@@ -13,6 +13,7 @@ fn State.put(edit self, path: SitePath, digest: Str) {
 fn State.publish(edit self, builder: Builder, files: [(SitePath, Text)]) -> ignorable Plan {
   submission = submission_of(builder, files)
   plan = decide(self, submission)
+  for path in plan.removals + plan.emptied_folders { @disk.entries.swap_remove(path) }
   for path in plan.writes { @put(path, submission.outputs[path].digest) }
   @ledger = plan.ledger
   plan
@@ -75,4 +76,30 @@ test "a file can't take a folder's place, nor a folder a file's" {
     "link/a needs a folder, but link is a file added or edited by hand",
     "empty is a folder added or edited by hand",
   ]
+}
+
+test "a shared file goes only when its last owner drops it" {
+  var state = State {}
+  state.publish("styles", [("logo", "1"), ("a.css", "1")])
+  state.publish("pages", [("logo", "1"), ("index.html", "1")])
+  expect state.publish("styles", []).removals == ["a.css"]
+  expect state.publish("pages", []).removals.sorted() == ["index.html", "logo"]
+  expect state.ledger == Ledger {}
+}
+
+test "a file that was added or edited by hand outlives its builder" {
+  var state = State {}
+  state.put("added", "mine")
+  state.publish("pages", [("added", "mine"), ("edited", "built")])
+  state.put("edited", "mine")
+  expect state.publish("pages", []).removals.is_empty()
+}
+
+test "only the publisher's own folders go, and only once they're empty" {
+  var state = State {}
+  state.disk.entries["theirs"] = :folder
+  state.publish("pages", [("a/b/c", "1"), ("d/e", "1"), ("f/g", "1"), ("theirs/h", "1")])
+  state.put("d/note", "mine")
+  state.disk.entries["f/theirs"] = :folder
+  expect state.publish("pages", []).emptied_folders == ["a", "a/b"]
 }

@@ -14,16 +14,18 @@ pub fn preview(site_path: Path, submission: Submission) -> List<Step> {
   schedule.waves(state, plan.decide(state, submission)).flat_map(wave => wave)
 }
 
-// Returns the steps that it took.
-pub fn publish(site_path: Path, submission: Submission, build: io.Folder) -> List<Step> {
+// Returns the steps that it took. `build` is none only if there are no outputs.
+pub fn publish(site_path: Path, submission: Submission, build: read io.Folder?) -> List<Step> {
   target = site.open_to_edit(site_path)
   state = target.read_state(submission)
   decided = plan.decide(state, submission)
   waves = schedule.waves(state, decided)
 
-  target.stage(build, submission, decided.writes) catch e {
-    target.clear_staging()
-    fail e
+  if build is some(folder) {
+    target.stage(folder, submission, decided.writes) catch e {
+      target.clear_staging()
+      fail e
+    }
   }
 
   {

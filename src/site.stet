@@ -39,8 +39,15 @@ fn Site.read_ledger(self) -> Ledger {
 // Reads all that a plan for this submission depends on.
 pub fn Site.read_state(self, submission: Submission) -> State {
   saved = @read_ledger()
-  outputs = Set.of(submission.outputs.keys())
-  State { ledger: saved, disk: survey.look(@folder, outputs, outputs) }
+
+  // Files that only other builders own can't be touched, so there's no need to read them.
+  var to_read = Set.of(submission.outputs.keys())
+  for path, record in saved.files {
+    if record.owners.all(owner => owner == submission.builder) { to_read.add(path) }
+  }
+
+  wanted = Set.of(saved.files.keys()).union(to_read)
+  State { ledger: saved, disk: survey.look(@folder, wanted, saved.folders, to_read) }
 }
 
 pub fn Site.save_ledger(self, next: Ledger) {
@@ -89,6 +96,12 @@ fn Site.take_step(self, state: State, submission: Submission, step: Step) {
       @check_untouched(path, state.ledger.files[path].digest)
       @folder.rename(staged_name(submission, path), path, durable: false)
     }
+    :remove => {
+      @check_untouched(path, state.ledger.files[path].digest)
+      @folder.remove(path, durable: false)
+    }
+    // If someone has just put a file in it, the folder stays, and is theirs from now on.
+    :remove_folder => _ = @folder.remove_folder_if_empty(path, durable: false)
   }
 }
 

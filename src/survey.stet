@@ -14,18 +14,23 @@ pub data Survey { entries: Map<SitePath, Found> = Map() }
 
 pub fn Survey.at(self, path: SitePath) -> Found { @entries.get(path) else :nothing }
 
-// Lists each folder on the way to one of the `wanted` paths, and all that's below those paths. The
-// rest of the site isn't entered, since it may be huge or unreadable. Only the files in `to_read`
-// are read.
-pub fn look(site: io.Folder, wanted: Set<SitePath>, to_read: Set<SitePath>) -> Survey {
-  var on_the_way = Set<SitePath>()
-  for path in wanted { on_the_way.extend(folders_above(path)) }
+pub fn Survey.has_file(self, path: SitePath) -> Bool { @at(path) is :file(_) }
+
+// Lists the `folders`, each folder on the way to those or to the `files`, and the whole of any
+// folder that's where one of the `files` should be. The rest of the site isn't entered, since it
+// may be huge or unreadable. Only the files in `to_read` are read.
+pub fn look(
+  site: io.Folder,
+  files: Set<SitePath>,
+  folders: Set<SitePath>,
+  to_read: Set<SitePath>,
+) -> Survey {
+  var to_list = copy folders
+  for path in files.keys() + folders.keys() { to_list.extend(folders_above(path)) }
 
   listing = site.walk(enter: name => {
     folder = SitePath.of(name) else return false
-    on_the_way.has(folder)
-      or wanted.has(folder)
-      or folders_above(folder).any(above => wanted.has(above))
+    to_list.has(folder) or files.has(folder) or folders_above(folder).any(above => files.has(above))
   })
 
   var survey = Survey {}

@@ -11,7 +11,8 @@ test "a survey goes only where it's asked to, and follows no link" {
   file_details.make_symlink("css", "site/link")
   site = io.Folder.open_to_read("site")
 
-  survey = look(site, Set.of<SitePath>(["css/a", "docs", "link/a"]), Set.of<SitePath>(["css/a"]))
+  files = Set.of<SitePath>(["css/a", "docs", "link/a"])
+  survey = look(site, files, folders: Set(), to_read: Set.of<SitePath>(["css/a"]))
   expect survey.entries.keys()
     == ["css", "css/a", "css/b", "docs", "docs/old", "docs/old/c", "link", "uploads"]
   expect survey.at("css") == :folder
