@@ -5,18 +5,20 @@ import ./state { State }
 import ./submission { Submission }
 
 // Who stands in the way.
-pub type Holder = builders(List<Builder>) | hand
+pub type Holder = builders(List<Builder>) | leftover(Builder) | hand
 
 pub type Conflict =
   | different_contents(path: SitePath, holder: Holder)
   | needs_folder(output: SitePath, file: SitePath, holder: Holder)
   | needs_file(output: SitePath, entry: SitePath, holder: Holder)
+  | missing_ref(output: SitePath, ref: SitePath)
 
 pub data Refused { conflicts: List<Conflict> }
 
 fn Holder.text(self) -> Text {
   match self {
     :builders(names) => "published by {names.join(", ")}"
+    :leftover(name) => "left by {name} and still in use"
     :hand => "added or edited by hand"
   }
 }
@@ -28,19 +30,36 @@ pub fn Conflict.text(self) -> Text {
       "{output} needs a folder, but {file} is a file {holder.text()}"
     :needs_file(output, entry, holder) if entry == output => "{output} is a folder {holder.text()}"
     :needs_file(output, entry, holder) => "{output} is a folder that holds {entry}, {holder.text()}"
+    :missing_ref(output, ref) =>
+      "{output} refers to {ref}, which isn't a file in the site or the build"
   }
 }
 
 fn holder_of(state: State, path: SitePath) -> Holder {
-  if state.ledger.files.get(path) is some(record) and not record.owners.is_empty() {
-    return :builders(record.owners)
-  }
-
+  record = state.ledger.files.get(path) else return :hand
+  if not record.owners.is_empty() { return :builders(record.owners) }
+  if record.left_by is some(name) and state.is_as_published(path) { return :leftover(name) }
   :hand
 }
 
+// A leftover may be replaced by the builder who left it, or by the only one who still uses it.
+fn leftover_rival(state: State, builder: Builder, path: SitePath, users: [SitePath]) -> Holder? {
+  left_by = try state.ledger.files[path].left_by
+  if left_by == builder or users.all(user => state.ledger.files[user].owners == [builder]) {
+    return none
+  }
+
+  :leftover(left_by)
+}
+
 // Returns whoever stops this builder from having these contents at this path.
-fn rival(state: State, builder: Builder, path: SitePath, digest: Digest) -> Holder? {
+fn rival(
+  state: State,
+  builder: Builder,
+  path: SitePath,
+  digest: Digest,
+  users: [SitePath],
+) -> Holder? {
   // Another builder's file counts even if it has gone from the disk, since that one will restore
   // it.
   others = state.other_owners(path, builder)
@@ -50,16 +69,33 @@ fn rival(state: State, builder: Builder, path: SitePath, digest: Digest) -> Hold
 
   match state.disk.at(path) {
     :nothing | :folder => none
-    :file(found) if found == digest or state.is_as_published(path) => none
+    :file(found) if found == digest => none
+    :file(_) if state.is_as_published(path) => leftover_rival(state, builder, path, users)
     :file(_) | :special => :hand
   }
 }
 
 pub fn in_contents(state: State, submission: Submission) -> List<Conflict> {
+  users = state.users()
   var conflicts = List<Conflict>()
   for path, output in submission.outputs {
-    if rival(state, submission.builder, path, output.digest) is some(holder) {
+    if rival(state, submission.builder, path, output.digest, users.get(path) else [])
+        is some(holder) {
       conflicts.push(:different_contents(path, holder))
+    }
+  }
+
+  conflicts
+}
+
+// A link doesn't count as a file, since nothing would protect the file that it leads to.
+pub fn in_refs(state: State, submission: Submission) -> List<Conflict> {
+  var conflicts = List<Conflict>()
+  for path, output in submission.outputs {
+    for ref in output.refs {
+      if not submission.outputs.has(ref) and not state.disk.has_file(ref) {
+        conflicts.push(:missing_ref(path, ref))
+      }
     }
   }
 

@@ -11,6 +11,10 @@ pub data Record {
   digest: Digest,
   // The builders whose latest output has this file.
   owners: List<Builder>,
+  // The last owner of a file that has none now.
+  left_by: Builder? = none,
+  // The paths that these contents refer to. They count for as long as the file stays.
+  refs: List<SitePath> = [],
   // A person put these contents here before any builder did, so builders only ever share them.
   is_by_hand: Bool = false,
 }

@@ -17,7 +17,8 @@ type Command =
   | withdraw(site: cli.File, builder: Builder, WithdrawOptions)
 
 data PublishOptions {
-  dry_run: Bool,  // say what would change, and change nothing
+  refs: cli.FileOrDash?,  // JSON that lists the paths that each file refers to
+  dry_run: Bool,          // say what would change, and change nothing
 }
 
 data WithdrawOptions {
@@ -26,7 +27,7 @@ data WithdrawOptions {
 
 Command is cli.Cli
 WithdrawOptions is cli.Cli { dry_run as "-n --dry-run" }
-PublishOptions is cli.Cli { dry_run as "-n --dry-run" }
+PublishOptions is cli.Cli { refs as "-r --refs FILE", dry_run as "-n --dry-run" }
 
 const exit_refused = 1
 const exit_not_started = 2
@@ -63,19 +64,24 @@ fn submit(site_path: Path, submitted: Submission, build: read io.Folder?, dry_ru
   print_steps(steps)
 }
 
-fn publish(site_path: Path, builder: Builder, build_path: Path, dry_run: Bool) {
+fn publish(site_path: Path, builder: Builder, build_path: Path, options: PublishOptions) {
   if io.is_within(build_path, site_path) or io.is_within(site_path, build_path) {
     fail Invalid { message: "the build and the site must be separate folders" }
   }
 
   build = io.Folder.open_to_read(build_path)
-  submit(site_path, submission.read(builder, build), build, dry_run)
+  var submitted = submission.read(builder, build)
+  if options.refs is some(refs) {
+    submitted.declare_refs(io.reader_or_stdin(refs.path()).read_all())
+  }
+
+  submit(site_path, submitted, build, options.dry_run)
 }
 
 fn run(command: Command) {
   match command {
     :publish(site_folder, builder, build, options) =>
-      publish(site_folder.path(), builder, build.path(), options.dry_run)
+      publish(site_folder.path(), builder, build.path(), options)
     :withdraw(site_folder, builder, options) =>
       submit(site_folder.path(), Submission { builder }, none, options.dry_run)
   }

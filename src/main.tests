@@ -103,3 +103,22 @@ test "a builder's cleanup takes only its own files and folders" with scenarios {
     expect read_file("site/css/mine.css") == "by hand" and read_file("site/index.html") == "i"
   })
 }
+
+test "an old stylesheet stays until the pages have moved on" with scenarios {
+  with_site([("s1/v1.css", "1"), ("s2/v2.css", "2"), ("p/index.html", "i")], () => {
+    write_file("refs", `{"index.html": ["v1.css"]}`)
+    expect_failure(
+      "publish site pages p --refs refs",
+      1,
+      "index.html refers to v1.css, which isn't a file in the site or the build",
+    )
+
+    _ = lines_of("publish site styles s1")
+    _ = lines_of("publish site pages p --refs refs")
+    expect lines_of("publish site styles s2") == ["add v2.css"]
+    expect read_file("site/v1.css") == "1"
+
+    expect run_command("publish site pages p --refs -", input: `{"index.html": ["v2.css"]}`)
+      == CommandResult { stdout: "remove v1.css\n" }
+  })
+}

@@ -1,4 +1,5 @@
 // Decides what a publication changes, without touching the disk.
+import graph
 import ./conflicts { Refused }
 import ./ledger { Builder, Ledger, Record }
 import ./paths { SitePath, folders_above }
@@ -19,21 +20,32 @@ pub data Plan {
 
 // Returns the record of a path once this builder has published this output there.
 fn claimed(state: State, builder: Builder, path: SitePath, output: Output) -> Record {
+  others = state.other_owners(path, builder)
+
+  // One owner of a shared file can't cancel what another has said that it needs.
+  var refs = Set.of(output.refs)
+  if not others.is_empty() { refs.extend(state.ledger.files[path].refs) }
+
   Record {
     digest: output.digest,
-    owners: (state.other_owners(path, builder) + [builder]).sorted(),
+    owners: (others + [builder]).sorted(),
+    refs: refs.keys().sorted(),
     is_by_hand: state.disk.has_file(path) and not state.is_as_published(path),
   }
+}
+
+fn released(record: Record, builder: Builder) -> Record {
+  if not record.owners.has(builder) { return record }
+  owners = record.owners.filter(owner => owner != builder)
+  Record { ..record, owners, left_by: if owners.is_empty() { builder } else { none } }
 }
 
 // Returns every record once the builder owns its outputs and nothing else.
 fn records_after(state: State, submission: Submission) -> Map<SitePath, Record> {
   var files = Map<SitePath, Record>()
-  for path, record in state.ledger.files {
-    owners = state.other_owners(path, submission.builder)
-    if not owners.is_empty() or state.disk.has_file(path) {
-      files[path] = Record { ..record, owners }
-    }
+  for path, before in state.ledger.files {
+    record = released(before, submission.builder)
+    if not record.owners.is_empty() or state.disk.has_file(path) { files[path] = record }
   }
 
   for path, output in submission.outputs {
@@ -43,8 +55,19 @@ fn records_after(state: State, submission: Submission) -> Map<SitePath, Record> 
   files
 }
 
+fn refs_of(files: Map<SitePath, Record>, path: SitePath) -> List<SitePath> {
+  if files.get(path) is some(record) { record.refs } else { [] }
+}
+
+// Returns the leftovers that no builder's file and no person's leads to, even through other
+// leftovers. Those that only refer to each other go together.
 fn unneeded(state: State, files: Map<SitePath, Record>) -> List<SitePath> {
-  files.keys().filter(path => files[path].owners.is_empty() and state.is_as_published(path))
+  held = files.keys().filter(path => {
+    not files[path].owners.is_empty() or not state.is_as_published(path)
+  })
+
+  needed = graph.reachable(held, path => refs_of(files, path))
+  files.keys().filter(path => not needed.has(path))
 }
 
 // Returns the folders that have something in them after these changes.
@@ -69,7 +92,9 @@ pub fn decide(state: State, submission: Submission) -> Plan {
   removals = unneeded(state, files)
   for path in removals { files.swap_remove(path) }
 
-  found = conflicts.in_contents(state, submission) + conflicts.in_layout(state, submission)
+  found = conflicts.in_contents(state, submission)
+    + conflicts.in_layout(state, submission)
+    + conflicts.in_refs(state, submission)
   if not found.is_empty() { fail Refused { conflicts: found } }
 
   writes = submission.outputs.keys().filter(path => {

@@ -1,8 +1,12 @@
 import ./paths { folders_above }
 
-// In these tests, a file's contents stand for its digest.
+// In these tests, a file's contents stand for its digest. The words after the first are its refs.
+fn output_of(contents: Str) -> Output {
+  Output { digest: contents, refs: contents.split(' ').list()[1..].map(word => SitePath(word)) }
+}
+
 fn submission_of(builder: Builder, files: [(SitePath, Text)]) -> Submission {
-  Submission { builder, outputs: Map.of(files, ((path, digest)) => (path, Output { digest })) }
+  Submission { builder, outputs: Map.of(files, ((path, contents)) => (path, output_of(contents))) }
 }
 
 fn State.put(edit self, path: SitePath, digest: Str) {
@@ -102,4 +106,61 @@ test "only the publisher's own folders go, and only once they're empty" {
   state.put("d/note", "mine")
   state.disk.entries["f/theirs"] = :folder
   expect state.publish("pages", []).emptied_folders == ["a", "a/b"]
+}
+
+// The style builder has moved on from v1.css, which uses a font, but a page hasn't.
+fn with_leftovers() -> State {
+  var state = State {}
+  state.publish("styles", [("v1.css", "1 font"), ("font", "1")])
+  state.publish("pages", [("index", "1 v1.css")])
+  expect state.publish("styles", [("v2.css", "2")]).removals.is_empty()
+  state
+}
+
+test "leftovers linger until the last page lets go, along with what they use" {
+  var state = with_leftovers()
+  state.publish("blog", [("post", "1 v1.css")])
+  expect state.publish("pages", [("index", "2 v2.css")]).removals.is_empty()
+  expect state.publish("blog", []).removals.sorted() == ["font", "post", "v1.css"]
+}
+
+test "a page that was edited by hand keeps its assets until it's deleted" {
+  var state = with_leftovers()
+  state.put("index", "edited")
+  expect state.publish("pages", []).removals.is_empty()
+  state.disk.entries.swap_remove("index")
+  expect state.publish("pages", []).removals.sorted() == ["font", "v1.css"]
+}
+
+test "a leftover that's in use can be shared, but not changed under someone else's page" {
+  var state = with_leftovers()
+  expect state.refusals("blog", [("v1.css", "other")])
+    == ["v1.css has different contents, left by styles and still in use"]
+  expect state.refusals("blog", [("v1.css", "1 font")]).is_empty()
+  expect state.refusals(each("styles", "pages"), [("v1.css", "other")]).is_empty()
+}
+
+test "obsolete files that only refer to each other don't keep each other" {
+  var state = State {}
+  state.publish("pages", [("a", "1 b"), ("b", "1 a b")])
+  expect state.publish("pages", []).removals.sorted() == ["a", "b"]
+}
+
+test "one owner of a shared file can't drop another's reference" {
+  var state = State {}
+  state.publish("fonts", [("font", "1")])
+  state.publish("styles", [("a.css", "1 font")])
+  outputs = Map.of_pairs<SitePath, Output>([("a.css", Output { digest: "1 font", refs: [] })])
+  state.ledger = decide(state, Submission { builder: "pages", outputs }).ledger
+  expect state.publish("fonts", []).removals.is_empty()
+}
+
+test "a reference has to lead to a file" {
+  var state = State {}
+  state.put("img/by-hand", "1")
+  state.disk.entries["link"] = :special
+  expect state.refusals("pages", [("index", "1 img/by-hand own"), ("own", "1")]).is_empty()
+  ref = each("missing", "img", "link")
+  expect state.refusals("pages", [("index", "1 {ref}")])
+    == ["index refers to {ref}, which isn't a file in the site or the build"]
 }

@@ -46,7 +46,8 @@ pub fn Site.read_state(self, submission: Submission) -> State {
     if record.owners.all(owner => owner == submission.builder) { to_read.add(path) }
   }
 
-  wanted = Set.of(saved.files.keys()).union(to_read)
+  var wanted = Set.of(saved.files.keys()).union(to_read)
+  for _, output in submission.outputs { wanted.extend(output.refs) }
   State { ledger: saved, disk: survey.look(@folder, wanted, saved.folders, to_read) }
 }
 

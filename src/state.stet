@@ -16,3 +16,14 @@ pub fn State.other_owners(self, path: SitePath, builder: Builder) -> List<Builde
   record = @ledger.files.get(path) else return []
   record.owners.filter(owner => owner != builder)
 }
+
+// Returns, for each path that's referred to, the files in the site that refer to it.
+pub fn State.users(self) -> Map<SitePath, List<SitePath>> {
+  var users = Map<SitePath, List<SitePath>>()
+  for path, record in @ledger.files {
+    if not @disk.has_file(path) { continue }
+    for ref in record.refs { users.get_or_insert(ref, []).push(path) }
+  }
+
+  users
+}

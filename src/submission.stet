@@ -1,10 +1,11 @@
 // What a builder hands in.
 import io
+import json
 import ./contents
 import ./ledger { Builder, Digest }
 import ./paths { SitePath }
 
-pub data Output { digest: Digest }
+pub data Output { digest: Digest, refs: List<SitePath> = [] }
 
 // `outputs` is complete, so the builder gives up any file of its own that isn't there.
 pub data Submission { builder: Builder, outputs: Map<SitePath, Output> = Map() }
@@ -24,4 +25,17 @@ pub fn read(builder: Builder, build: io.Folder) -> Submission {
   }
 
   Submission { builder, outputs }
+}
+
+// Takes a JSON object that lists, for any of the outputs, the paths that it refers to.
+pub fn Submission.declare_refs(edit self, source: [u8]) {
+  declared = json.decode<Map<SitePath, List<SitePath>>>(source) catch e {
+    fail Invalid { message: "the references can't be read: {e}" }
+  }
+
+  for path, refs in declared {
+    edit output = @outputs.get(path)
+      else fail Invalid { message: "the references list {path}, which isn't in the build" }
+    output.refs = refs
+  }
 }

@@ -26,3 +26,20 @@ test "a builder can't supply the ledger" {
   Fs.files["build/.sitepub/ledger.json"] = []
   expect read_build() fails Invalid { .. }
 }
+
+test "references are taken exactly or not at all" {
+  Fs.files["build/page"] = []
+  var submission = read_build()
+  wrong = each(
+    "",
+    `{"typo": ["a.css"]}`,
+    `{"page": ["/a.css"]}`,
+    `{"page": ["../a.css"]}`,
+    `{"page": "a.css"}`,
+    `{"page": ["a.css"], "page": []}`,
+  )
+  expect submission.declare_refs(wrong) fails Invalid { .. }
+
+  submission.declare_refs(`{"page": ["a.css", "img/b.png"]}`)
+  expect submission.outputs["page"].refs == ["a.css", "img/b.png"]
+}
