@@ -27,6 +27,10 @@ pub data Ledger {
 
 pub Ledger is Json { is_saved = true }
 
+pub fn Ledger.refs_of(self, path: SitePath) -> List<SitePath> {
+  if @files.get(path) is some(record) { record.refs } else { [] }
+}
+
 pub fn Ledger.encode(self) -> Text { json.pretty(json.encode(self)) + "\n" }
 
 pub fn decode(saved: [u8]) -> Ledger { json.decode_saved<Ledger>(saved) }

@@ -55,19 +55,15 @@ fn records_after(state: State, submission: Submission) -> Map<SitePath, Record> 
   files
 }
 
-fn refs_of(files: Map<SitePath, Record>, path: SitePath) -> List<SitePath> {
-  if files.get(path) is some(record) { record.refs } else { [] }
-}
-
 // Returns the leftovers that no builder's file and no person's leads to, even through other
 // leftovers. Those that only refer to each other go together.
-fn unneeded(state: State, files: Map<SitePath, Record>) -> List<SitePath> {
-  held = files.keys().filter(path => {
-    not files[path].owners.is_empty() or not state.is_as_published(path)
+fn unneeded(state: State, after: Ledger) -> List<SitePath> {
+  held = after.files.keys().filter(path => {
+    not after.files[path].owners.is_empty() or not state.is_as_published(path)
   })
 
-  needed = graph.reachable(held, path => refs_of(files, path))
-  files.keys().filter(path => not needed.has(path))
+  needed = graph.reachable(held, path => after.refs_of(path))
+  after.files.keys().filter(path => not needed.has(path))
 }
 
 // Returns the folders that have something in them after these changes.
@@ -89,7 +85,7 @@ fn occupied_folders(state: State, writes: [SitePath], removals: [SitePath]) -> S
 
 pub fn decide(state: State, submission: Submission) -> Plan {
   var files = records_after(state, submission)
-  removals = unneeded(state, files)
+  removals = unneeded(state, Ledger { files })
   for path in removals { files.swap_remove(path) }
 
   found = conflicts.in_contents(state, submission)

@@ -1,4 +1,6 @@
 // Puts a plan's changes in an order that keeps the site working all the way through.
+import graph
+import ./ledger { Ledger }
 import ./paths { SitePath }
 import ./plan { Plan }
 import ./state { State }
@@ -12,15 +14,47 @@ pub type Wave = List<Step>
 
 fn wave_of(action: Action, paths: [SitePath]) -> Wave { paths.map(path => Step { action, path }) }
 
-fn write_step(state: State, path: SitePath) -> Step {
-  Step { action: if state.disk.has_file(path) { :replace } else { :add }, path }
+// Ranks each of the changing files above all the changing files that it leads to, even by way of
+// others. Files that lead to each other can't be put in order, so they share a rank.
+fn ranks_of(changing: Set<SitePath>, ledger: Ledger) -> Map<SitePath, Int> {
+  var edges = List<(SitePath, SitePath)>()
+  for path, record in ledger.files {
+    for ref in record.refs { edges.push((path, ref)) }
+  }
+
+  var ranks = Map<SitePath, Int>()
+  for group in graph.strongly_connected_components(changing.keys(), edges) {
+    refs = group.flat_map(path => ledger.refs_of(path))
+    below = refs.filter_map(ref => ranks.get(ref)).max() else 0
+    rank = if group.any(path => changing.has(path)) { below + 1 } else { below }
+    for path in group { ranks[path] = rank }
+  }
+
+  ranks
+}
+
+// Assets come before the pages that use them. Within a rank, new files come first, so that even in
+// a circle of links, a page that's already live never points at one that's missing.
+fn write_waves(state: State, writes: [SitePath], after: Ledger) -> List<Wave> {
+  ranks = ranks_of(Set.of(writes), after)
+  writes
+    .sorted_by(path => (ranks[path], state.disk.has_file(path)))
+    .chunks_by(path => (ranks[path], state.disk.has_file(path)))
+    .map(paths => wave_of(if state.disk.has_file(paths[0]) { :replace } else { :add }, paths))
+}
+
+// Pages go before the assets that they use.
+fn removal_waves(state: State, removals: [SitePath]) -> List<Wave> {
+  ranks = ranks_of(Set.of(removals), state.ledger)
+  removals
+    .sorted_by(path => -ranks[path])
+    .chunks_by(path => ranks[path])
+    .map(paths => wave_of(:remove, paths))
 }
 
 pub fn waves(state: State, plan: Plan) -> List<Wave> {
-  [
-    wave_of(:make_folder, plan.new_folders),
-    plan.writes.map(path => write_step(state, path)),
-    wave_of(:remove, plan.removals),
-    wave_of(:remove_folder, plan.emptied_folders.reversed()),
-  ]
+  [wave_of(:make_folder, plan.new_folders)]
+    + write_waves(state, plan.writes, plan.ledger)
+    + removal_waves(state, plan.removals)
+    + [wave_of(:remove_folder, plan.emptied_folders.reversed())]
 }

@@ -1,0 +1,39 @@
+import ./helpers { publish, submission_of }
+import ./plan { decide }
+
+// Returns a line for each wave of the page builder's publication.
+fn order_of(state: State, files: [(SitePath, Text)]) -> List<Text> {
+  waves(state, decide(state, submission_of("pages", files)))
+    .filter(wave => not wave.is_empty())
+    .map(wave => wave.map(step => "{step.action.name} {step.path}").join(", "))
+}
+
+test "assets come before their pages, and go after them" {
+  var state = State {}
+  files: List<(SitePath, Text)> = [("a", "1 b"), ("b", "1 c/font"), ("c/font", "1"), ("d", "1")]
+  expect order_of(state, files) == ["make_folder c", "add c/font, add d", "add b", "add a"]
+  publish(edit state, "pages", files)
+  expect order_of(state, [])
+    == ["remove a", "remove b", "remove c/font, remove d", "remove_folder c"]
+}
+
+test "an old asset goes only after its page has been replaced" {
+  var state = State {}
+  publish(edit state, "pages", [("index", "1 v1"), ("v1", "1")])
+  expect order_of(state, [("index", "2 v2"), ("v2", "2")])
+    == ["add v2", "replace index", "remove v1"]
+}
+
+test "the order holds through a file that doesn't change" {
+  var state = State {}
+  publish(edit state, "pages", [("css", "1 font"), ("font", "1")])
+  expect order_of(state, [("a", "1 css"), ("css", "1 font"), ("font", "2")])
+    == ["replace font", "add a"]
+}
+
+test "pages that link to each other come after their assets, and the new ones first" {
+  var state = State {}
+  publish(edit state, "pages", [("index", "1")])
+  expect order_of(state, [("index", "2 news"), ("news", "1 index news z.css"), ("z.css", "1")])
+    == ["add z.css", "add news", "replace index"]
+}
