@@ -1,6 +1,7 @@
 // The reasons to refuse a publication.
-import ./ledger { Builder, Digest }
-import ./paths { SitePath, folders_above }
+import ./layout { Obstacle }
+import ./ledger { Builder, Digest, Ledger }
+import ./paths { SitePath }
 import ./state { State }
 import ./submission { Submission }
 
@@ -11,6 +12,7 @@ pub type Conflict =
   | different_contents(path: SitePath, holder: Holder)
   | needs_folder(output: SitePath, file: SitePath, holder: Holder)
   | needs_file(output: SitePath, entry: SitePath, holder: Holder)
+  | in_use(obstacle: SitePath, user: SitePath)
   | missing_ref(output: SitePath, ref: SitePath)
 
 pub data Refused { conflicts: List<Conflict> }
@@ -30,13 +32,14 @@ pub fn Conflict.text(self) -> Text {
       "{output} needs a folder, but {file} is a file {holder.text()}"
     :needs_file(output, entry, holder) if entry == output => "{output} is a folder {holder.text()}"
     :needs_file(output, entry, holder) => "{output} is a folder that holds {entry}, {holder.text()}"
+    :in_use(obstacle, user) => "{obstacle} would have to go first, but {user} still refers to it"
     :missing_ref(output, ref) =>
       "{output} refers to {ref}, which isn't a file in the site or the build"
   }
 }
 
-fn holder_of(state: State, path: SitePath) -> Holder {
-  record = state.ledger.files.get(path) else return :hand
+fn holder_of(state: State, after: Ledger, path: SitePath) -> Holder {
+  record = after.files.get(path) else return :hand
   if not record.owners.is_empty() { return :builders(record.owners) }
   if record.left_by is some(name) and state.is_as_published(path) { return :leftover(name) }
   :hand
@@ -102,35 +105,31 @@ pub fn in_refs(state: State, submission: Submission) -> List<Conflict> {
   conflicts
 }
 
-// Finds each place where one side has a file and the other needs a folder.
-pub fn in_layout(state: State, submission: Submission) -> List<Conflict> {
-  var needed_by = Map<SitePath, SitePath>()
-  for output, _ in submission.outputs {
-    for folder in folders_above(output) { _ = needed_by.get_or_insert(folder, output) }
-  }
-
-  // Files come before folders, since a file says more about whose folder it is.
-  var files = Set.of(state.ledger.files.keys()), folders = List<SitePath>()
-  for path, found in state.disk.entries {
-    if found is :folder { folders.push(path) } else { files.add(path) }
-  }
-
-  // One conflict is enough for each contested path.
+// Takes the obstacles that can't be removed. One conflict is enough for each contested path.
+pub fn in_layout(state: State, after: Ledger, stuck: [Obstacle]) -> List<Conflict> {
   var conflicts = Map<SitePath, Conflict>()
-  for file in files {
-    if needed_by.get(file) is some(output) {
-      conflicts[file] = :needs_folder(output, file, holder_of(state, file))
-    } else if folders_above(file).first_where(above => submission.outputs.has(above))
-        is some(output) {
-      _ = conflicts.get_or_insert(output, :needs_file(output, file, holder_of(state, file)))
-    }
-  }
-
-  for folder in folders {
-    if submission.outputs.has(folder) {
-      _ = conflicts.get_or_insert(folder, :needs_file(folder, folder, :hand))
+  for obstacle in stuck {
+    (path, output) = (obstacle.path, obstacle.output)
+    holder: Holder = if obstacle.is_folder { :hand } else { holder_of(state, after, path) }
+    if output.starts_with("{path}/") {
+      conflicts[path] = :needs_folder(output, path, holder)
+    } else {
+      _ = conflicts.get_or_insert(output, :needs_file(output, path, holder))
     }
   }
 
   conflicts.values()
+}
+
+// The files in `early` go before anything is installed, so even a page that's about to be replaced
+// would lose them.
+pub fn in_early_removal(state: State, early: Set<SitePath>) -> List<Conflict> {
+  var conflicts = List<Conflict>()
+  for path, users in state.users() {
+    if early.has(path) and users.first_where(user => not early.has(user)) is some(user) {
+      conflicts.push(:in_use(path, user))
+    }
+  }
+
+  conflicts
 }

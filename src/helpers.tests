@@ -22,7 +22,7 @@ pub fn put(edit state: State, path: SitePath, digest: Str) {
 pub fn publish(edit state: State, builder: Builder, files: [(SitePath, Text)]) -> ignorable Plan {
   submission = submission_of(builder, files)
   plan = decide(state, submission)
-  for path in plan.removals + plan.emptied_folders { state.disk.entries.swap_remove(path) }
+  for path in plan.removals.keys() + plan.emptied_folders { state.disk.entries.swap_remove(path) }
   for path in plan.writes { put(edit state, path, submission.outputs[path].digest) }
   state.ledger = plan.ledger
   plan

@@ -1,6 +1,7 @@
 // Decides what a publication changes, without touching the disk.
 import graph
 import ./conflicts { Refused }
+import ./layout
 import ./ledger { Builder, Ledger, Record }
 import ./paths { SitePath, folders_above }
 import ./state { State }
@@ -10,10 +11,12 @@ pub data Plan {
   // The outputs whose contents aren't in the site yet.
   writes: List<SitePath>,
   // The files that nobody owns or needs any longer.
-  removals: List<SitePath>,
+  removals: Set<SitePath>,
   // Both of these are sorted, so a folder comes before those inside it.
   new_folders: List<SitePath>,
   emptied_folders: List<SitePath>,
+  // Those of the removals and the emptied folders that have to go before the writes.
+  early: Set<SitePath>,
   // The ledger as it will be afterwards.
   ledger: Ledger,
 }
@@ -57,24 +60,23 @@ fn records_after(state: State, submission: Submission) -> Map<SitePath, Record> 
 
 // Returns the leftovers that no builder's file and no person's leads to, even through other
 // leftovers. Those that only refer to each other go together.
-fn unneeded(state: State, after: Ledger) -> List<SitePath> {
+fn unneeded(state: State, after: Ledger) -> Set<SitePath> {
   held = after.files.keys().filter(path => {
     not after.files[path].owners.is_empty() or not state.is_as_published(path)
   })
 
   needed = graph.reachable(held, path => after.refs_of(path))
-  after.files.keys().filter(path => not needed.has(path))
+  Set.of(after.files.keys()).difference(needed)
 }
 
 // Returns the folders that have something in them after these changes.
-fn occupied_folders(state: State, writes: [SitePath], removals: [SitePath]) -> Set<SitePath> {
-  removed = Set.of(removals)
+fn occupied_folders(state: State, writes: [SitePath], removals: Set<SitePath>) -> Set<SitePath> {
   var occupied = Set.of(writes.flat_map(path => folders_above(path)))
   for path, found in state.disk.entries {
     stays = if found is :folder {
       not state.ledger.folders.has(path)
     } else {
-      not removed.has(path)
+      not removals.has(path)
     }
 
     if stays { occupied.extend(folders_above(path)) }
@@ -83,13 +85,33 @@ fn occupied_folders(state: State, writes: [SitePath], removals: [SitePath]) -> S
   occupied
 }
 
+// Returns the obsolete files that are in an output's way, and the obsolete files that lead to them.
+fn early_removals(state: State, in_the_way: [SitePath], removals: Set<SitePath>) -> Set<SitePath> {
+  users = state.users()
+  graph.reachable(in_the_way.filter(path => removals.has(path)), path => {
+    (users.get(path) else []).filter(user => removals.has(user))
+  })
+}
+
 pub fn decide(state: State, submission: Submission) -> Plan {
-  var files = records_after(state, submission)
-  removals = unneeded(state, Ledger { files })
-  for path in removals { files.swap_remove(path) }
+  var after = Ledger { files: records_after(state, submission) }
+  removals = unneeded(state, after)
+  for path in removals { after.files.swap_remove(path) }
+
+  obstacles = layout.obstacles(state, submission)
+  early_files = early_removals(state, obstacles.map(obstacle => obstacle.path), removals)
+  own_folders = state.ledger.folders.filter(folder => state.disk.at(folder) is :folder)
+  stuck = obstacles.filter(obstacle => {
+    if obstacle.is_folder {
+      not own_folders.has(obstacle.path)
+    } else {
+      not removals.has(obstacle.path)
+    }
+  })
 
   found = conflicts.in_contents(state, submission)
-    + conflicts.in_layout(state, submission)
+    + conflicts.in_layout(state, after, stuck)
+    + conflicts.in_early_removal(state, early_files)
     + conflicts.in_refs(state, submission)
   if not found.is_empty() { fail Refused { conflicts: found } }
 
@@ -99,12 +121,13 @@ pub fn decide(state: State, submission: Submission) -> Plan {
 
   occupied = occupied_folders(state, writes, removals)
   new_folders = occupied.filter(folder => state.disk.at(folder) is not :folder)
-  own_folders = state.ledger.folders.filter(folder => state.disk.at(folder) is :folder)
+  after.folders = own_folders.intersection(occupied).union(new_folders)
   Plan {
     writes,
     removals,
     new_folders: new_folders.keys().sorted(),
     emptied_folders: own_folders.difference(occupied).keys().sorted(),
-    ledger: Ledger { files, folders: own_folders.intersection(occupied).union(new_folders) },
+    early: early_files.union(Set.of(obstacles.map(obstacle => obstacle.path))),
+    ledger: after,
   }
 }

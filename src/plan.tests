@@ -63,8 +63,8 @@ test "a shared file goes only when its last owner drops it" {
   var state = State {}
   publish(edit state, "styles", [("logo", "1"), ("a.css", "1")])
   publish(edit state, "pages", [("logo", "1"), ("index.html", "1")])
-  expect publish(edit state, "styles", []).removals == ["a.css"]
-  expect publish(edit state, "pages", []).removals.sorted() == ["index.html", "logo"]
+  expect publish(edit state, "styles", []).removals.keys() == ["a.css"]
+  expect publish(edit state, "pages", []).removals.keys().sorted() == ["index.html", "logo"]
   expect state.ledger == Ledger {}
 }
 
@@ -98,7 +98,7 @@ test "leftovers linger until the last page lets go, along with what they use" {
   var state = with_leftovers()
   publish(edit state, "blog", [("post", "1 v1.css")])
   expect publish(edit state, "pages", [("index", "2 v2.css")]).removals.is_empty()
-  expect publish(edit state, "blog", []).removals.sorted() == ["font", "post", "v1.css"]
+  expect publish(edit state, "blog", []).removals.keys().sorted() == ["font", "post", "v1.css"]
 }
 
 test "a page that was edited by hand keeps its assets until it's deleted" {
@@ -106,7 +106,7 @@ test "a page that was edited by hand keeps its assets until it's deleted" {
   put(edit state, "index", "edited")
   expect publish(edit state, "pages", []).removals.is_empty()
   state.disk.entries.swap_remove("index")
-  expect publish(edit state, "pages", []).removals.sorted() == ["font", "v1.css"]
+  expect publish(edit state, "pages", []).removals.keys().sorted() == ["font", "v1.css"]
 }
 
 test "a leftover that's in use can be shared, but not changed under someone else's page" {
@@ -120,7 +120,7 @@ test "a leftover that's in use can be shared, but not changed under someone else
 test "obsolete files that only refer to each other don't keep each other" {
   var state = State {}
   publish(edit state, "pages", [("a", "1 b"), ("b", "1 a b")])
-  expect publish(edit state, "pages", []).removals.sorted() == ["a", "b"]
+  expect publish(edit state, "pages", []).removals.keys().sorted() == ["a", "b"]
 }
 
 test "one owner of a shared file can't drop another's reference" {
@@ -140,4 +140,21 @@ test "a reference has to lead to a file" {
   ref = each("missing", "img", "link")
   expect refusals(state, "pages", [("index", "1 {ref}")])
     == ["index refers to {ref}, which isn't a file in the site or the build"]
+}
+
+test "a builder's own file stays in its way while a page uses it" {
+  var state = State {}
+  publish(edit state, "pages", [("about", "1"), ("index", "1 about")])
+  expect refusals(state, "pages", [("about/index", "1"), ("index", "1 about")])
+    == ["about/index needs a folder, but about is a file left by pages and still in use"]
+  expect refusals(state, "pages", [("about/index", "1"), ("index", "2 about/index")])
+    == ["about would have to go first, but index still refers to it"]
+}
+
+test "a builder's own folder stays in its way while it holds something of a person's" {
+  var state = State {}
+  publish(edit state, "pages", [("docs/a", "1")])
+  state.disk.entries["docs/mine"] = each(:file(none), :folder, :special)
+  expect refusals(state, "pages", [("docs", "1")])
+    == ["docs is a folder that holds docs/mine, added or edited by hand"]
 }

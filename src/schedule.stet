@@ -52,9 +52,16 @@ fn removal_waves(state: State, removals: [SitePath]) -> List<Wave> {
     .map(paths => wave_of(:remove, paths))
 }
 
+// Returns the removals that come before the writes, or those that come after.
+fn clearing_waves(state: State, plan: Plan, is_early: Bool) -> List<Wave> {
+  files = plan.removals.keys().filter(path => plan.early.has(path) == is_early)
+  folders = plan.emptied_folders.filter(path => plan.early.has(path) == is_early)
+  removal_waves(state, files) + [wave_of(:remove_folder, folders.reversed())]
+}
+
 pub fn waves(state: State, plan: Plan) -> List<Wave> {
-  [wave_of(:make_folder, plan.new_folders)]
+  clearing_waves(state, plan, is_early: true)
+    + [wave_of(:make_folder, plan.new_folders)]
     + write_waves(state, plan.writes, plan.ledger)
-    + removal_waves(state, plan.removals)
-    + [wave_of(:remove_folder, plan.emptied_folders.reversed())]
+    + clearing_waves(state, plan, is_early: false)
 }

@@ -37,3 +37,19 @@ test "pages that link to each other come after their assets, and the new ones fi
   expect order_of(state, [("index", "2 news"), ("news", "1 index news z.css"), ("z.css", "1")])
     == ["add z.css", "add news", "replace index"]
 }
+
+test "a builder's file becomes a folder and back, and only what has to go first does" {
+  var state = State {}
+  publish(edit state, "pages", [("about", "1"), ("link", "1 about"), ("other", "1")])
+  expect order_of(state, [("about/us/index", "1")]) == [
+    "remove link",
+    "remove about",
+    "make_folder about, make_folder about/us",
+    "add about/us/index",
+    "remove other",
+  ]
+
+  publish(edit state, "pages", [("about/us/index", "1")])
+  expect order_of(state, [("about", "1")])
+    == ["remove about/us/index", "remove_folder about/us, remove_folder about", "add about"]
+}
