@@ -19,10 +19,14 @@ pub data Record {
   is_by_hand: Bool = false,
 }
 
+// A publication that has begun. Each incoming record counts once its contents are in the site.
+pub data Unfinished { builder: Builder, incoming: Map<SitePath, Record> }
+
 pub data Ledger {
   files: Map<SitePath, Record> = Map(),
   // The folders that the publisher made. It never removes any other.
   folders: Set<SitePath> = Set(),
+  unfinished: Unfinished? = none,
 }
 
 pub Ledger is Json { is_saved = true }

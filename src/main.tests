@@ -1,6 +1,9 @@
 // These tests run the real main on a simulated machine.
+import json
+import sim
 import server/scenarios {
-  CommandResult, main_host, read_file, remove_file, run_command, write_file,
+  CommandResult, check_concurrent, power_loss, main_host, read_file, remove_file, run_command,
+  write_file,
 }
 
 // Starts a machine with an empty site, and these other files.
@@ -121,4 +124,99 @@ test "an old stylesheet stays until the pages have moved on" with scenarios {
     expect run_command("publish site pages p --refs -", input: `{"index.html": ["v2.css"]}`)
       == CommandResult { stdout: "remove v1.css\n" }
   })
+}
+
+// Writes a build and its references. The words after a file's first are the paths that it refers
+// to.
+fn write_build(name: Str, files: [(Str, Str)]) {
+  for (path, contents) in files { write_file("{name}/{path}", contents) }
+  refs = Map.of(
+    files,
+    ((path, contents)) => ("{path}", contents.split(' ').list()[1..].map(word => "{word}")),
+  )
+  write_file("{name}.refs", json.encode(refs))
+}
+
+fn publish_command(builder: Str, build: Str) -> Text {
+  "publish site {builder} {build} --refs {build}.refs"
+}
+
+// What a visitor can fetch.
+fn site_files() -> Map<Text, Text> {
+  var files = Map<Text, Text>()
+  for name, contents in all_files() {
+    if name.strip_prefix("site/") is some(path) and not path.starts_with(".sitepub/") {
+      files[path] = contents.utf8_lossy()
+    }
+  }
+
+  files
+}
+
+fn expect_no_broken_refs() {
+  files = site_files()
+  for _, contents in files {
+    expect not contents.is_empty()
+    for ref in contents.split(' ').list()[1..] { expect files.has(ref) }
+  }
+}
+
+// The page builder's next publication, from p2, takes every kind of step.
+fn with_busy_site(scene: fn()) {
+  with_site([], () => {
+    write_build("s1", [("css/v1", "1 font"), ("font", "1")])
+    write_build("s2", [("css/v2", "2")])
+    write_build("p1", [("index", "1 css/v1 js/v1"), ("js/v1", "1"), ("about", "1")])
+    write_build("p2", [("index", "2 css/v2 lib/v2"), ("lib/v2", "2"), ("about/index", "2 lib/v2")])
+    write_file("site/robots", "mine")
+    for (builder, build) in [("styles", "s1"), ("pages", "p1"), ("styles", "s2")] {
+      _ = lines_of(publish_command(builder, build))
+    }
+
+    main_host().run_function(() => io.sync_tree("."))
+    scene()
+  })
+}
+
+test "whatever fails, the site works, and running the command again finishes it" with scenarios {
+  with_busy_site(() => {
+    result = simulate(() => run_command(publish_command("pages", "p2")))
+    expect_no_broken_refs()
+    if result.exit_code != 0 { _ = lines_of(publish_command("pages", "p2")) }
+
+    power_loss()
+    expect site_files() == Map.of_pairs([
+      ("robots", "mine"),
+      ("css/v2", "2"),
+      ("index", "2 css/v2 lib/v2"),
+      ("lib/v2", "2"),
+      ("about/index", "2 lib/v2"),
+    ])
+  })
+}
+
+test "whatever fails, others can carry on, and no file or folder loses its owner" with scenarios {
+  with_busy_site(() => {
+    _ = simulate(() => run_command(publish_command("pages", "p2")))
+    _ = lines_of("withdraw site styles")
+    power_loss()
+    expect_no_broken_refs()
+
+    _ = lines_of("withdraw site pages")
+    expect main_host().run_function(() => io.list_names("site")) == [".sitepub", "robots"]
+  })
+}
+
+table Concurrent | command: Str {
+  new_pages      | "publish site pages p2 --refs p2.refs"
+  rival_pages    | "publish site blog p1 --refs p1.refs"
+  no_styles      | "withdraw site styles"
+  preview        | "withdraw site pages --dry-run"
+}
+
+test "two commands at once act as if one ran after the other" (
+  first: Concurrent,
+  second: Concurrent,
+) with scenarios {
+  with_busy_site(() => check_concurrent(first.command, second.command))
 }

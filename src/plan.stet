@@ -2,7 +2,7 @@
 import graph
 import ./conflicts { Refused }
 import ./layout
-import ./ledger { Builder, Ledger, Record }
+import ./ledger { Builder, Ledger, Record, Unfinished }
 import ./paths { SitePath, folders_above }
 import ./state { State }
 import ./submission { Output, Submission }
@@ -129,5 +129,19 @@ pub fn decide(state: State, submission: Submission) -> Plan {
     emptied_folders: own_folders.difference(occupied).keys().sorted(),
     early: early_files.union(Set.of(obstacles.map(obstacle => obstacle.path))),
     ledger: after,
+  }
+}
+
+// Returns the ledger to save before the first change. However far the publication then gets, the
+// next one can tell its files and folders from a person's.
+pub fn Plan.interim_ledger(self, before: Ledger, submission: Submission) -> Ledger {
+  incoming = @ledger.files.filter((path, record) => {
+    submission.outputs.has(path) and before.files.get(path) != record
+  })
+
+  Ledger {
+    files: before.files,
+    folders: before.folders.union(@ledger.folders),
+    unfinished: Unfinished { builder: submission.builder, incoming },
   }
 }

@@ -29,6 +29,11 @@ pub fn publish(site_path: Path, submission: Submission, build: read io.Folder?) 
   }
 
   {
+    target.sync_unfinished(state)
+    if waves.any(wave => not wave.is_empty()) {
+      target.save_ledger(decided.interim_ledger(state.ledger, submission))
+    }
+
     for wave in waves { target.apply(state, submission, wave) }
     target.save_ledger(decided.ledger)
     target.clear_staging()

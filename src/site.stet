@@ -46,9 +46,25 @@ pub fn Site.read_state(self, submission: Submission) -> State {
     if record.owners.all(owner => owner == submission.builder) { to_read.add(path) }
   }
 
+  if saved.unfinished is some(unfinished) { to_read.extend(unfinished.incoming.keys()) }
+
   var wanted = Set.of(saved.files.keys()).union(to_read)
   for _, output in submission.outputs { wanted.extend(output.refs) }
-  State { ledger: saved, disk: survey.look(@folder, wanted, saved.folders, to_read) }
+  disk = survey.look(@folder, wanted, saved.folders, to_read)
+  var state = State { ledger: saved, disk }
+  state.settle()
+  state
+}
+
+// An interrupted publication may have made changes that a power cut could still undo. They have to
+// reach the disk before anything is built on them.
+pub fn Site.sync_unfinished(self, state: State) {
+  if state.ledger.unfinished is none { return }
+  folders = state.disk.entries.filter_map((path, found) => {
+    if found is :folder { "{path}" } else { none }
+  })
+
+  @folder.sync_all(folders + [""])
 }
 
 pub fn Site.save_ledger(self, next: Ledger) {

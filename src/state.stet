@@ -1,5 +1,5 @@
 // A site as a publication finds it: what the ledger says, beside what the disk holds.
-import ./ledger { Builder, Ledger }
+import ./ledger { Builder, Ledger, Record }
 import ./paths { SitePath }
 import ./survey { Survey }
 
@@ -26,4 +26,21 @@ pub fn State.users(self) -> Map<SitePath, List<SitePath>> {
   }
 
   users
+}
+
+// Works out how far an interrupted publication got. Nothing has to be undone or finished for it,
+// since each of its steps left a working site. The survey must have read the incoming files.
+pub fn State.settle(edit self) {
+  unfinished = @ledger.unfinished else return
+  for path, incoming in unfinished.incoming {
+    :file(found) = @disk.at(path) else continue
+    if found == incoming.digest {
+      @ledger.files[path] = incoming
+    } else if edit @ledger.files.get(path) is some(record) {
+      // A person may have edited either version, so both versions' assets have to stay.
+      if found != record.digest { record.refs = Set.of(record.refs + incoming.refs).keys() }
+    } else {
+      @ledger.files[path] = Record { ..incoming, owners: [], is_by_hand: true }
+    }
+  }
 }
