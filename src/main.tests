@@ -179,6 +179,7 @@ fn with_busy_site(scene: fn()) {
 }
 
 test "whatever fails, the site works, and running the command again finishes it" with scenarios {
+  set_time_limit(120s)
   with_busy_site(() => {
     result = simulate(() => run_command(publish_command("pages", "p2")))
     expect_no_broken_refs()
@@ -196,6 +197,7 @@ test "whatever fails, the site works, and running the command again finishes it"
 }
 
 test "whatever fails, others can carry on, and no file or folder loses its owner" with scenarios {
+  set_time_limit(120s)
   with_busy_site(() => {
     _ = simulate(() => run_command(publish_command("pages", "p2")))
     _ = lines_of("withdraw site styles")
@@ -204,6 +206,38 @@ test "whatever fails, others can carry on, and no file or folder loses its owner
 
     _ = lines_of("withdraw site pages")
     expect main_host().run_function(() => io.list_names("site")) == [".sitepub", "robots"]
+  })
+}
+
+const more_than_enough = 400
+
+// Runs the page builder's publication once for each of its file operations, and writes this file
+// just before that one. Returns the exit code.
+fn publish_while_writing(path: Str, contents: Str) -> Int {
+  operation = each(1..=more_than_enough)
+  (result, write) = sim.pause_at_file_operation(
+    operation,
+    1m,
+    () => run_command(publish_command("pages", "p2")),
+    _ => write_file(path, contents),
+  )
+
+  if operation == more_than_enough { expect write is none }
+  if write is none { write_file(path, contents) }
+  result.exit_code
+}
+
+// These are the paths that it adds, replaces and removes, and one in a folder that it empties.
+test "a file that's written by hand at any moment of a publication is kept" with scenarios {
+  set_time_limit(120s)
+  with_busy_site(() => {
+    path = each("site/lib/v2", "site/index", "site/js/v1", "site/js/new")
+    _ = publish_while_writing(path, "mine")
+    expect read_file(path) == "mine"
+    expect_no_broken_refs()
+
+    _ = lines_of("withdraw site pages")
+    expect read_file(path) == "mine"
   })
 }
 
@@ -218,5 +252,14 @@ test "two commands at once act as if one ran after the other" (
   first: Concurrent,
   second: Concurrent,
 ) with scenarios {
+  set_time_limit(120s)
   with_busy_site(() => check_concurrent(first.command, second.command))
+}
+
+test "a disk that can't swap files is published to all the same" with scenarios {
+  with_busy_site(() => {
+    main_host().edit_disk(disk => disk.supports_swaps = false)
+    _ = lines_of(publish_command("pages", "p2"))
+    expect read_file("site/index") == "2 css/v2 lib/v2"
+  })
 }

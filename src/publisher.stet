@@ -21,15 +21,13 @@ pub fn publish(site_path: Path, submission: Submission, build: read io.Folder?) 
   decided = plan.decide(state, submission)
   waves = schedule.waves(state, decided)
 
-  if build is some(folder) {
-    target.stage(folder, submission, decided.writes) catch e {
-      target.clear_staging()
-      fail e
-    }
+  target.sync_unfinished(state)
+  target.stage(build, submission, decided.writes) catch e {
+    target.clear_staging()
+    fail e
   }
 
   {
-    target.sync_unfinished(state)
     if waves.any(wave => not wave.is_empty()) {
       target.save_ledger(decided.interim_ledger(state.ledger, submission))
     }

@@ -10,6 +10,7 @@ import ./survey
 
 const ledger_file = "{state_folder}/ledger.json"
 const staging_folder = "{state_folder}/staging"
+const removed_file = "{staging_folder}/removed"
 
 // A Site holds its lock for as long as it's open. The lock is on the folder itself, so taking it
 // creates nothing, and it ends with the process, however that ends.
@@ -56,6 +57,12 @@ pub fn Site.read_state(self, submission: Submission) -> State {
   state
 }
 
+// Files move in and out by way of the staging folder, and a move lasts once both ends are synced.
+fn Site.sync_moves(self, folders: [Text]) {
+  @folder.sync(staging_folder)
+  @folder.sync_all(folders)
+}
+
 // An interrupted publication may have made changes that a power cut could still undo. They have to
 // reach the disk before anything is built on them.
 pub fn Site.sync_unfinished(self, state: State) {
@@ -64,7 +71,7 @@ pub fn Site.sync_unfinished(self, state: State) {
     if found is :folder { "{path}" } else { none }
   })
 
-  @folder.sync_all(folders + [""])
+  @sync_moves(folders + [""])
 }
 
 pub fn Site.save_ledger(self, next: Ledger) {
@@ -80,28 +87,59 @@ pub fn Site.clear_staging(self) { @folder.remove_tree(staging_folder, durable: f
 
 // Copies these outputs onto the site's disk, where no page can see them yet. So a full disk, or a
 // build that's still changing, stops a publication before it has changed the site.
-pub fn Site.stage(self, build: io.Folder, submission: Submission, writes: [SitePath]) {
+pub fn Site.stage(self, build: read io.Folder?, submission: Submission, writes: [SitePath]) {
   @clear_staging()
   @folder.make_folders(staging_folder, durable: false)
   for path in writes {
+    source = build else panic("outputs come with their build")
     replacing: Str? = if @folder.stat(path)?.kind is some(:file) { path } else { none }
     draft = @folder.create_new(staged_name(submission, path), replacing)
-    copied = contents.stream(build, path, piece => draft.add(piece))
-    if copied != submission.outputs[path].digest { fail build.error(path, :changed) }
+    copied = contents.stream(source, path, piece => draft.add(piece))
+    if copied != submission.outputs[path].digest { fail source.error(path, :changed) }
     draft.close()
   }
 
   @folder.sync_tree(staging_folder)
 }
 
-// People don't take the lock, so a file is checked again just before it's destroyed.
-fn Site.check_untouched(self, path: SitePath, published: Digest) {
-  before = @folder.stat(path)
-  if contents.digest(@folder, path) != published
-      or @folder.is_open_for_writing(path) == true
-      or @folder.stat(path) != before {
+fn Site.looks_like(self, name: Str, seen: io.Stat?) -> Bool {
+  @folder.is_open_for_writing(name) != true and @folder.stat(name) == seen
+}
+
+// People don't take the lock, so a file is read again just before it goes. That still leaves an
+// instant, so it's then moved aside and not destroyed, and is put back unless it looks the same.
+fn Site.check_untouched(self, path: SitePath, published: Digest) -> io.Stat? {
+  seen = @folder.stat(path)
+  if contents.digest(@folder, path) != published or not @looks_like(path, seen) {
     fail @folder.error(path, :changed)
   }
+
+  seen
+}
+
+fn Site.replace(self, path: SitePath, published: Digest, draft: Str) {
+  seen = @check_untouched(path, published)
+
+  // Some disks, such as NFS, can't swap two files.
+  if not @folder.swap(draft, path, durable: false) {
+    return @folder.rename(draft, path, durable: false)
+  }
+
+  if not @looks_like(draft, seen) {
+    @folder.rename(draft, path)
+    fail @folder.error(path, :changed)
+  }
+}
+
+fn Site.remove(self, path: SitePath, published: Digest) {
+  seen = @check_untouched(path, published)
+  @folder.rename(path, removed_file, durable: false)
+  if not @looks_like(removed_file, seen) {
+    @folder.rename_new(removed_file, path)
+    fail @folder.error(path, :changed)
+  }
+
+  @folder.remove(removed_file, durable: false)
 }
 
 fn Site.take_step(self, state: State, submission: Submission, step: Step) {
@@ -109,14 +147,8 @@ fn Site.take_step(self, state: State, submission: Submission, step: Step) {
   match step.action {
     :make_folder => @folder.make_folders(path, durable: false)
     :add => @folder.rename_new(staged_name(submission, path), path, durable: false)
-    :replace => {
-      @check_untouched(path, state.ledger.files[path].digest)
-      @folder.rename(staged_name(submission, path), path, durable: false)
-    }
-    :remove => {
-      @check_untouched(path, state.ledger.files[path].digest)
-      @folder.remove(path, durable: false)
-    }
+    :replace => @replace(path, state.ledger.files[path].digest, staged_name(submission, path))
+    :remove => @remove(path, state.ledger.files[path].digest)
     // If someone has just put a file in it, the folder stays, and is theirs from now on.
     :remove_folder => _ = @folder.remove_folder_if_empty(path, durable: false)
   }
@@ -129,5 +161,5 @@ pub fn Site.apply(self, state: State, submission: Submission, wave: Wave) {
     changed_folders.add(parent(step.path) else "")
   }
 
-  @folder.sync_all(changed_folders.keys())
+  if not wave.is_empty() { @sync_moves(changed_folders.keys()) }
 }
