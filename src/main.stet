@@ -4,10 +4,12 @@ import io
 import printf
 import ./conflicts { Refused }
 import ./ledger { Builder }
+import ./paths { SitePath }
 import ./publisher { Interrupted }
 import ./schedule { Step }
 import ./site { DamagedLedger }
 import ./submission { Invalid, Submission }
+import ./trace
 
 // Lets several builders publish into one folder.
 type Command =
@@ -15,6 +17,8 @@ type Command =
   | publish(site: cli.File, builder: Builder, build: cli.File, PublishOptions)
   // give up all of this builder's files
   | withdraw(site: cli.File, builder: Builder, WithdrawOptions)
+  // say who owns and uses the files at or below these paths, or all that were published
+  | owners(site: cli.File, paths: List<SitePath>)
 
 data PublishOptions {
   refs: cli.FileOrDash?,  // JSON that lists the paths that each file refers to
@@ -30,6 +34,7 @@ WithdrawOptions is cli.Cli { dry_run as "-n --dry-run" }
 PublishOptions is cli.Cli { refs as "-r --refs FILE", dry_run as "-n --dry-run" }
 
 const exit_refused = 1
+const exit_not_found = 1
 const exit_not_started = 2
 const exit_interrupted = 3
 
@@ -78,12 +83,26 @@ fn publish(site_path: Path, builder: Builder, build_path: Path, options: Publish
   submit(site_path, submitted, build, options.dry_run)
 }
 
+data NotFound { paths: List<SitePath> }
+
+fn print_owners(site_path: Path, asked: [SitePath]) {
+  state = site.open_to_read(site_path).state_to_trace(Set.of(asked))
+  for line in trace.report(state, Set.of(asked)) { print(line) }
+  if state.ledger.unfinished is some(unfinished) {
+    complain("the latest publication, by {unfinished.builder}, didn't finish")
+  }
+
+  unknown = asked.filter(path => not trace.is_known(state, path))
+  if not unknown.is_empty() { fail NotFound { paths: unknown } }
+}
+
 fn run(command: Command) {
   match command {
     :publish(site_folder, builder, build, options) =>
       publish(site_folder.path(), builder, build.path(), options)
     :withdraw(site_folder, builder, options) =>
       submit(site_folder.path(), Submission { builder }, none, options.dry_run)
+    :owners(site_folder, asked) => print_owners(site_folder.path(), asked)
   }
 }
 
@@ -95,6 +114,7 @@ fn main() -> u8 {
         for conflict in refused.conflicts { complain(conflict.text()) }
         stop(exit_refused, "refused, so nothing was changed")
       }
+      NotFound(e) => stop(exit_not_found, "not in the site: {e.paths.join(", ")}")
       Invalid(invalid) => stop(exit_not_started, invalid.message)
       DamagedLedger(damaged) => stop(exit_not_started, damaged.message)
       io.Error(e) => stop(exit_not_started, e.unquoted())

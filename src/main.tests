@@ -241,11 +241,45 @@ test "a file that's written by hand at any moment of a publication is kept" with
   })
 }
 
+test "any path can be traced to its owners" with scenarios {
+  with_busy_site(() => {
+    write_build("b", [("js/v1", "1"), ("robots", "mine")])
+    _ = lines_of(publish_command("blog", "b"))
+    write_file("site/about", "edited")
+    write_file("site/css/mine", "mine")
+    remove_file("site/css/v2")
+
+    expect lines_of("owners site") == [
+      "about: owned by pages, but edited by hand",
+      "css/v1: left by styles",
+      "  used by index, owned by pages",
+      "css/v2: owned by styles, but missing",
+      "font: left by styles",
+      "  used by css/v1, left by styles",
+      "index: owned by pages",
+      "js/v1: owned by blog, pages",
+      "  used by index, owned by pages",
+      "robots: owned by blog, and added by hand",
+    ]
+    expect lines_of("owners site css").filter(line => line.starts_with("css/")) == [
+      "css/mine: added by hand",
+      "css/v1: left by styles",
+      "css/v2: owned by styles, but missing",
+    ]
+    expect run_command("owners site index typo") == CommandResult {
+      exit_code: 1,
+      stdout: "index: owned by pages\n",
+      stderr: "sitepub: not in the site: typo\n",
+    }
+  })
+}
+
 table Concurrent | command: Str {
   new_pages      | "publish site pages p2 --refs p2.refs"
   rival_pages    | "publish site blog p1 --refs p1.refs"
   no_styles      | "withdraw site styles"
   preview        | "withdraw site pages --dry-run"
+  owners         | "owners site"
 }
 
 test "two commands at once act as if one ran after the other" (

@@ -30,3 +30,8 @@ pub fn folders_above(path: SitePath) -> List<SitePath> {
 
   folders
 }
+
+// Whether this path is one of `tops`, or is below one.
+pub fn is_among(path: SitePath, tops: Set<SitePath>) -> Bool {
+  tops.has(path) or folders_above(path).any(folder => tops.has(folder))
+}

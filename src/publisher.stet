@@ -10,14 +10,14 @@ pub data Interrupted { cause: io.Error }
 
 // Returns the steps that `publish` would take.
 pub fn preview(site_path: Path, submission: Submission) -> List<Step> {
-  state = site.open_to_read(site_path).read_state(submission)
+  state = site.open_to_read(site_path).state_to_publish(submission)
   schedule.waves(state, plan.decide(state, submission)).flat_map(wave => wave)
 }
 
 // Returns the steps that it took. `build` is none only if there are no outputs.
 pub fn publish(site_path: Path, submission: Submission, build: read io.Folder?) -> List<Step> {
   target = site.open_to_edit(site_path)
-  state = target.read_state(submission)
+  state = target.state_to_publish(submission)
   decided = plan.decide(state, submission)
   waves = schedule.waves(state, decided)
 

@@ -2,7 +2,7 @@
 import io
 import ./contents
 import ./ledger { Digest, Ledger }
-import ./paths { SitePath, parent, state_folder }
+import ./paths { SitePath, is_among, parent, state_folder }
 import ./schedule { Step, Wave }
 import ./state { State }
 import ./submission { Submission }
@@ -37,24 +37,38 @@ fn Site.read_ledger(self) -> Ledger {
   }
 }
 
-// Reads all that a plan for this submission depends on.
-pub fn Site.read_state(self, submission: Submission) -> State {
+// Looks at every path that the ledger knows, and at `others`. It reads the files in `to_read`, and
+// those of an unfinished publication.
+fn Site.read_state(
+  self,
+  saved: Ledger,
+  others: Set<SitePath>,
+  take to_read: Set<SitePath>,
+) -> State {
+  if saved.unfinished is some(unfinished) { to_read.extend(unfinished.incoming.keys()) }
+  files = Set.of(saved.files.keys()).union(to_read).union(others)
+  var state = State { ledger: saved, disk: survey.look(@folder, files, saved.folders, to_read) }
+  state.settle()
+  state
+}
+
+pub fn Site.state_to_publish(self, submission: Submission) -> State {
   saved = @read_ledger()
 
-  // Files that only other builders own can't be touched, so there's no need to read them.
-  var to_read = Set.of(submission.outputs.keys())
+  // A file that only other builders own can't be touched, so there's no need to read it.
+  var to_read = Set.of(submission.outputs.keys()), refs = Set<SitePath>()
   for path, record in saved.files {
     if record.owners.all(owner => owner == submission.builder) { to_read.add(path) }
   }
 
-  if saved.unfinished is some(unfinished) { to_read.extend(unfinished.incoming.keys()) }
+  for _, output in submission.outputs { refs.extend(output.refs) }
+  @read_state(saved, refs, to_read)
+}
 
-  var wanted = Set.of(saved.files.keys()).union(to_read)
-  for _, output in submission.outputs { wanted.extend(output.refs) }
-  disk = survey.look(@folder, wanted, saved.folders, to_read)
-  var state = State { ledger: saved, disk }
-  state.settle()
-  state
+pub fn Site.state_to_trace(self, asked: Set<SitePath>) -> State {
+  saved = @read_ledger()
+  to_read = saved.files.keys().filter(path => asked.is_empty() or is_among(path, asked))
+  @read_state(saved, asked, Set.of(to_read))
 }
 
 // Files move in and out by way of the staging folder, and a move lasts once both ends are synced.

@@ -2,7 +2,7 @@
 import io
 import ./contents
 import ./ledger { Digest }
-import ./paths { SitePath, folders_above }
+import ./paths { SitePath, folders_above, is_among }
 
 pub type Found =
   | nothing
@@ -30,7 +30,7 @@ pub fn look(
 
   listing = site.walk(enter: name => {
     folder = SitePath.of(name) else return false
-    to_list.has(folder) or files.has(folder) or folders_above(folder).any(above => files.has(above))
+    to_list.has(folder) or is_among(folder, files)
   })
 
   var survey = Survey {}

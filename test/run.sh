@@ -50,5 +50,7 @@ test -z "$(ls elsewhere)"
 echo three > styles/css/a.css
 expect_exit 3 publish site styles styles 3>> site/css/a.css
 expect_text site/css/a.css two
+expect_exit 0 owners site
+expect_text err "by styles, didn't finish"
 expect_exit 0 publish site styles styles
 expect_text site/css/a.css three

@@ -1,0 +1,48 @@
+// Says who owns a path, and what still uses it.
+import ./ledger { Record }
+import ./paths { SitePath, is_among }
+import ./state { State }
+
+fn holders(record: Record) -> Text {
+  if not record.owners.is_empty() { return "owned by {record.owners.join(", ")}" }
+  if record.left_by is some(name) and not record.is_by_hand { return "left by {name}" }
+  "added by hand"
+}
+
+fn status(state: State, path: SitePath) -> Text {
+  record = state.ledger.files.get(path) else return "added by hand"
+  remark = match state.disk.at(path) {
+    :nothing => ", but missing"
+    :folder | :special => ", but replaced by hand"
+    :file(found) if found != record.digest => ", but edited by hand"
+    :file(_) if record.is_by_hand and not record.owners.is_empty() => ", and added by hand"
+    :file(_) => ""
+  }
+
+  holders(record) + remark
+}
+
+// Describes the files that are at or below the asked paths, or else all that were published. The
+// survey must have read those that the ledger knows.
+pub fn report(state: State, asked: Set<SitePath>) -> List<Text> {
+  var shown = Set.of(state.ledger.files.keys())
+  if not asked.is_empty() {
+    shown.extend(state.disk.entries.keys().filter(path => state.disk.at(path) is not :folder))
+    shown.retain(path => is_among(path, asked))
+  }
+
+  users = state.users()
+  var lines = List<Text>()
+  for path in shown.keys().sorted() {
+    lines.push("{path}: {status(state, path)}")
+    for user in (users.get(path) else []).sorted() {
+      lines.push("  used by {user}, {holders(state.ledger.files[user])}")
+    }
+  }
+
+  lines
+}
+
+pub fn is_known(state: State, path: SitePath) -> Bool {
+  state.disk.at(path) is not :nothing or state.ledger.files.has(path)
+}
