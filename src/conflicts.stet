@@ -2,6 +2,7 @@
 import ./layout { Obstacle }
 import ./ledger { Builder, Digest, Ledger }
 import ./paths { SitePath }
+import ./rules { is_free_for }
 import ./state { State }
 import ./submission { Submission }
 
@@ -63,6 +64,8 @@ fn rival(
   digest: Digest,
   users: [SitePath],
 ) -> Holder? {
+  claim if result is none { is_free_for(state, builder, path, digest) }
+
   // Another builder's file counts even if it has gone from the disk, since that one will restore
   // it.
   others = state.other_owners(path, builder)
@@ -79,6 +82,12 @@ fn rival(
 }
 
 pub fn in_contents(state: State, submission: Submission) -> List<Conflict> {
+  claim if result.is_empty() {
+    every path, output in submission.outputs {
+      is_free_for(state, submission.builder, path, output.digest)
+    }
+  }
+
   users = state.users()
   var conflicts = List<Conflict>()
   for path, output in submission.outputs {

@@ -4,6 +4,7 @@ import ./conflicts { Refused }
 import ./layout
 import ./ledger { Builder, Ledger, Record, Unfinished }
 import ./paths { SitePath, folders_above }
+import ./rules { is_free_for, is_only_ours, is_unreferenced, keeps_others, records_output }
 import ./state { State }
 import ./submission { Output, Submission }
 
@@ -23,6 +24,9 @@ pub data Plan {
 
 // Returns the record of a path once this builder has published this output there.
 fn claimed(state: State, builder: Builder, path: SitePath, output: Output) -> Record {
+  claim records_output(result, builder, output)
+  claim if state.ledger.files.get(path) is some(before) { keeps_others(before, result, builder) }
+
   others = state.other_owners(path, builder)
 
   // One owner of a shared file can't cancel what another has said that it needs.
@@ -45,6 +49,14 @@ fn released(record: Record, builder: Builder) -> Record {
 
 // Returns every record once the builder owns its outputs and nothing else.
 fn records_after(state: State, submission: Submission) -> Map<SitePath, Record> {
+  claim every path, before in state.ledger.files {
+    keeps_others(before, result.get(path), submission.builder)
+  }
+
+  claim every path, output in submission.outputs {
+    records_output(result.get(path), submission.builder, output)
+  }
+
   var files = Map<SitePath, Record>()
   for path, before in state.ledger.files {
     record = released(before, submission.builder)
@@ -52,6 +64,10 @@ fn records_after(state: State, submission: Submission) -> Map<SitePath, Record> 
   }
 
   for path, output in submission.outputs {
+    invariant every done, submitted in submission.outputs {
+      _rest.has(done) or records_output(files.get(done), submission.builder, submitted)
+    }
+
     files[path] = claimed(state, submission.builder, path, output)
   }
 
@@ -61,11 +77,26 @@ fn records_after(state: State, submission: Submission) -> Map<SitePath, Record> 
 // Returns the leftovers that no builder's file and no person's leads to, even through other
 // leftovers. Those that only refer to each other go together.
 fn unneeded(state: State, after: Ledger) -> Set<SitePath> {
+  claim every path in result {
+    after.files.get(path) is some(record)
+      and record.owners.is_empty()
+      and state.is_as_published(path)
+  }
+
+  claim every path, record in after.files {
+    result.has(path) or every ref in record.refs { not result.has(ref) }
+  }
+
   held = after.files.keys().filter(path => {
     not after.files[path].owners.is_empty() or not state.is_as_published(path)
   })
 
   needed = graph.reachable(held, path => after.refs_of(path))
+  prove every path in needed {
+    every ref in after.refs_of(path) { needed.has(ref) }
+  }
+
+  prove every path, record in after.files { after.refs_of(path) == record.refs }
   Set.of(after.files.keys()).difference(needed)
 }
 
@@ -94,9 +125,48 @@ fn early_removals(state: State, in_the_way: [SitePath], removals: Set<SitePath>)
 }
 
 pub fn decide(state: State, submission: Submission) -> Plan {
+  // Nothing is removed or overwritten that's another builder's or a person's.
+  claim if succeeds {
+    every path in result.removals {
+      is_only_ours(state, submission.builder, path) and not submission.outputs.has(path)
+    }
+  }
+
+  claim if succeeds {
+    every path in result.writes {
+      if state.disk.entries.get(path) is some(:file(_)) {
+        is_only_ours(state, submission.builder, path)
+      }
+    }
+  }
+
+  // Other builders keep their files and their references, and this one's are all recorded.
+  claim if succeeds {
+    every path, before in state.ledger.files {
+      keeps_others(before, result.ledger.files.get(path), submission.builder)
+    }
+  }
+
+  claim if succeeds {
+    every path, output in submission.outputs {
+      records_output(result.ledger.files.get(path), submission.builder, output)
+    }
+  }
+
+  // Nothing that's removed is referred to by a file that stays.
+  claim if succeeds {
+    every path in result.removals { is_unreferenced(result.ledger, path) }
+  }
+
+  claim if succeeds {
+    every path, output in submission.outputs {
+      is_free_for(state, submission.builder, path, output.digest)
+    }
+  }
+
   var after = Ledger { files: records_after(state, submission) }
   removals = unneeded(state, after)
-  for path in removals { after.files.swap_remove(path) }
+  after.files.retain((path, _) => not removals.has(path))
 
   obstacles = layout.obstacles(state, submission)
   early_files = early_removals(state, obstacles.map(obstacle => obstacle.path), removals)

@@ -1,0 +1,48 @@
+// The words that the claims use. They share no code with the planner.
+import ./ledger { Builder, Digest, Ledger, Record }
+import ./paths { SitePath }
+import ./state { State }
+import ./submission { Output }
+
+// No other builder owns the file at this path, and no person added or edited it.
+pub spec fn is_only_ours(state: State, builder: Builder, path: SitePath) -> Bool {
+  state.ledger.files.get(path) is some(record)
+    and every owner in record.owners { owner == builder }
+    and not record.is_by_hand
+    and state.disk.entries.get(path) is some(:file(some(digest)))
+    and digest == record.digest
+}
+
+pub spec fn is_unreferenced(ledger: Ledger, path: SitePath) -> Bool {
+  every _, record in ledger.files { not record.refs.has(path) }
+}
+
+// A builder may put these contents at this path without harming anyone's file.
+pub spec fn is_free_for(state: State, builder: Builder, path: SitePath, digest: Digest) -> Bool {
+  (if state.ledger.files.get(path) is some(record) and record.digest != digest {
+    every owner in record.owners { owner == builder }
+  })
+    and match state.disk.entries.get(path) else :nothing {
+      :nothing | :folder => true
+      :file(found) => found == digest or is_only_ours(state, builder, path)
+      :special => false
+    }
+}
+
+// `after` has all that other builders own in `before`, with the same contents and references.
+pub spec fn keeps_others(before: Record, after: Record?, builder: Builder) -> Bool {
+  every owner in before.owners {
+    owner == builder
+      or (after is some(record)
+        and record.owners.has(owner)
+        and every ref in before.refs { record.refs.has(ref) })
+  }
+}
+
+// The record shows this output as the builder's, with its contents and all its references.
+pub spec fn records_output(after: Record?, builder: Builder, output: Output) -> Bool {
+  after is some(record)
+    and record.owners.has(builder)
+    and record.digest == output.digest
+    and every ref in output.refs { record.refs.has(ref) }
+}
