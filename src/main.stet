@@ -33,6 +33,8 @@ Command is cli.Cli
 WithdrawOptions is cli.Cli { dry_run as "-n --dry-run" }
 PublishOptions is cli.Cli { refs as "-r --refs FILE", dry_run as "-n --dry-run" }
 
+claim never uses files except [files.read, site.open_to_read, publisher.publish]
+
 const exit_refused = 1
 const exit_not_found = 1
 const exit_not_started = 2
@@ -60,6 +62,8 @@ fn print_steps(steps: [Step]) {
 }
 
 fn submit(site_path: Path, submitted: Submission, build: read io.Folder?, dry_run: Bool) {
+  claim if dry_run { publisher.publish never called }
+
   steps = if dry_run {
     publisher.preview(site_path, submitted)
   } else {

@@ -1,8 +1,10 @@
 // One publication, from taking the lock to saving the ledger.
 import io
-import ./plan
+import ./plan { Plan }
+import ./rules { is_only_ours, is_unreferenced }
 import ./schedule { Step }
-import ./site
+import ./site { Site }
+import ./state { State }
 import ./submission { Submission }
 
 // A failure that came after the site had begun to change.
@@ -16,11 +18,37 @@ pub fn preview(site_path: Path, submission: Submission) -> List<Step> {
 
 // Returns the steps that it took. `build` is none only if there are no outputs.
 pub fn publish(site_path: Path, submission: Submission, build: read io.Folder?) -> List<Step> {
+  // Every file that's replaced or removed is nobody else's, and no removed one is still referred
+  // to.
+  claim before Site.apply(_, found, _, wave) {
+    every step in wave {
+      if step.action is :replace | :remove { is_only_ours(found, submission.builder, step.path) }
+    }
+  }
+
+  claim before Site.apply(_, _, _, wave) {
+    last plan.decide returned decided and every step in wave {
+      if step.action is :remove { is_unreferenced(decided.ledger, step.path) }
+    }
+  }
+
+  // A refusal comes before any change.
+  claim never uses files except [files.read, site.open_to_edit, carry_out]
+  claim before carry_out(_, _, _, _, _) { plan.decide returned _ }
+
   target = site.open_to_edit(site_path)
   state = target.state_to_publish(submission)
-  decided = plan.decide(state, submission)
-  waves = schedule.waves(state, decided)
+  carry_out(target, state, submission, build, plan.decide(state, submission))
+}
 
+fn carry_out(
+  target: Site,
+  state: State,
+  submission: Submission,
+  build: read io.Folder?,
+  decided: Plan,
+) -> List<Step> {
+  waves = schedule.waves(state, decided)
   target.sync_unfinished(state)
   target.stage(build, submission, decided.writes) catch e {
     target.clear_staging()

@@ -12,7 +12,20 @@ pub data Step { action: Action, path: SitePath }
 // Steps that may reach the disk in any order. Each wave is synced before the next begins.
 pub type Wave = List<Step>
 
-fn wave_of(action: Action, paths: [SitePath]) -> Wave { paths.map(path => Step { action, path }) }
+// Only these two actions can destroy a file.
+spec fn is_planned(state: State, plan: Plan, step: Step) -> Bool {
+  match step.action {
+    :replace => plan.writes.has(step.path) and state.disk.has_file(step.path)
+    :remove => plan.removals.has(step.path)
+    :make_folder | :add | :remove_folder => true
+  }
+}
+
+fn wave_of(action: Action, paths: [SitePath]) -> Wave {
+  claim every step in result { step.action == action and paths.has(step.path) }
+
+  paths.map(path => Step { action, path })
+}
 
 // Ranks each of the changing files above all the changing files that it leads to, even by way of
 // others. Files that lead to each other can't be put in order, so they share a rank.
@@ -36,6 +49,13 @@ fn ranks_of(changing: Set<SitePath>, ledger: Ledger) -> Map<SitePath, Int> {
 // Assets come before the pages that use them. Within a rank, new files come first, so that even in
 // a circle of links, a page that's already live never points at one that's missing.
 fn write_waves(state: State, writes: [SitePath], after: Ledger) -> List<Wave> {
+  claim every wave in result {
+    every step in wave {
+      writes.has(step.path)
+        and (step.action is :add or step.action is :replace and state.disk.has_file(step.path))
+    }
+  }
+
   ranks = ranks_of(Set.of(writes), after)
   writes
     .sorted_by(path => (ranks[path], state.disk.has_file(path)))
@@ -45,6 +65,10 @@ fn write_waves(state: State, writes: [SitePath], after: Ledger) -> List<Wave> {
 
 // Pages go before the assets that they use.
 fn removal_waves(state: State, removals: [SitePath]) -> List<Wave> {
+  claim every wave in result {
+    every step in wave { step.action is :remove and removals.has(step.path) }
+  }
+
   ranks = ranks_of(Set.of(removals), state.ledger)
   removals
     .sorted_by(path => -ranks[path])
@@ -54,12 +78,20 @@ fn removal_waves(state: State, removals: [SitePath]) -> List<Wave> {
 
 // Returns the removals that come before the writes, or those that come after.
 fn clearing_waves(state: State, plan: Plan, is_early: Bool) -> List<Wave> {
+  claim every wave in result {
+    every step in wave { is_planned(state, plan, step) }
+  }
+
   files = plan.removals.keys().filter(path => plan.early.has(path) == is_early)
   folders = plan.emptied_folders.filter(path => plan.early.has(path) == is_early)
   removal_waves(state, files) + [wave_of(:remove_folder, folders.reversed())]
 }
 
 pub fn waves(state: State, plan: Plan) -> List<Wave> {
+  claim every wave in result {
+    every step in wave { is_planned(state, plan, step) }
+  }
+
   clearing_waves(state, plan, is_early: true)
     + [wave_of(:make_folder, plan.new_folders)]
     + write_waves(state, plan.writes, plan.ledger)
