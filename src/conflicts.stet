@@ -116,6 +116,8 @@ pub fn in_refs(state: State, submission: Submission) -> List<Conflict> {
 
 // Takes the obstacles that can't be removed. One conflict is enough for each contested path.
 pub fn in_layout(state: State, after: Ledger, stuck: [Obstacle]) -> List<Conflict> {
+  claim result.is_empty() == stuck.is_empty()
+
   var conflicts = Map<SitePath, Conflict>()
   for obstacle in stuck {
     (path, output) = (obstacle.path, obstacle.output)

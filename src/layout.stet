@@ -1,5 +1,6 @@
 // Finds the places where one side has a file and the other needs a folder.
 import ./paths { SitePath, folders_above }
+import ./rules { is_in_the_way }
 import ./state { State }
 import ./submission { Submission }
 
@@ -8,35 +9,61 @@ pub data Obstacle { path: SitePath, is_folder: Bool, output: SitePath }
 
 // Files come before folders, since a file says more about whose folder it is.
 pub fn obstacles(state: State, submission: Submission) -> List<Obstacle> {
-  outputs = submission.outputs
-  var needed_by = Map<SitePath, SitePath>()
-  for output, _ in outputs {
-    for folder in folders_above(output) { _ = needed_by.get_or_insert(folder, output) }
+  claim every path, record in state.ledger.files {
+    if is_in_the_way(path, submission)
+        and any owner in record.owners { owner != submission.builder } {
+      any obstacle in result { obstacle.path == path and not obstacle.is_folder }
+    }
   }
 
   // Another builder's file counts even if it has gone from the disk.
-  var files = Set.of(state.ledger.files.keys())
+  theirs = state.ledger.files.keys()
     .filter(path => { not state.other_owners(path, submission.builder).is_empty() })
 
-  var folders = List<SitePath>()
-  for path, found in state.disk.entries {
-    if found is :folder { folders.push(path) } else { files.add(path) }
+  on_disk = state.disk.entries.keys()
+  files_in_the_way(theirs + on_disk.filter(path => state.disk.at(path) is not :folder), submission)
+    + folders_in_the_way(on_disk.filter(path => state.disk.at(path) is :folder), submission)
+}
+
+fn files_in_the_way(files: [SitePath], submission: Submission) -> List<Obstacle> {
+  claim every path in files {
+    if is_in_the_way(path, submission) {
+      any obstacle in result { obstacle.path == path and not obstacle.is_folder }
+    }
   }
 
-  var result = List<Obstacle>()
-  for path in files {
-    output = needed_by.get(path) else output_above(submission, path) else continue
-    result.push(Obstacle { path, is_folder: false, output })
+  needed_by = needed_folders(submission)
+  files.filter_map(path => {
+    output = try (needed_by.get(path) else output_above(submission, path))
+    Obstacle { path, is_folder: false, output }
+  })
+}
+
+fn folders_in_the_way(folders: [SitePath], submission: Submission) -> List<Obstacle> {
+  folders.filter_map(path => {
+    output = if submission.outputs.has(path) { path } else { try output_above(submission, path) }
+    Obstacle { path, is_folder: true, output }
+  })
+}
+
+// Returns each folder that the outputs need, and the first output that's in it.
+fn needed_folders(submission: Submission) -> Map<SitePath, SitePath> {
+  claim every output, _ in submission.outputs {
+    every folder in folders_above(output) { result.has(folder) }
   }
 
-  for path in folders {
-    output = if outputs.has(path) { path } else { output_above(submission, path) else continue }
-    result.push(Obstacle { path, is_folder: true, output })
+  var needed_by = Map<SitePath, SitePath>()
+  for output, _ in submission.outputs {
+    for folder in folders_above(output) { _ = needed_by.get_or_insert(folder, output) }
   }
 
-  result
+  needed_by
 }
 
 fn output_above(submission: Submission, path: SitePath) -> SitePath? {
+  claim if result is none {
+    every folder in folders_above(path) { not submission.outputs.has(folder) }
+  }
+
   folders_above(path).filter(above => submission.outputs.has(above)).first()
 }

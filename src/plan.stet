@@ -4,7 +4,9 @@ import ./conflicts { Refused }
 import ./layout
 import ./ledger { Builder, Ledger, Record, Unfinished }
 import ./paths { SitePath, folders_above }
-import ./rules { is_free_for, is_only_ours, is_unreferenced, keeps_others, records_output }
+import ./rules {
+  is_free_for, is_in_the_way, is_only_ours, is_unreferenced, keeps_others, records_output,
+}
 import ./state { State }
 import ./submission { Output, Submission }
 
@@ -156,6 +158,15 @@ pub fn decide(state: State, submission: Submission) -> Plan {
   // Nothing that's removed is referred to by a file that stays.
   claim if succeeds {
     every path in result.removals { is_unreferenced(result.ledger, path) }
+  }
+
+  // A collision is always refused.
+  claim if succeeds {
+    every path, record in state.ledger.files {
+      if is_in_the_way(path, submission) {
+        every owner in record.owners { owner == submission.builder }
+      }
+    }
   }
 
   claim if succeeds {

@@ -1,8 +1,8 @@
-// The words that the claims use. They share no code with the planner.
+// The words that the claims use. They share only `folders_above` with the planner.
 import ./ledger { Builder, Digest, Ledger, Record }
-import ./paths { SitePath }
+import ./paths { SitePath, folders_above }
 import ./state { State }
-import ./submission { Output }
+import ./submission { Output, Submission }
 
 // No other builder owns the file at this path, and no person added or edited it.
 pub spec fn is_only_ours(state: State, builder: Builder, path: SitePath) -> Bool {
@@ -45,4 +45,10 @@ pub spec fn records_output(after: Record?, builder: Builder, output: Output) -> 
     and record.owners.has(builder)
     and record.digest == output.digest
     and every ref in output.refs { record.refs.has(ref) }
+}
+
+// Whether a file at this path would be where an output needs a folder, or inside an output.
+pub spec fn is_in_the_way(path: SitePath, submission: Submission) -> Bool {
+  (any output, _ in submission.outputs { folders_above(output).has(path) })
+    or any folder in folders_above(path) { submission.outputs.has(folder) }
 }
