@@ -5,7 +5,8 @@ import ./layout
 import ./ledger { Builder, Ledger, Record, Unfinished }
 import ./paths { SitePath, folders_above }
 import ./rules {
-  is_free_for, is_in_the_way, is_only_ours, is_unreferenced, keeps_others, records_output,
+  is_free_for, is_in_the_way, is_only_ours, is_unreferenced, keeps_others, keeps_record,
+  records_output,
 }
 import ./state { State }
 import ./submission { Output, Submission }
@@ -51,6 +52,10 @@ fn released(record: Record, builder: Builder) -> Record {
 
 // Returns every record once the builder owns its outputs and nothing else.
 fn records_after(state: State, submission: Submission) -> Map<SitePath, Record> {
+  claim every path, _ in state.ledger.files {
+    keeps_record(state, submission, path, result.get(path))
+  }
+
   claim every path, before in state.ledger.files {
     keeps_others(before, result.get(path), submission.builder)
   }
@@ -158,6 +163,13 @@ pub fn decide(state: State, submission: Submission) -> Plan {
   // Nothing that's removed is referred to by a file that stays.
   claim if succeeds {
     every path in result.removals { is_unreferenced(result.ledger, path) }
+  }
+
+  claim if succeeds {
+    every path, _ in state.ledger.files {
+      result.removals.has(path)
+        or keeps_record(state, submission, path, result.ledger.files.get(path))
+    }
   }
 
   // A collision is always refused.

@@ -52,3 +52,20 @@ pub spec fn is_in_the_way(path: SitePath, submission: Submission) -> Bool {
   (any output, _ in submission.outputs { folders_above(output).has(path) })
     or any folder in folders_above(path) { submission.outputs.has(folder) }
 }
+
+// A file in the site that isn't submitted keeps its references, and the mark of a person's file.
+pub spec fn keeps_record(
+  state: State,
+  submission: Submission,
+  path: SitePath,
+  after: Record?,
+) -> Bool {
+  if state.ledger.files.get(path) is some(before)
+      and state.disk.entries.get(path) is some(:file(_))
+      and not submission.outputs.has(path) {
+    after is some(record)
+      and record.refs == before.refs
+      and record.digest == before.digest
+      and record.is_by_hand == before.is_by_hand
+  }
+}
