@@ -13,3 +13,20 @@
 5. A page never goes live before the assets that it uses.
 6. I can find out who owns any path, and why a leftover is still there.
 7. These rules hold when builders run at the same time, and when one is killed or loses power.
+
+## Other rules
+- SITE has to exist, so that a typo doesn't start a second site. It's all on one file system, and one that tells upper case from lower. Builders that run as different users need to be able to write each other's files and folders, as with a shared group and umask 002.
+- A build holds only regular files and folders, isn't inside the site or around it, and has no `.sitepub` at its top. Its empty folders are ignored, and an empty build is a withdrawal.
+- A new file's mode comes from the umask, and a replaced file keeps its own. An unchanged file isn't touched.
+- A publication waits for the lock for as long as it takes. It isn't all or nothing: a visitor may see some old files and some new, but each is whole.
+- No owner may change a shared file. All but one of them have to drop it first. While it's shared, it keeps every reference that any of them has declared.
+- A builder's path stays its own even if its file is deleted by hand, and its next publication restores the file.
+- A builder shares a person's file if the contents are identical, but the file stays that person's. To hand it over, delete it and publish again. The same goes for a published file that was edited by hand, and its references count until it's deleted.
+- Files are told apart by their contents. So a file with exactly the bytes that were published at its path, or were being published when a run was interrupted, counts as the builder's, whoever put it there.
+- If a person writes a file during a publication, or has it open for writing, the publication stops when it gets there, with code 3. A write in the last instant before the file goes is kept too, unless the run also dies in that instant, or the disk can't swap two files.
+- A leftover that's in use can be shared by anyone. It can be changed only by the builder who left it, or by the one builder whose files use it.
+- A reference has to lead to a regular file. Links in the site are never followed, replaced or removed.
+- Files that refer to each other in a circle can't each come first. They come after all else that they use, and the new ones come before the replaced ones. So a crash can leave a new or an obsolete file without another of its circle.
+- A builder may turn its own file into a folder, or the reverse, but only once no file that's staying refers to what has to go. That may take two publications.
+- Only folders that the publisher made are removed, once they're empty.
+- A damaged ledger stops every command. If it's deleted, all of the site's files count as added by hand.
