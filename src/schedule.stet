@@ -56,7 +56,10 @@ fn write_waves(state: State, writes: [SitePath], after: Ledger) -> List<Wave> {
     }
   }
 
-  ranks = ranks_of(Set.of(writes), after)
+  // A file that was deleted by hand leads nowhere, and mustn't seem to close a circle.
+  written = Set.of(writes)
+  present = after.files.filter((path, _) => written.has(path) or state.disk.has_file(path))
+  ranks = ranks_of(written, Ledger { files: present })
   writes
     .sorted_by(path => (ranks[path], state.disk.has_file(path)))
     .chunks_by(path => (ranks[path], state.disk.has_file(path)))
@@ -69,7 +72,10 @@ fn removal_waves(state: State, removals: [SitePath]) -> List<Wave> {
     every step in wave { step.action is :remove and removals.has(step.path) }
   }
 
-  ranks = ranks_of(Set.of(removals), state.ledger)
+  // No file that stays refers to these any longer, so only their own references count.
+  removed = Set.of(removals)
+  ranks =
+    ranks_of(removed, Ledger { files: state.ledger.files.filter((path, _) => removed.has(path)) })
   removals
     .sorted_by(path => -ranks[path])
     .chunks_by(path => ranks[path])

@@ -53,3 +53,25 @@ test "a builder's file becomes a folder and back, and only what has to go first 
   expect order_of(state, [("about", "1")])
     == ["remove about/us/index", "remove_folder about/us, remove_folder about", "add about"]
 }
+
+test "a circle that was broken by hand is removed in order" {
+  var state = State {}
+  publish(edit state, "pages", [("a", "1 b"), ("b", "1 c"), ("c", "1 a")])
+  state.disk.entries.swap_remove("b")
+  expect order_of(state, []) == ["remove c", "remove a"]
+}
+
+test "a circle that was broken by hand is written in order" {
+  var state = State {}
+  publish(edit state, "pages", [("a", "1")])
+  publish(edit state, "styles", [("c", "1 d"), ("d", "1 a")])
+  state.disk.entries.swap_remove("d")
+  state.disk.entries.swap_remove("a")
+  expect order_of(state, [("a", "2 b"), ("b", "1 c")]) == ["add b", "add a"]
+}
+
+test "a circle that the publication itself breaks is removed in order" {
+  var state = State {}
+  publish(edit state, "pages", [("a", "1 b"), ("b", "1 c"), ("c", "1 a")])
+  expect order_of(state, [("b", "2")]) == ["replace b", "remove c", "remove a"]
+}
