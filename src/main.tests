@@ -338,14 +338,14 @@ fn expect_safe_order(steps: [Text], before: Files, after: Files) {
 }
 
 fn publish_to_both(edit expected: Model, builder: Str, build: Str) {
-  before = copy expected.files
-  outputs = random_outputs(before)
+  before = expected.as_published()
+  outputs = random_outputs(expected.files)
   write_build(build, outputs.map((path, contents) => (path[..], contents[..])))
   main_host().edit_disk(disk => disk.folders[build] = true)
 
   result = run_command(publish_command(builder, build))
   expect result.exit_code == if expected.publish(builder, outputs) { 0 } else { 1 }
-  expect_safe_order(result.stdout.lines().map(line => "{line}"), before, expected.files)
+  expect_safe_order(result.stdout.lines().map(line => "{line}"), before, expected.as_published())
 }
 
 test "a long history of builders and people agrees with a plain model" (_run: u64) with scenarios {

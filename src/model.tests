@@ -42,6 +42,9 @@ pub fn Model.owners(self, path: Str) -> List<Text> {
 
 pub fn Model.has_folder(self) -> Bool { @folder != :absent }
 
+// The files in the site as they were published, which is where their references come from.
+pub fn Model.as_published(self) -> Files { @published.filter((path, _) => @files.has(path)) }
+
 fn Model.users(self, path: Str) -> List<Text> {
   @files.keys().filter(user => refs_in(@published.get(user) else "").has(path))
 }
@@ -100,7 +103,7 @@ pub fn Model.publish(edit self, builder: Str, outputs: Files) -> Bool {
   next.published = present.filter((path, _) => needed.has(path))
 
   // A file that's in an output's way goes first, and so does everything that leads to it.
-  on_disk = @published.filter((path, _) => @files.has(path))
+  on_disk = @as_published()
   for path, _ in @files {
     if not next.files.has(path) { continue }
     if closure(on_disk, [path])
