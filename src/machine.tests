@@ -1,0 +1,37 @@
+// Runs commands on the simulated machine, and looks at its site.
+import json
+import server/scenarios { main_host, run_command, write_file }
+import ./model { refs_in }
+
+// Runs a command that has to succeed, and returns the lines that it printed.
+pub fn lines_of(command: Str) -> List<Text> {
+  result = run_command(command)
+  expect (result.exit_code, result.stderr) == (0, "")
+  result.stdout.lines().map(line => "{line}")
+}
+
+pub fn all_files() -> Map<Text, List<u8>> { main_host().edit_disk(disk => copy disk.files) }
+
+// Writes a build and its references. The words after a file's first are the paths that it refers
+// to.
+pub fn write_build(name: Str, files: [(Str, Str)]) {
+  for (path, contents) in files { write_file("{name}/{path}", contents) }
+  refs = Map.of(files, ((path, contents)) => ("{path}", refs_in(contents)))
+  write_file("{name}.refs", json.encode(refs))
+}
+
+pub fn publish_command(builder: Str, build: Str) -> Text {
+  "publish site {builder} {build} --refs {build}.refs"
+}
+
+// What a visitor can fetch.
+pub fn site_files() -> Map<Text, Text> {
+  var files = Map<Text, Text>()
+  for name, contents in all_files() {
+    if name.strip_prefix("site/") is some(path) and not path.starts_with(".sitepub/") {
+      files[path] = contents.utf8_lossy()
+    }
+  }
+
+  files
+}
