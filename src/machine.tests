@@ -1,7 +1,8 @@
 // Runs commands on the simulated machine, and looks at its site.
+import io
 import json
-import server/scenarios { main_host, run_command, write_file }
-import ./model { refs_in }
+import server/scenarios { main_host, read_file, run_command, write_file }
+import ./model { Files, Tree, refs_in }
 
 // Runs a command that has to succeed, and returns the lines that it printed.
 pub fn lines_of(command: Str) -> List<Text> {
@@ -24,14 +25,23 @@ pub fn publish_command(builder: Str, build: Str) -> Text {
   "publish site {builder} {build} --refs {build}.refs"
 }
 
-// What a visitor can fetch.
-pub fn site_files() -> Map<Text, Text> {
-  var files = Map<Text, Text>()
-  for name, contents in all_files() {
-    if name.strip_prefix("site/") is some(path) and not path.starts_with(".sitepub/") {
-      files[path] = contents.utf8_lossy()
+// All that's in the site, but for the publisher's own folder.
+pub fn site_tree() -> Tree {
+  var tree = Tree {}
+  entries = main_host().run_function(() => {
+    io.Folder.open_to_read("site").walk(enter: name => name != ".sitepub")
+  })
+
+  for entry in entries {
+    match entry.stat.kind {
+      :file => tree.files[entry.name] = read_file("site/{entry.name}") else panic("it was listed")
+      :folder => if entry.name != ".sitepub" { tree.folders.add(entry.name) }
+      else => tree.links.add(entry.name)
     }
   }
 
-  files
+  tree
 }
+
+// What a visitor can fetch.
+pub fn site_files() -> Files { site_tree().files }

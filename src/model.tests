@@ -1,19 +1,18 @@
 // A slow, plain model of a site, written from the rules and sharing no code with the program.
-// Its paths are few, so that builders often meet, and only "d" can be a folder.
-
-pub const by_hand = "hand"
 
 // A file's contents are words, and those after the first are the paths that it refers to.
 pub type Files = Map<Text, Text>
 
-type Folder = absent | made_by_publisher | made_by_hand
+// All that's in a site's folder.
+pub data Tree { files: Files = Map(), folders: Set<Text> = Set(), links: Set<Text> = Set() }
 
 pub type Model {
-  pub readonly files: Files = Map(),
-  outputs: Map<Text, Files> = Map(),  // each builder's latest
-  published: Files = Map(),           // outlives an edit by hand, and so do its references
+  pub readonly tree: Tree = Tree {},
+  pub readonly outputs: Map<Text, Files> = Map(),  // each builder's latest
+  published: Files = Map(),                        // outlives an edit by hand, with its references
+  persons_first: Set<Text> = Set(),                // files that a builder has only ever shared
   last_owners: Map<Text, Text> = Map(),
-  folder: Folder = :absent,
+  publishers_folders: Set<Text> = Set(),
 }
 
 pub fn Model.new() -> Model { Model {} }
@@ -34,33 +33,68 @@ pub fn closure(files: Files, starts: [Text]) -> Set<Text> {
   reached
 }
 
-fn clash(a: Str, b: Str) -> Bool { a.starts_with("{b}/") or b.starts_with("{a}/") }
+fn is_below(path: Str, folder: Str) -> Bool { path.starts_with("{folder}/") }
+
+pub fn clash(a: Str, b: Str) -> Bool { is_below(a, b) or is_below(b, a) }
+
+fn folders_for(path: Str) -> List<Text> {
+  (folder, some(_)) = path.cut_last('/') else return []
+  folders_for(folder) + ["{folder}"]
+}
+
+pub fn Tree.paths(self) -> List<Text> { @files.keys() + @folders.keys() + @links.keys() }
 
 pub fn Model.owners(self, path: Str) -> List<Text> {
   @outputs.keys().filter(builder => @outputs[builder].has(path)).sorted()
 }
 
-pub fn Model.has_folder(self) -> Bool { @folder != :absent }
-
 // The files in the site as they were published, which is where their references come from.
-pub fn Model.as_published(self) -> Files { @published.filter((path, _) => @files.has(path)) }
+pub fn Model.as_published(self) -> Files { @published.filter((path, _) => @tree.files.has(path)) }
 
 fn Model.users(self, path: Str) -> List<Text> {
-  @files.keys().filter(user => refs_in(@published.get(user) else "").has(path))
+  @tree.files.keys().filter(user => refs_in(@published.get(user) else "").has(path))
 }
 
-// Returns false if a file or a folder is in the way.
-pub fn Model.write_by_hand(edit self, path: Str) -> Bool {
-  if @files.any((other, _) => clash(path, other)) or (path == "d" and @has_folder()) {
+fn Model.is_persons(self, path: Str) -> Bool {
+  @tree.files.has(path)
+    and (@persons_first.has(path) or @tree.files.get(path) != @published.get(path))
+}
+
+// Makes the folders for something new at this path. Returns false if anything is in the way.
+fn Model.make_room(edit self, path: Str) -> Bool {
+  if @tree.paths().has(path) { return false }
+  if folders_for(path).any(above => @tree.files.has(above) or @tree.links.has(above)) {
     return false
   }
 
-  if path.starts_with("d/") and not @has_folder() { @folder = :made_by_hand }
-  @files[path] = by_hand
+  @tree.folders.extend(folders_for(path))
   true
 }
 
-pub fn Model.delete_by_hand(edit self, path: Str) -> Bool { @files.swap_remove(path) is not none }
+// Each of these four returns false, and changes nothing, if the disk wouldn't allow it.
+pub fn Model.write_by_hand(edit self, path: Str, contents: Str) -> Bool {
+  if not @tree.files.has(path) and not @make_room(path) { return false }
+  @tree.files[path] = contents
+  true
+}
+
+pub fn Model.make_folder_by_hand(edit self, path: Str) -> Bool {
+  @make_room(path) and @tree.folders.add(path)
+}
+
+pub fn Model.link_by_hand(edit self, path: Str) -> Bool {
+  @make_room(path) and @tree.links.add(path)
+}
+
+pub fn Model.delete_by_hand(edit self, path: Str) -> Bool {
+  if not @tree.paths().has(path) { return false }
+  @tree.files.retain((other, _) => other != path and not is_below(other, path))
+  @tree.folders.retain(other => other != path and not is_below(other, path))
+  @tree.links.retain(other => other != path and not is_below(other, path))
+  true
+}
+
+fn Model.persons_folders(self) -> Set<Text> { @tree.folders.difference(@publishers_folders) }
 
 fn Model.collides(self, builder: Str, path: Str, contents: Str) -> Bool {
   for rival, outputs in @outputs {
@@ -72,10 +106,11 @@ fn Model.collides(self, builder: Str, path: Str, contents: Str) -> Bool {
     }
   }
 
-  if path == "d" and @folder == :made_by_hand { return true }
-  there = @files.get(path) else return false
+  if @tree.links.any(link => link == path or clash(link, path)) { return true }
+  if @persons_folders().any(folder => folder == path or is_below(folder, path)) { return true }
+  there = @tree.files.get(path) else return false
   if there == contents { return false }
-  if there == by_hand { return true }
+  if @is_persons(path) { return true }
   @owners(path).is_empty()
     and @last_owners[path] != builder
     and @users(path).any(user => @owners(user) != [builder])
@@ -86,37 +121,39 @@ pub fn Model.publish(edit self, builder: Str, outputs: Files) -> Bool {
   var next = copy self
   next.outputs[builder] = outputs
   for path in @outputs.get(builder)?.keys() else [] { next.last_owners[path] = builder }
+  next.persons_first.retain(path => not outputs.has(path))
   for path, contents in outputs {
     if @collides(builder, path, contents) { return false }
-    if refs_in(contents).any(ref => not outputs.has(ref) and not @files.has(ref)) { return false }
-    next.files[path] = contents
+    if refs_in(contents).any(ref => not outputs.has(ref) and not @tree.files.has(ref)) {
+      return false
+    }
+
+    if @is_persons(path) { next.persons_first.add(path) }
+    next.tree.files[path] = contents
     next.published[path] = contents
   }
 
-  held = next.published.keys().filter(path => {
-    not next.owners(path).is_empty() or next.files.get(path) == by_hand
-  })
+  held = next.published.keys()
+    .filter(path => { not next.owners(path).is_empty() or next.is_persons(path) })
 
-  present = next.published.filter((path, _) => held.has(path) or next.files.has(path))
+  present = next.published.filter((path, _) => held.has(path) or next.tree.files.has(path))
   needed = closure(present, held)
-  next.files.retain((path, contents) => contents == by_hand or needed.has(path))
+  next.tree.files.retain((path, _) => @is_persons(path) or needed.has(path))
   next.published = present.filter((path, _) => needed.has(path))
 
   // A file that's in an output's way goes first, and so does everything that leads to it.
   on_disk = @as_published()
-  for path, _ in @files {
-    if not next.files.has(path) { continue }
+  for path, _ in @tree.files {
+    if not next.tree.files.has(path) { continue }
     if closure(on_disk, [path])
-        .any(used => @files.has(used) and outputs.any((output, _) => clash(output, used))) {
+        .any(used => @tree.files.has(used) and outputs.any((output, _) => clash(output, used))) {
       return false
     }
   }
 
-  is_occupied = next.files.any((path, _) => path.starts_with("d/"))
-  if @folder != :made_by_hand {
-    next.folder = if is_occupied { :made_by_publisher } else { :absent }
-  }
-
+  next.tree.folders = @persons_folders()
+  next.tree.folders.extend(next.tree.paths().flat_map(path => folders_for(path)))
+  next.publishers_folders = next.tree.folders.difference(@persons_folders())
   self = next
   true
 }
