@@ -20,7 +20,8 @@
 - A new file's mode comes from the umask, and a replaced file keeps its own. An unchanged file isn't touched.
 - A publication waits for the lock for as long as it takes. It isn't all or nothing: a visitor may see some old files and some new, but each is whole.
 - No owner may change a shared file. All but one of them have to drop it first. While it's shared, it keeps every reference that any of them has declared.
-- A builder's path stays its own even if its file is deleted by hand, and its next publication restores the file.
+- A builder's path stays its own even if its file is deleted by hand, and its next publication restores the file. Until then the file keeps its assets, and `owners` lists it as a user that's missing.
+- A leftover whose last user is deleted by hand, or goes in a publication that's then interrupted, stays until anyone next publishes. `owners` lists no user for it.
 - A builder shares a person's file if the contents are identical, but the file stays that person's. To hand it over, delete it and publish again. The same goes for a published file that was edited by hand, and its references count until it's deleted.
 - Files are told apart by their contents. So a file with exactly the bytes that were published at its path, or were being published when a run was interrupted, counts as the builder's, whoever put it there.
 - If a person writes a file during a publication, or has it open for writing, the publication stops when it gets there, with code 3. A write in the last instant before the file goes is kept too, unless the run also dies in that instant, or the disk can't swap two files.

@@ -4,7 +4,9 @@ import io
 import sim
 import system
 import server/scenarios { main_host, read_file, run_command, write_file }
-import ./machine { all_files, lines_of, publish_command, site_tree, write_build }
+import ./machine {
+  all_files, cut_power, lines_of, publish_command, run_and_kill, site_tree, write_build,
+}
 import ./model { Files, Model, clash, closure, refs_in }
 
 // The paths are few, so that builders often meet. "dd" begins like the folder "d", but isn't in it.
@@ -70,19 +72,47 @@ fn changes(before: Files, after: Files) -> List<Text> {
   steps.sorted()
 }
 
-// Writes a random build, and returns its outputs and the command that publishes them.
-fn random_publication(site: Model, builder: Str, build: Str) -> (Files, Text) {
-  outputs = random_outputs(site.tree.files, site.outputs.get(builder) else Files())
-  if outputs.is_empty() and one_in(2) { return (outputs, "withdraw site {builder}") }
-  write_build(build, outputs.map((path, contents) => (path[..], contents[..])))
-  main_host().edit_disk(disk => disk.folders[build] = true)
-  (outputs, publish_command(builder, build))
+// A leftover that a publication has kept is shown with something that uses it.
+fn expect_reasons_for_leftovers() {
+  lines = lines_of("owners site")
+  for at, line in lines {
+    if line.contains(": left by ") and not line.ends_with(", but edited by hand") {
+      expect (lines.get(at + 1) else "").starts_with("  used by ")
+    }
+  }
 }
 
-fn publish_to_both(edit expected: Model, builder: Str, build: Str) {
-  before = copy expected
-  (outputs, command) = random_publication(expected, builder, build)
+fn expect_same_trace(expected: Model) {
+  asked = List.filled_by(Sim.below(3), _ => sim.one_of(paths))
+  result = run_command("owners site {asked.join(" ")}")
+  expect result.stdout.lines().map(line => "{line}") == expected.trace(asked)
+  expect result.stderr.contains("didn't finish") == expected.is_unfinished()
+  expect result.exit_code == if asked.all(path => expected.knows(path)) { 0 } else { 1 }
+}
 
+data Publication { builder: Text, outputs: Files, command: Text }
+
+// Writes a random build. It's synced, but the site isn't.
+fn random_publication(site: Model, build: Str) -> Publication {
+  builder = sim.one_of(builders)
+  outputs = random_outputs(site.tree.files, site.outputs.get(builder) else Files())
+  if outputs.is_empty() and one_in(2) {
+    return Publication { builder, outputs, command: "withdraw site {builder}" }
+  }
+
+  write_build("builds/{build}", outputs.map((path, contents) => (path[..], contents[..])))
+  main_host().run_function(() => {
+    io.make_folders("builds/{build}")
+    io.sync_tree("builds/{build}")
+    io.sync_all(["builds/{build}.refs", "builds", "."])
+  })
+
+  Publication { builder, outputs, command: publish_command(builder, "builds/{build}") }
+}
+
+fn publish_to_both(edit expected: Model, publication: Publication) {
+  Publication { builder, outputs, command } = publication
+  before = copy expected
   files = all_files()
   preview = run_command("{command} --dry-run")
   expect all_files() == files and site_tree() == before.tree
@@ -95,6 +125,105 @@ fn publish_to_both(edit expected: Model, builder: Str, build: Str) {
   steps = result.stdout.lines().map(line => "{line}")
   expect steps.sorted() == changes(before.tree.files, expected.tree.files)
   expect_safe_order(steps, before.as_published(), expected.as_published())
+  if result.exit_code == 0 { expect_reasons_for_leftovers() }
+}
+
+fn saved_ledger() -> Text { read_file("site/.sitepub/ledger.json") else "" }
+
+// Kills a publication at about any point after it has read the site.
+fn kill_partway(command: Str) {
+  operations_before = sim.file_operations()
+  steps = run_command("{command} --dry-run").stdout.lines().size
+  reading = sim.file_operations() - operations_before
+  run_and_kill(command, at: reading + Sim.below(100 + 40 * steps))
+}
+
+// The site since it was last synced, as it began and as each publication meant to leave it. A power
+// cut may bring back any ledger of that time, so each is kept with the model of what it knows.
+data Unsynced {
+  start: Model,
+  goals: List<Model> = [],
+  ledgers: Map<Text, Model>,
+  unseen: Model? = none,  // for the interim ledger of a run that went on to save its final one
+}
+
+// Each file is whole, is of a version that it has had or was to have, and has what it refers to.
+fn expect_working_site(now: Model, unsynced: Unsynced) {
+  versions = [unsynced.start] + unsynced.goals
+  for path in paths {
+    expect versions.any(version => version.tree.files.get(path) == now.tree.files.get(path))
+  }
+
+  // Nothing of a person's has gone, and nothing of a builder's is taken for a person's.
+  expect now.persons_paths() == unsynced.start.persons_paths()
+  expect now.tree.links == unsynced.start.tree.links
+
+  at_start = unsynced.start.tree.files
+  for path, contents in now.as_published() {
+    for ref in refs_in(contents) {
+      was_broken = at_start.get(path) == now.tree.files[path] and not at_start.has(ref)
+      is_circle = versions.any(version => closure(version.as_published(), [ref]).has(path))
+      expect now.tree.files.has(ref) or was_broken or is_circle
+    }
+  }
+}
+
+// The model can't tell how far a publication got. So it's shown the files, and whether the ledger
+// was saved, and has to work out the rest.
+fn crash_in_both(edit expected: Model, edit unsynced: Unsynced, publication: Publication) {
+  var goal = copy expected
+  is_accepted = goal.publish(publication.builder, publication.outputs)
+  if is_accepted { unsynced.goals.push(goal) }
+  kill_partway(publication.command)
+
+  ledger = saved_ledger()
+  is_new = not unsynced.ledgers.has(ledger)
+  is_finished = run_command("owners site").stderr.is_empty()
+  expect is_accepted or not is_new
+  if is_finished and site_tree() != expected.tree {
+    unsynced.unseen = expected.begun(publication.builder, goal)
+  }
+
+  if is_new {
+    unsynced.ledgers[ledger] = if is_finished {
+      goal
+    } else {
+      expected.begun(publication.builder, goal)
+    }
+  }
+
+  if one_in(2) { cut_power() }
+  if is_new and is_finished and saved_ledger() == ledger { expect site_tree() == goal.tree }
+
+  known = unsynced.ledgers.get_or_insert_by(saved_ledger(), () => {
+    unsynced.unseen else panic("nobody saved this ledger")
+  })
+
+  expected = known.with_tree(site_tree())
+  expect_working_site(expected, unsynced)
+  expect_same_trace(expected)
+}
+
+// Interrupts a publication, and then perhaps the runs that come next, with nothing synced between
+// them. Those are its own, or other builders'.
+fn crash_repeatedly(edit expected: Model, build: Str) {
+  main_host().run_function(() => io.sync_tree("site"))
+  var unsynced = Unsynced { start: expected, ledgers: Map.of_pairs([(saved_ledger(), expected)]) }
+  first = random_publication(expected, build)
+  crash_in_both(edit expected, edit unsynced, first)
+  goal = unsynced.goals.first() else return
+
+  is_retried = one_in(2)
+  for crash in 0..Sim.below(3) {
+    next = if is_retried { first } else { random_publication(expected, "{build}.{crash}") }
+    crash_in_both(edit expected, edit unsynced, next)
+  }
+
+  if is_retried {
+    publish_to_both(edit expected, first)
+    cut_power()
+    expect site_tree() == goal.tree and not expected.is_unfinished()
+  }
 }
 
 // What a person writes may happen to be what a builder has published there, or will.
@@ -123,25 +252,23 @@ fn change_by_hand(edit expected: Model) {
   }
 }
 
-pub fn play() {
+pub fn play(has_crashes: Bool) {
   write_file("elsewhere/x", "0")  // Links lead here.
+  main_host().run_function(() => io.sync_tree("."))
   var expected = Model.new()
   for turn in 0..40 {
     if one_in(3) {
       change_by_hand(edit expected)
+    } else if has_crashes and one_in(2) {
+      crash_repeatedly(edit expected, "{turn}")
     } else {
-      publish_to_both(edit expected, sim.one_of(builders), "build{turn}")
+      publish_to_both(edit expected, random_publication(expected, "{turn}"))
     }
 
     expect site_tree() == expected.tree
+    expect_same_trace(expected)
   }
 
   expect read_file("elsewhere/x") == "0"
   expect main_host().run_function(() => io.list_names("elsewhere")) == ["x"]
-
-  lines = lines_of("owners site")
-  for path in paths {
-    owned = lines.first_where(line => line.starts_with("{path}: owned by ")) else ""
-    expect builders.filter(name => owned.contains(name)) == expected.owners(path)
-  }
 }

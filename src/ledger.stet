@@ -35,6 +35,16 @@ pub fn Ledger.refs_of(self, path: SitePath) -> List<SitePath> {
   if @files.get(path) is some(record) { record.refs } else { [] }
 }
 
+// Returns, for each path that any of these files refers to, those of them that do.
+pub fn Ledger.users_among(self, files: [SitePath]) -> Map<SitePath, List<SitePath>> {
+  var users = Map<SitePath, List<SitePath>>()
+  for path in files {
+    for ref in @refs_of(path) { users.get_or_insert(ref, []).push(path) }
+  }
+
+  users
+}
+
 pub fn Ledger.encode(self) -> Text { json.pretty(json.encode(self)) + "\n" }
 
 pub fn decode(saved: [u8]) -> Ledger { json.decode_saved<Ledger>(saved) }

@@ -1,6 +1,7 @@
 // Runs commands on the simulated machine, and looks at its site.
 import io
 import json
+import sim
 import server/scenarios { main_host, read_file, run_command, write_file }
 import ./model { Files, Tree, refs_in }
 
@@ -45,3 +46,16 @@ pub fn site_tree() -> Tree {
 
 // What a visitor can fetch.
 pub fn site_files() -> Files { site_tree().files }
+
+// Kills a command just before this one of its file operations, unless it has ended by then.
+pub fn run_and_kill(command: Str, at: Int) -> ignorable Bool {
+  (_, kill) =
+    sim.pause_at_file_operation(at, 1m, () => run_command(command), task => sim.kill(task))
+  kill is not none
+}
+
+// Loses some or all of what wasn't synced.
+pub fn cut_power() {
+  seed = Sim.below(20)
+  main_host().edit_disk(disk => disk.restart(seed))
+}

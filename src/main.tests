@@ -240,6 +240,15 @@ test "any path can be traced to its owners" with scenarios {
   })
 }
 
+test "a leftover is traced to a page that's waiting to be restored" with scenarios {
+  with_busy_site(() => {
+    remove_file("site/index")
+    expect lines_of(publish_command("styles", "s2")).is_empty()
+    expect lines_of("owners site css/v1")
+      == ["css/v1: left by styles", "  used by index, owned by pages, but missing"]
+  })
+}
+
 table Concurrent | command: Str {
   new_pages      | "publish site pages p2 --refs p2.refs"
   rival_pages    | "publish site blog p1 --refs p1.refs"
@@ -266,5 +275,11 @@ test "a disk that can't swap files is published to all the same" with scenarios 
 
 test "a long history of builders and people agrees with a plain model" (_run: u64) with scenarios {
   set_time_limit(120s)
-  with_site([], () => history.play())
+  with_site([], () => history.play(has_crashes: false))
+}
+
+test "so does a history with kills and power cuts, even during recovery" (_run: u64)
+    with scenarios {
+  set_time_limit(120s)
+  with_site([], () => history.play(has_crashes: true))
 }

@@ -6,6 +6,9 @@ pub type Files = Map<Text, Text>
 // All that's in a site's folder.
 pub data Tree { files: Files = Map(), folders: Set<Text> = Set(), links: Set<Text> = Set() }
 
+// What a publication that was interrupted had set out to do.
+data Intent { builder: Text, outputs: Files, persons_first: Set<Text> }
+
 pub type Model {
   pub readonly tree: Tree = Tree {},
   pub readonly outputs: Map<Text, Files> = Map(),  // each builder's latest
@@ -13,6 +16,8 @@ pub type Model {
   persons_first: Set<Text> = Set(),                // files that a builder has only ever shared
   last_owners: Map<Text, Text> = Map(),
   publishers_folders: Set<Text> = Set(),
+  unfinished: Intent? = none,
+  extra_refs: Map<Text, List<Text>> = Map(),  // of a file that may be either of two versions
 }
 
 pub fn Model.new() -> Model { Model {} }
@@ -48,11 +53,64 @@ pub fn Model.owners(self, path: Str) -> List<Text> {
   @outputs.keys().filter(builder => @outputs[builder].has(path)).sorted()
 }
 
+// Each file that was published, in the words that give the references that count for it.
+fn Model.declared(self) -> Files {
+  Map.of(@published.keys(), path => {
+    (path, ([@published[path]] + (@extra_refs.get(path) else [])).join(" "))
+  })
+}
+
 // The files in the site as they were published, which is where their references come from.
-pub fn Model.as_published(self) -> Files { @published.filter((path, _) => @tree.files.has(path)) }
+pub fn Model.as_published(self) -> Files {
+  @settled().declared().filter((path, _) => @tree.files.has(path))
+}
+
+// What's known of the site, given what's now at the paths of an interrupted publication.
+fn Model.settled(self) -> Model {
+  var next = Model { ..self, unfinished: none }
+  intent = @unfinished else return next
+  for path, contents in intent.outputs {
+    there = @tree.files.get(path) else continue
+    if there == contents {
+      if @owners(path).all(owner => owner == intent.builder) { next.extra_refs.swap_remove(path) }
+      next.outputs.get_or_insert(intent.builder, Files())[path] = contents
+      next.published[path] = contents
+      next.persons_first.swap_remove(path)
+      if intent.persons_first.has(path) { next.persons_first.add(path) }
+    } else if not @published.has(path) {
+      next.published[path] = contents
+      next.persons_first.add(path)
+    } else if there != @published[path] {
+      next.extra_refs.get_or_insert(path, []).extend(refs_in(contents))
+    }
+  }
+
+  next
+}
+
+// Returns the site as a publication leaves it that has begun, and would have ended as `finished`.
+// How far it got is up to the caller, who says so by `with_tree`.
+pub fn Model.begun(self, builder: Str, finished: Model) -> Model {
+  outputs = finished.outputs[builder]
+  Model {
+    ..@settled(),
+    publishers_folders: @publishers_folders.union(finished.publishers_folders),
+    unfinished: Intent { builder, outputs, persons_first: finished.persons_first },
+  }
+}
+
+pub fn Model.with_tree(self, tree: Tree) -> Model { Model { ..self, tree } }
+
+pub fn Model.is_unfinished(self) -> Bool { @unfinished is not none }
+
+// The files and folders that no builder may remove.
+pub fn Model.persons_paths(self) -> Set<Text> {
+  settled = @settled()
+  @persons_folders().union(Set.of(@tree.files.keys().filter(path => settled.is_persons(path))))
+}
 
 fn Model.users(self, path: Str) -> List<Text> {
-  @tree.files.keys().filter(user => refs_in(@published.get(user) else "").has(path))
+  @tree.files.keys().filter(user => refs_in(@declared().get(user) else "").has(path))
 }
 
 fn Model.is_persons(self, path: Str) -> Bool {
@@ -118,6 +176,13 @@ fn Model.collides(self, builder: Str, path: Str, contents: Str) -> Bool {
 
 // Returns false, and changes nothing, if the publication has to be refused.
 pub fn Model.publish(edit self, builder: Str, outputs: Files) -> Bool {
+  var next = @settled()
+  if not next.publish_settled(builder, outputs) { return false }
+  self = next
+  true
+}
+
+fn Model.publish_settled(edit self, builder: Str, outputs: Files) -> Bool {
   var next = copy self
   next.outputs[builder] = outputs
   for path in @outputs.get(builder)?.keys() else [] { next.last_owners[path] = builder }
@@ -129,6 +194,7 @@ pub fn Model.publish(edit self, builder: Str, outputs: Files) -> Bool {
     }
 
     if @is_persons(path) { next.persons_first.add(path) }
+    if @owners(path).all(owner => owner == builder) { next.extra_refs.swap_remove(path) }
     next.tree.files[path] = contents
     next.published[path] = contents
   }
@@ -136,10 +202,11 @@ pub fn Model.publish(edit self, builder: Str, outputs: Files) -> Bool {
   held = next.published.keys()
     .filter(path => { not next.owners(path).is_empty() or next.is_persons(path) })
 
-  present = next.published.filter((path, _) => held.has(path) or next.tree.files.has(path))
+  present = next.declared().filter((path, _) => held.has(path) or next.tree.files.has(path))
   needed = closure(present, held)
   next.tree.files.retain((path, _) => @is_persons(path) or needed.has(path))
-  next.published = present.filter((path, _) => needed.has(path))
+  next.published.retain((path, _) => present.has(path) and needed.has(path))
+  next.extra_refs.retain((path, _) => present.has(path) and needed.has(path))
 
   // A file that's in an output's way goes first, and so does everything that leads to it.
   on_disk = @as_published()
@@ -157,3 +224,47 @@ pub fn Model.publish(edit self, builder: Str, outputs: Files) -> Bool {
   self = next
   true
 }
+
+fn Model.holders(self, path: Str) -> Text {
+  if not @owners(path).is_empty() { return "owned by {@owners(path).join(", ")}" }
+  if @published.has(path) and not @persons_first.has(path) { return "left by {@last_owners[path]}" }
+  "added by hand"
+}
+
+fn Model.remark(self, path: Str) -> Text {
+  published = @published.get(path) else return ""
+  if not @tree.paths().has(path) { return ", but missing" }
+  there = @tree.files.get(path) else return ", but replaced by hand"
+  if there != published { return ", but edited by hand" }
+  if @persons_first.has(path) and not @owners(path).is_empty() { ", and added by hand" } else { "" }
+}
+
+// What `owners` prints, for these paths or for the whole site.
+pub fn Model.trace(self, asked: [Text]) -> List<Text> {
+  if @is_unfinished() { return @settled().trace(asked) }
+  declared = @declared()
+  shown = if asked.is_empty() {
+    @published.keys()
+  } else {
+    Set.of(@published.keys() + @tree.files.keys() + @tree.links.keys())
+      .keys()
+      .filter(path => asked.any(top => path == top or is_below(path, top)))
+  }
+
+  var lines = List<Text>()
+  for path in shown.sorted() {
+    lines.push("{path}: {@holders(path)}{@remark(path)}")
+    for user in @published.keys().sorted() {
+      if not refs_in(declared[user]).has(path) { continue }
+      if @tree.files.has(user) {
+        lines.push("  used by {user}, {@holders(user)}")
+      } else if not @owners(user).is_empty() {
+        lines.push("  used by {user}, {@holders(user)}{@remark(user)}")
+      }
+    }
+  }
+
+  lines
+}
+
+pub fn Model.knows(self, path: Str) -> Bool { @tree.paths().has(path) or @published.has(path) }

@@ -19,13 +19,7 @@ pub fn State.other_owners(self, path: SitePath, builder: Builder) -> List<Builde
 
 // Returns, for each path that's referred to, the files in the site that refer to it.
 pub fn State.users(self) -> Map<SitePath, List<SitePath>> {
-  var users = Map<SitePath, List<SitePath>>()
-  for path, record in @ledger.files {
-    if not @disk.has_file(path) { continue }
-    for ref in record.refs { users.get_or_insert(ref, []).push(path) }
-  }
-
-  users
+  @ledger.users_among(@ledger.files.keys().filter(path => @disk.has_file(path)))
 }
 
 // Works out how far an interrupted publication got. Nothing has to be undone or finished for it,

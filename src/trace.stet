@@ -22,6 +22,11 @@ fn status(state: State, path: SitePath) -> Text {
   holders(record) + remark
 }
 
+// A user's contents may not have been read, so this only tells whether it's there.
+fn user_status(state: State, user: SitePath) -> Text {
+  if state.disk.has_file(user) { holders(state.ledger.files[user]) } else { status(state, user) }
+}
+
 // Describes the files that are at or below the asked paths, or else all that were published. The
 // survey must have read those that the ledger knows.
 pub fn report(state: State, asked: Set<SitePath>) -> List<Text> {
@@ -31,12 +36,16 @@ pub fn report(state: State, asked: Set<SitePath>) -> List<Text> {
     shown.retain(path => is_among(path, asked))
   }
 
-  users = state.users()
+  // A builder's file keeps its assets even while it's gone, since that builder will restore it.
+  users = state.ledger.users_among(state.ledger.files.keys().filter(path => {
+    state.disk.has_file(path) or not state.ledger.files[path].owners.is_empty()
+  }))
+
   var lines = List<Text>()
   for path in shown.keys().sorted() {
     lines.push("{path}: {status(state, path)}")
     for user in (users.get(path) else []).sorted() {
-      lines.push("  used by {user}, {holders(state.ledger.files[user])}")
+      lines.push("  used by {user}, {user_status(state, user)}")
     }
   }
 
