@@ -2,7 +2,7 @@
 import io
 import json
 import sim
-import server/scenarios { main_host, read_file, run_command, write_file }
+import server/scenarios { main_host, read_file, run_command, start_command, write_file }
 import ./model { Files, Tree, refs_in }
 
 // Runs a command that has to succeed, and returns the lines that it printed.
@@ -58,4 +58,17 @@ pub fn run_and_kill(command: Str, at: Int) -> ignorable Bool {
 pub fn cut_power() {
   seed = Sim.below(20)
   main_host().edit_disk(disk => disk.restart(seed))
+}
+
+// Kills a command as soon as it has changed this file in the site, so before that's been synced.
+pub fn kill_when_changed(command: Str, path: Str) {
+  before = read_file("site/{path}")
+  process = start_command(command)
+  while read_file("site/{path}") == before {
+    expect process.exit_code() is none
+    sim.sleep(10us)
+  }
+
+  process.signal(:kill)
+  expect process.wait_for_exit(1s) != 0
 }

@@ -1,11 +1,14 @@
 // These tests run the real main on a simulated machine.
+import file_details
 import sim
 import server/scenarios {
   CommandResult, check_concurrent, power_loss, main_host, read_file, remove_file, run_command,
   write_file,
 }
 import ./history
-import ./machine { all_files, lines_of, publish_command, site_files, write_build }
+import ./machine {
+  all_files, kill_when_changed, lines_of, publish_command, site_files, site_tree, write_build,
+}
 import ./model { refs_in }
 
 // Starts a machine with an empty site, and these other files.
@@ -144,21 +147,78 @@ fn with_busy_site(scene: fn()) {
   })
 }
 
+// Takes the result of the page builder's publication, which may have been cut short.
+fn expect_to_finish(result: CommandResult) {
+  expect_no_broken_refs()
+  if result.exit_code != 0 { _ = lines_of(publish_command("pages", "p2")) }
+
+  power_loss()
+  expect site_files() == Map.of_pairs([
+    ("robots", "mine"),
+    ("css/v2", "2"),
+    ("index", "2 css/v2 lib/v2"),
+    ("lib/v2", "2"),
+    ("about/index", "2 lib/v2"),
+  ])
+}
+
+// Every file and folder still has its owner, so it goes once both builders have withdrawn.
+fn expect_to_clear() {
+  _ = lines_of("withdraw site styles")
+  power_loss()
+  expect_no_broken_refs()
+
+  _ = lines_of("withdraw site pages")
+  expect main_host().run_function(() => io.list_names("site")) == [".sitepub", "robots"]
+}
+
 test "whatever fails, the site works, and running the command again finishes it" with scenarios {
   set_time_limit(120s)
   with_busy_site(() => {
+    before = site_tree()
     result = simulate(() => run_command(publish_command("pages", "p2")))
-    expect_no_broken_refs()
-    if result.exit_code != 0 { _ = lines_of(publish_command("pages", "p2")) }
+    if result.exit_code == 2 { expect site_tree() == before }
+    expect_to_finish(result)
+  })
+}
 
-    power_loss()
-    expect site_files() == Map.of_pairs([
-      ("robots", "mine"),
-      ("css/v2", "2"),
-      ("index", "2 css/v2 lib/v2"),
-      ("lib/v2", "2"),
-      ("about/index", "2 lib/v2"),
-    ])
+test "so it does if that second run fails too" with scenarios {
+  set_time_limit(120s)
+  with_busy_site(() => {
+    kill_when_changed(publish_command("pages", "p2"), each("about/index", "index", "css/v1"))
+    expect_to_finish(simulate(() => run_command(publish_command("pages", "p2"))))
+  })
+}
+
+test "a builder who takes over from a killed one can fail too, and harm nobody" with scenarios {
+  set_time_limit(120s)
+  with_busy_site(() => {
+    kill_when_changed(publish_command("pages", "p2"), each("about/index", "index"))
+    _ = simulate(() => run_command("withdraw site styles"))
+    expect_no_broken_refs()
+    expect_to_clear()
+  })
+}
+
+test "whatever fails in a site's first publication, no file loses its owner" with scenarios {
+  set_time_limit(120s)
+  with_site([("site/css/mine", "mine")], () => {
+    write_build("s", [("css/v1", "1 css/font"), ("css/font", "1")])
+    main_host().run_function(() => io.sync_tree("."))
+    _ = simulate(() => run_command(publish_command("styles", "s")))
+    expect_no_broken_refs()
+
+    _ = lines_of("withdraw site styles")
+    expect site_files().keys() == ["css/mine"]
+  })
+}
+
+test "a folder that the publisher can't read doesn't stop it from recovering" with scenarios {
+  with_busy_site(() => {
+    main_host()
+      .run_function(() => file_details.make_folder("site/lost+found", mode: 0, durable: false))
+    kill_when_changed(publish_command("pages", "p2"), "index")
+    _ = lines_of(publish_command("pages", "p2"))
   })
 }
 
@@ -166,12 +226,7 @@ test "whatever fails, others can carry on, and no file or folder loses its owner
   set_time_limit(120s)
   with_busy_site(() => {
     _ = simulate(() => run_command(publish_command("pages", "p2")))
-    _ = lines_of("withdraw site styles")
-    power_loss()
-    expect_no_broken_refs()
-
-    _ = lines_of("withdraw site pages")
-    expect main_host().run_function(() => io.list_names("site")) == [".sitepub", "robots"]
+    expect_to_clear()
   })
 }
 

@@ -78,11 +78,13 @@ fn Site.sync_moves(self, folders: [Text]) {
 }
 
 // An interrupted publication may have made changes that a power cut could still undo. They have to
-// reach the disk before anything is built on them.
+// reach the disk before anything is built on them. Only the folders that it could have changed are
+// synced, since others may be unreadable.
 pub fn Site.sync_unfinished(self, state: State) {
-  if state.ledger.unfinished is none { return }
-  folders = state.disk.entries.filter_map((path, found) => {
-    if found is :folder { "{path}" } else { none }
+  unfinished = state.ledger.unfinished else return
+  known = state.ledger.files.keys() + state.ledger.folders.keys() + unfinished.incoming.keys()
+  folders = Set.of(known.filter_map(path => parent(path))).keys().filter_map(path => {
+    if state.disk.at(path) is :folder { "{path}" } else { none }
   })
 
   @sync_moves(folders + [""])
