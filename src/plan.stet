@@ -6,7 +6,7 @@ import ./ledger { Builder, Ledger, Record, Unfinished }
 import ./paths { SitePath, folders_above }
 import ./rules {
   is_free_for, is_in_the_way, is_only_ours, is_unreferenced, keeps_others, keeps_record,
-  records_output,
+  marks_persons, records_output,
 }
 import ./state { State }
 import ./submission { Output, Submission }
@@ -28,7 +28,11 @@ pub data Plan {
 // Returns the record of a path once this builder has published this output there.
 fn claimed(state: State, builder: Builder, path: SitePath, output: Output) -> Record {
   claim records_output(result, builder, output)
-  claim if state.ledger.files.get(path) is some(before) { keeps_others(before, result, builder) }
+  claim marks_persons(state, path, result)
+  claim if state.ledger.files.get(path) is some(before)
+      and is_free_for(state, builder, path, output.digest) {
+    keeps_others(before, result, builder)
+  }
 
   others = state.other_owners(path, builder)
 
@@ -58,11 +62,15 @@ fn records_after(state: State, submission: Submission) -> Map<SitePath, Record> 
 
   claim every path, before in state.ledger.files {
     keeps_others(before, result.get(path), submission.builder)
+      or (submission.outputs.get(path) is some(output)
+        and not is_free_for(state, submission.builder, path, output.digest))
   }
 
   claim every path, output in submission.outputs {
     records_output(result.get(path), submission.builder, output)
   }
+
+  claim every path, _ in submission.outputs { marks_persons(state, path, result.get(path)) }
 
   var files = Map<SitePath, Record>()
   for path, before in state.ledger.files {
@@ -73,6 +81,10 @@ fn records_after(state: State, submission: Submission) -> Map<SitePath, Record> 
   for path, output in submission.outputs {
     invariant every done, submitted in submission.outputs {
       _rest.has(done) or records_output(files.get(done), submission.builder, submitted)
+    }
+
+    invariant every done, _ in submission.outputs {
+      _rest.has(done) or marks_persons(state, done, files.get(done))
     }
 
     files[path] = claimed(state, submission.builder, path, output)
@@ -157,6 +169,13 @@ pub fn decide(state: State, submission: Submission) -> Plan {
   claim if succeeds {
     every path, output in submission.outputs {
       records_output(result.ledger.files.get(path), submission.builder, output)
+    }
+  }
+
+  // A person's file stays theirs when a builder shares it, and no other file becomes a person's.
+  claim if succeeds {
+    every path, _ in submission.outputs {
+      marks_persons(state, path, result.ledger.files.get(path))
     }
   }
 

@@ -35,6 +35,7 @@ pub spec fn keeps_others(before: Record, after: Record?, builder: Builder) -> Bo
     owner == builder
       or (after is some(record)
         and record.owners.has(owner)
+        and record.digest == before.digest
         and every ref in before.refs { record.refs.has(ref) })
   }
 }
@@ -68,4 +69,18 @@ pub spec fn keeps_record(
       and record.digest == before.digest
       and record.is_by_hand == before.is_by_hand
   }
+}
+
+// There's a file at this path that the publisher didn't write, or that has been edited since. One
+// that wasn't read counts too.
+pub spec fn is_persons(state: State, path: SitePath) -> Bool {
+  state.disk.entries.get(path) is some(:file(found))
+    and not (state.ledger.files.get(path) is some(record)
+      and not record.is_by_hand
+      and found == record.digest)
+}
+
+// The record is marked exactly if the file that a builder has submitted is a person's.
+pub spec fn marks_persons(state: State, path: SitePath, after: Record?) -> Bool {
+  after is some(record) and record.is_by_hand == is_persons(state, path)
 }
