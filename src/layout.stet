@@ -1,6 +1,6 @@
 // Finds the places where one side has a file and the other needs a folder.
 import ./paths { SitePath, folders_above }
-import ./rules { is_in_the_way }
+import ./rules { is_folder_in_the_way, is_in_the_way }
 import ./state { State }
 import ./submission { Submission }
 
@@ -13,6 +13,18 @@ pub fn obstacles(state: State, submission: Submission) -> List<Obstacle> {
     if is_in_the_way(path, submission)
         and any owner in record.owners { owner != submission.builder } {
       any obstacle in result { obstacle.path == path and not obstacle.is_folder }
+    }
+  }
+
+  claim every path, found in state.disk.entries {
+    if found is :file(_) | :special and is_in_the_way(path, submission) {
+      any obstacle in result { obstacle.path == path and not obstacle.is_folder }
+    }
+  }
+
+  claim every path, found in state.disk.entries {
+    if found is :folder and is_folder_in_the_way(path, submission) {
+      any obstacle in result { obstacle.path == path and obstacle.is_folder }
     }
   }
 
@@ -40,6 +52,12 @@ fn files_in_the_way(files: [SitePath], submission: Submission) -> List<Obstacle>
 }
 
 fn folders_in_the_way(folders: [SitePath], submission: Submission) -> List<Obstacle> {
+  claim every path in folders {
+    if is_folder_in_the_way(path, submission) {
+      any obstacle in result { obstacle.path == path and obstacle.is_folder }
+    }
+  }
+
   folders.filter_map(path => {
     output = if submission.outputs.has(path) { path } else { try output_above(submission, path) }
     Obstacle { path, is_folder: true, output }

@@ -21,8 +21,17 @@ pub fn parent(path: SitePath) -> SitePath? {
   SitePath(path[..slash])
 }
 
+pub spec fn is_below(path: SitePath, folder: SitePath) -> Bool {
+  path.starts_with(folder) and path.size > folder.size and path[folder.size] == '/'
+}
+
 // Returns the folders that this path is in, outermost first.
 pub fn folders_above(path: SitePath) -> List<SitePath> {
+  claim every folder in result { is_below(path, folder) }
+  claim every folder: SitePath {
+    if is_below(path, folder) { result.has(folder) }
+  }
+
   var folders = List<SitePath>()
   for at, byte in path.bytes {
     if byte == '/' { folders.push(SitePath(path[..at])) }

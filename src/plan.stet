@@ -5,8 +5,8 @@ import ./layout
 import ./ledger { Builder, Ledger, Record, Unfinished }
 import ./paths { SitePath, folders_above }
 import ./rules {
-  is_free_for, is_in_the_way, is_only_ours, is_unreferenced, keeps_others, keeps_record,
-  marks_persons, records_output,
+  is_folder_in_the_way, is_free_for, is_in_the_way, is_only_ours, is_unreferenced, keeps_others,
+  keeps_record, marks_persons, records_output,
 }
 import ./state { State }
 import ./submission { Output, Submission }
@@ -203,6 +203,35 @@ pub fn decide(state: State, submission: Submission) -> Plan {
   claim if succeeds {
     every path, output in submission.outputs {
       is_free_for(state, submission.builder, path, output.digest)
+    }
+  }
+
+  // So is a person's file, link or folder where the other kind is needed, since whatever is in the
+  // way has to be the publisher's to remove.
+  claim if succeeds {
+    every path, found in state.disk.entries {
+      if found is :file(_) | :special and is_in_the_way(path, submission) {
+        result.removals.has(path) and result.early.has(path)
+      }
+    }
+  }
+
+  claim if succeeds {
+    every path, found in state.disk.entries {
+      if found is :folder and is_folder_in_the_way(path, submission) {
+        state.ledger.folders.has(path)
+      }
+    }
+  }
+
+  // A person's folder is never removed, nor taken for the publisher's.
+  claim if succeeds {
+    every path in result.emptied_folders { state.ledger.folders.has(path) }
+  }
+
+  claim if succeeds {
+    every path in result.ledger.folders {
+      state.ledger.folders.has(path) or state.disk.entries.get(path) is not some(:folder)
     }
   }
 

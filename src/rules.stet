@@ -54,6 +54,12 @@ pub spec fn is_in_the_way(path: SitePath, submission: Submission) -> Bool {
     or any folder in folders_above(path) { submission.outputs.has(folder) }
 }
 
+// Whether a folder at this path would be where an output goes, or inside an output.
+pub spec fn is_folder_in_the_way(path: SitePath, submission: Submission) -> Bool {
+  submission.outputs.has(path)
+    or any folder in folders_above(path) { submission.outputs.has(folder) }
+}
+
 // A file in the site that isn't submitted keeps its references, and the mark of a person's file.
 pub spec fn keeps_record(
   state: State,
