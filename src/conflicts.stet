@@ -2,7 +2,7 @@
 import ./layout { Obstacle }
 import ./ledger { Builder, Digest, Ledger }
 import ./paths { SitePath }
-import ./rules { is_free_for }
+import ./rules { is_file, is_free_for, spares_users }
 import ./state { State }
 import ./submission { Submission }
 
@@ -56,6 +56,12 @@ fn leftover_rival(state: State, builder: Builder, path: SitePath, users: [SitePa
   :leftover(left_by)
 }
 
+spec fn lists_users(users: [SitePath], state: State, path: SitePath) -> Bool {
+  every user, record in state.ledger.files {
+    if is_file(state, user) and record.refs.has(path) { users.has(user) }
+  }
+}
+
 // Returns whoever stops this builder from having these contents at this path.
 fn rival(
   state: State,
@@ -65,6 +71,9 @@ fn rival(
   users: [SitePath],
 ) -> Holder? {
   claim if result is none { is_free_for(state, builder, path, digest) }
+  claim if result is none and lists_users(users, state, path) {
+    spares_users(state, builder, path, digest)
+  }
 
   // Another builder's file counts even if it has gone from the disk, since that one will restore
   // it.
@@ -88,9 +97,16 @@ pub fn in_contents(state: State, submission: Submission) -> List<Conflict> {
     }
   }
 
+  claim if result.is_empty() {
+    every path, output in submission.outputs {
+      spares_users(state, submission.builder, path, output.digest)
+    }
+  }
+
   users = state.users()
   var conflicts = List<Conflict>()
   for path, output in submission.outputs {
+    prove lists_users(users.get(path) else [], state, path)
     if rival(state, submission.builder, path, output.digest, users.get(path) else [])
         is some(holder) {
       conflicts.push(:different_contents(path, holder))
@@ -102,6 +118,10 @@ pub fn in_contents(state: State, submission: Submission) -> List<Conflict> {
 
 // A link doesn't count as a file, since nothing would protect the file that it leads to.
 pub fn in_refs(state: State, submission: Submission) -> List<Conflict> {
+  claim result.is_empty() == every _, output in submission.outputs {
+    every ref in output.refs { submission.outputs.has(ref) or is_file(state, ref) }
+  }
+
   var conflicts = List<Conflict>()
   for path, output in submission.outputs {
     for ref in output.refs {
@@ -135,8 +155,21 @@ pub fn in_layout(state: State, after: Ledger, stuck: [Obstacle]) -> List<Conflic
 // The files in `early` go before anything is installed, so even a page that's about to be replaced
 // would lose them.
 pub fn in_early_removal(state: State, early: Set<SitePath>) -> List<Conflict> {
+  claim if result.is_empty() {
+    every user, record in state.ledger.files {
+      if is_file(state, user) and any ref in record.refs { early.has(ref) } { early.has(user) }
+    }
+  }
+
   var conflicts = List<Conflict>()
-  for path, users in state.users() {
+  all_users = state.users()
+  for path, users in all_users {
+    invariant if conflicts.is_empty() {
+      every done, using in all_users {
+        _rest.has(done) or not early.has(done) or every user in using { early.has(user) }
+      }
+    }
+
     if early.has(path) and users.first_where(user => not early.has(user)) is some(user) {
       conflicts.push(:in_use(path, user))
     }

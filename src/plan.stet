@@ -5,8 +5,8 @@ import ./layout
 import ./ledger { Builder, Ledger, Record, Unfinished }
 import ./paths { SitePath, folders_above }
 import ./rules {
-  is_folder_in_the_way, is_free_for, is_in_the_way, is_only_ours, is_unreferenced, keeps_others,
-  keeps_record, marks_persons, records_output,
+  is_file, spares_users, is_folder_in_the_way, is_free_for, is_in_the_way, is_only_ours, is_persons,
+  is_unreferenced, keeps_others, keeps_record, marks_persons, records_output,
 }
 import ./state { State }
 import ./submission { Output, Submission }
@@ -23,6 +23,10 @@ pub data Plan {
   early: Set<SitePath>,
   // The ledger as it will be afterwards.
   ledger: Ledger,
+}
+
+pub spec fn Plan.goes_early(self, path: SitePath) -> Bool {
+  @removals.has(path) and @early.has(path)
 }
 
 // Returns the record of a path once this builder has published this output there.
@@ -71,9 +75,16 @@ fn records_after(state: State, submission: Submission) -> Map<SitePath, Record> 
   }
 
   claim every path, _ in submission.outputs { marks_persons(state, path, result.get(path)) }
+  claim every path, record in result {
+    if record.owners.is_empty() { is_file(state, path) }
+  }
 
   var files = Map<SitePath, Record>()
   for path, before in state.ledger.files {
+    invariant every done, kept in files {
+      if kept.owners.is_empty() { is_file(state, done) }
+    }
+
     record = released(before, submission.builder)
     if not record.owners.is_empty() or state.disk.has_file(path) { files[path] = record }
   }
@@ -85,6 +96,10 @@ fn records_after(state: State, submission: Submission) -> Map<SitePath, Record> 
 
     invariant every done, _ in submission.outputs {
       _rest.has(done) or marks_persons(state, done, files.get(done))
+    }
+
+    invariant every done, kept in files {
+      if kept.owners.is_empty() { is_file(state, done) }
     }
 
     files[path] = claimed(state, submission.builder, path, output)
@@ -106,6 +121,13 @@ fn unneeded(state: State, after: Ledger) -> Set<SitePath> {
     result.has(path) or every ref in record.refs { not result.has(ref) }
   }
 
+  claim every path, record in after.files {
+    result.has(path)
+      or not record.owners.is_empty()
+      or not state.is_as_published(path)
+      or any user, using in after.files { not result.has(user) and using.refs.has(path) }
+  }
+
   held = after.files.keys().filter(path => {
     not after.files[path].owners.is_empty() or not state.is_as_published(path)
   })
@@ -116,6 +138,19 @@ fn unneeded(state: State, after: Ledger) -> Set<SitePath> {
   }
 
   prove every path, record in after.files { after.refs_of(path) == record.refs }
+  spec order = needed.keys()
+  prove every at, path in order {
+    held.has(path) or any earlier in 0..at { after.refs_of(order[earlier]).has(path) }
+  }
+
+  prove every path in needed {
+    held.has(path) or any user in needed { after.refs_of(user).has(path) }
+  }
+
+  prove every path in needed {
+    held.has(path) or any user, using in after.files { needed.has(user) and using.refs.has(path) }
+  }
+
   Set.of(after.files.keys()).difference(needed)
 }
 
@@ -137,6 +172,11 @@ fn occupied_folders(state: State, writes: [SitePath], removals: Set<SitePath>) -
 
 // Returns the obsolete files that are in an output's way, and the obsolete files that lead to them.
 fn early_removals(state: State, in_the_way: [SitePath], removals: Set<SitePath>) -> Set<SitePath> {
+  claim every path in result { removals.has(path) }
+  claim every path in in_the_way {
+    if removals.has(path) { result.has(path) }
+  }
+
   users = state.users()
   graph.reachable(in_the_way.filter(path => removals.has(path)), path => {
     (users.get(path) else []).filter(user => removals.has(user))
@@ -191,6 +231,50 @@ pub fn decide(state: State, submission: Submission) -> Plan {
     }
   }
 
+  // That holds from the start for the files that go before anything is installed.
+  claim if succeeds {
+    every user, record in state.ledger.files {
+      if is_file(state, user) and any ref in record.refs { result.goes_early(ref) } {
+        result.goes_early(user)
+      }
+    }
+  }
+
+  // Just the outputs that aren't there yet are written, and each reference leads to a file that is
+  // there afterwards.
+  claim if succeeds {
+    every path in result.writes { submission.outputs.has(path) }
+  }
+
+  claim if succeeds {
+    every path, output in submission.outputs {
+      result.writes.has(path) == (state.disk.at(path) != :file(output.digest))
+    }
+  }
+
+  claim if succeeds {
+    every _, output in submission.outputs {
+      every ref in output.refs {
+        (result.writes.has(ref) or is_file(state, ref)) and not result.removals.has(ref)
+      }
+    }
+  }
+
+  // A leftover does go once nothing refers to it, and isn't changed under someone else's page.
+  claim if succeeds {
+    every path, record in result.ledger.files {
+      if is_unreferenced(result.ledger, path) {
+        not record.owners.is_empty() or is_persons(state, path)
+      }
+    }
+  }
+
+  claim if succeeds {
+    every path, output in submission.outputs {
+      spares_users(state, submission.builder, path, output.digest)
+    }
+  }
+
   // A collision is always refused.
   claim if succeeds {
     every path, record in state.ledger.files {
@@ -237,7 +321,21 @@ pub fn decide(state: State, submission: Submission) -> Plan {
 
   var after = Ledger { files: records_after(state, submission) }
   removals = unneeded(state, after)
+  spec everything = after
+  prove every path, record in after.files {
+    if record.owners.is_empty() and not is_persons(state, path) { state.is_as_published(path) }
+  }
+
   after.files.retain((path, _) => not removals.has(path))
+  prove every user, using in everything.files {
+    removals.has(user) or after.files.get(user) == using
+  }
+
+  prove every path, record in after.files {
+    not record.owners.is_empty()
+      or is_persons(state, path)
+      or any _, using in after.files { using.refs.has(path) }
+  }
 
   obstacles = layout.obstacles(state, submission)
   early_files = early_removals(state, obstacles.map(obstacle => obstacle.path), removals)

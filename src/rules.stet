@@ -90,3 +90,21 @@ pub spec fn is_persons(state: State, path: SitePath) -> Bool {
 pub spec fn marks_persons(state: State, path: SitePath, after: Record?) -> Bool {
   after is some(record) and record.is_by_hand == is_persons(state, path)
 }
+
+pub spec fn is_file(state: State, path: SitePath) -> Bool {
+  state.disk.entries.get(path) is some(:file(_))
+}
+
+// These contents don't replace a leftover, unless this builder left it, or only this builder's
+// files use it.
+pub spec fn spares_users(state: State, builder: Builder, path: SitePath, digest: Digest) -> Bool {
+  if state.disk.entries.get(path) is some(:file(found))
+      and found != digest
+      and state.ledger.files.get(path) is some(leftover)
+      and leftover.left_by is some(left_by)
+      and left_by != builder {
+    every user, record in state.ledger.files {
+      if is_file(state, user) and record.refs.has(path) { record.owners == [builder] }
+    }
+  }
+}

@@ -19,6 +19,12 @@ pub fn State.other_owners(self, path: SitePath, builder: Builder) -> List<Builde
 
 // Returns, for each path that's referred to, the files in the site that refer to it.
 pub fn State.users(self) -> Map<SitePath, List<SitePath>> {
+  claim every user, record in @ledger.files {
+    if @disk.has_file(user) {
+      every ref in record.refs { result.get(ref) is some(users) and users.has(user) }
+    }
+  }
+
   @ledger.users_among(@ledger.files.keys().filter(path => @disk.has_file(path)))
 }
 
