@@ -308,7 +308,11 @@ pub fn decide(state: State, submission: Submission) -> Plan {
     }
   }
 
-  // A person's folder is never removed, nor taken for the publisher's.
+  // A person's folder is never removed, nor taken for the publisher's, but each new one is.
+  claim if succeeds {
+    every path in result.new_folders { result.ledger.folders.has(path) }
+  }
+
   claim if succeeds {
     every path in result.emptied_folders { state.ledger.folders.has(path) }
   }
@@ -374,6 +378,16 @@ pub fn decide(state: State, submission: Submission) -> Plan {
 // Returns the ledger to save before the first change. However far the publication then gets, the
 // next one can tell its files and folders from a person's.
 pub fn Plan.interim_ledger(self, before: Ledger, submission: Submission) -> Ledger {
+  claim identical(result.files, before.files)
+  claim every path: SitePath {
+    result.folders.has(path) == (before.folders.has(path) or @ledger.folders.has(path))
+  }
+
+  claim result.unfinished is some(unfinished) and every path: SitePath {
+    is_new = submission.outputs.has(path) and before.files.get(path) != @ledger.files.get(path)
+    unfinished.incoming.get(path) == if is_new { @ledger.files.get(path) } else { none }
+  }
+
   incoming = @ledger.files.filter((path, record) => {
     submission.outputs.has(path) and before.files.get(path) != record
   })

@@ -47,9 +47,7 @@ fn Site.read_state(
 ) -> State {
   if saved.unfinished is some(unfinished) { to_read.extend(unfinished.incoming.keys()) }
   files = Set.of(saved.files.keys()).union(to_read).union(others)
-  var state = State { ledger: saved, disk: survey.look(@folder, files, saved.folders, to_read) }
-  state.settle()
-  state
+  State.settled(saved, survey.look(@folder, files, saved.folders, to_read))
 }
 
 pub fn Site.state_to_publish(self, submission: Submission) -> State {

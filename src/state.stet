@@ -1,7 +1,7 @@
 // A site as a publication finds it: what the ledger says, beside what the disk holds.
 import ./ledger { Builder, Ledger, Record }
 import ./paths { SitePath }
-import ./survey { Survey }
+import ./survey { Found, Survey }
 
 pub data State { ledger: Ledger = Ledger {}, disk: Survey = Survey {} }
 
@@ -28,19 +28,63 @@ pub fn State.users(self) -> Map<SitePath, List<SitePath>> {
   @ledger.users_among(@ledger.files.keys().filter(path => @disk.has_file(path)))
 }
 
+// Whether `after` is the right record for a path, given its record and the incoming one, and what's
+// there now.
+pub spec fn is_settled(before: Record?, incoming: Record?, found: Found, after: Record?) -> Bool {
+  some(next) = incoming else return after == before
+  :file(digest) = found else return after == before
+  if digest == next.digest { return after == incoming }
+  some(record) = after else return false
+  some(last) =
+    before else return record.is_by_hand and record.owners == [] and record.refs == next.refs
+  if digest == last.digest { return after == before }
+  record == Record { ..last, refs: record.refs }
+    and every ref in last.refs { record.refs.has(ref) }
+    and every ref in next.refs { record.refs.has(ref) }
+}
+
 // Works out how far an interrupted publication got. Nothing has to be undone or finished for it,
 // since each of its steps left a working site. The survey must have read the incoming files.
-pub fn State.settle(edit self) {
-  unfinished = @ledger.unfinished else return
+pub fn State.settled(saved: Ledger, take disk: Survey) -> State {
+  claim identical(result.disk, old disk) and identical(result.ledger.folders, saved.folders)
+  claim if saved.unfinished is none { identical(result.ledger, saved) }
+  claim if saved.unfinished is some(unfinished) {
+    every path: SitePath {
+      is_settled(
+        saved.files.get(path),
+        unfinished.incoming.get(path),
+        result.disk.at(path),
+        result.ledger.files.get(path),
+      )
+    }
+  }
+
+  unfinished = saved.unfinished else return State { ledger: saved, disk }
+  var files = copy saved.files
   for path, incoming in unfinished.incoming {
-    :file(found) = @disk.at(path) else continue
+    invariant every other: SitePath {
+      if _rest.has(other) {
+        files.get(other) == saved.files.get(other)
+      } else {
+        is_settled(
+          saved.files.get(other),
+          unfinished.incoming.get(other),
+          disk.at(other),
+          files.get(other),
+        )
+      }
+    }
+
+    :file(found) = disk.at(path) else continue
     if found == incoming.digest {
-      @ledger.files[path] = incoming
-    } else if edit @ledger.files.get(path) is some(record) {
+      files[path] = incoming
+    } else if edit files.get(path) is some(record) {
       // A person may have edited either version, so both versions' assets have to stay.
       if found != record.digest { record.refs = Set.of(record.refs + incoming.refs).keys() }
     } else {
-      @ledger.files[path] = Record { ..incoming, owners: [], is_by_hand: true }
+      files[path] = Record { ..incoming, owners: [], is_by_hand: true }
     }
   }
+
+  State { ledger: Ledger { files, folders: saved.folders, unfinished }, disk }
 }
