@@ -1,8 +1,8 @@
 // Puts a plan's changes in an order that keeps the site working all the way through.
-import graph
 import ./ledger { Ledger }
 import ./paths { SitePath }
 import ./plan { Plan }
+import ./ranks { ranks_of }
 import ./state { State }
 
 pub type Action = make_folder | add | replace | remove | remove_folder
@@ -25,25 +25,6 @@ fn wave_of(action: Action, paths: [SitePath]) -> Wave {
   claim every step in result { step.action == action and paths.has(step.path) }
 
   paths.map(path => Step { action, path })
-}
-
-// Ranks each of the changing files above all the changing files that it leads to, even by way of
-// others. Files that lead to each other can't be put in order, so they share a rank.
-fn ranks_of(changing: Set<SitePath>, ledger: Ledger) -> Map<SitePath, Int> {
-  var edges = List<(SitePath, SitePath)>()
-  for path, record in ledger.files {
-    for ref in record.refs { edges.push((path, ref)) }
-  }
-
-  var ranks = Map<SitePath, Int>()
-  for group in graph.strongly_connected_components(changing.keys(), edges) {
-    refs = group.flat_map(path => ledger.refs_of(path))
-    below = refs.filter_map(ref => ranks.get(ref)).max() else 0
-    rank = if group.any(path => changing.has(path)) { below + 1 } else { below }
-    for path in group { ranks[path] = rank }
-  }
-
-  ranks
 }
 
 // Assets come before the pages that use them. Within a rank, new files come first, so that even in
