@@ -2,7 +2,7 @@
 import io
 import ./plan { Plan }
 import ./rules { is_only_ours, is_unreferenced }
-import ./schedule { Step }
+import ./schedule { Step, can_be_ordered, is_complete, is_safe_order }
 import ./site { Site }
 import ./state { State }
 import ./submission { Submission }
@@ -48,6 +48,39 @@ fn carry_out(
   build: read io.Folder?,
   decided: Plan,
 ) -> List<Step> {
+  proved require can_be_ordered(state, decided)
+
+  // The waves are taken one by one in a safe order, and it only succeeds if it has taken them all.
+  claim before Site.apply(_, _, _, wave) {
+    last schedule.waves returned ordered
+      and is_safe_order(state, decided, ordered)
+      and ordered.get(Site.apply.calls.size) == wave
+  }
+
+  claim if succeeds {
+    last schedule.waves returned ordered
+      and is_complete(decided, ordered)
+      and Site.apply.calls.size == ordered.size
+  }
+
+  // Each step is taken under the interim ledger, and the final one is saved after the last.
+  claim before Site.apply(_, _, _, wave) {
+    wave.is_empty()
+      or (last Site.save_ledger(_, saved) returned _
+        and identical(saved, decided.interim_ledger(state.ledger, submission)))
+  }
+
+  claim before Site.save_ledger(_, saved) {
+    Site.sync_unfinished returned _
+      and (if saved.unfinished is none {
+        last schedule.waves returned ordered and Site.apply.calls.size == ordered.size
+      })
+  }
+
+  claim if succeeds {
+    last Site.save_ledger(_, saved) returned _ and identical(saved, decided.ledger)
+  }
+
   waves = schedule.waves(state, decided)
   target.sync_unfinished(state)
   target.stage(build, submission, decided.writes) catch e {
@@ -60,7 +93,12 @@ fn carry_out(
       target.save_ledger(decided.interim_ledger(state.ledger, submission))
     }
 
-    for wave in waves { target.apply(state, submission, wave) }
+    for at, wave in waves {
+      invariant Site.apply.calls.size == at
+
+      target.apply(state, submission, wave)
+    }
+
     target.save_ledger(decided.ledger)
     target.clear_staging()
   } catch cause {
