@@ -4,6 +4,7 @@
 - **Who clears a leftover?** The spec says that one builder never removes another's file, and that obsolete files linger while referenced. Here a file stops being a builder's once that builder leaves it out, so whichever publication ends its last reference clears it. The other reading would keep it until its last owner publishes again.
 - **May a page refer to something that isn't there yet?** Here it may not, since assets have to come before their pages. So the style builder has to publish before the page builder does.
 - **What does a page that was added by hand need?** Nobody declares its references, and files aren't parsed, so it protects nothing. To declare them, publish a copy of it under a builder name of its own.
+- **Whose references count when a builder takes over a leftover?** Here a file's only owner says what it refers to. So if a builder publishes a copy of another's leftover stylesheet and doesn't declare its font, the font goes. Keeping every reference for as long as the bytes stay the same would be safer, but then nobody could take back a wrong one.
 
 ## Rules that must always hold
 1. No other builder's publication removes or changes my files.
@@ -29,5 +30,6 @@
 - A reference has to lead to a regular file. Links in the site are never followed, replaced or removed.
 - Files that refer to each other in a circle can't each come first. They come after all else that they use, and the new ones come before the replaced ones. So a crash can leave a new or an obsolete file without another of its circle.
 - A builder may turn its own file into a folder, or the reverse, but only once no file that's staying refers to what has to go. That may take two publications.
-- Only folders that the publisher made are removed, once they're empty.
+- Only folders that the publisher made are removed, once they're empty. It knows them by name, so it takes for its own a folder that a person makes again before the next publication, or makes where an interrupted one was about to.
+- After an interrupted publication, its builder owns both its old files and the new ones that arrived, until it publishes again or withdraws.
 - A damaged ledger stops every command. If it's deleted, all of the site's files count as added by hand.

@@ -132,6 +132,21 @@ test "one owner of a shared file can't drop another's reference" {
   expect publish(edit state, "fonts", []).removals.is_empty()
 }
 
+test "a file's only owner says what it refers to, even if it was another builder's leftover" {
+  state = with_leftovers()
+  outputs = Map.of_pairs<SitePath, Output>([("v1.css", Output { digest: "1 font", refs: [] })])
+  expect decide(state, Submission { builder: "blog", outputs }).removals.keys() == ["font"]
+}
+
+test "a person hands a file over by deleting it" {
+  var state = State {}
+  put(edit state, "robots.txt", "1")
+  publish(edit state, "pages", [("robots.txt", "1")])
+  state.disk.entries.swap_remove("robots.txt")
+  expect publish(edit state, "pages", [("robots.txt", "1")]).writes == ["robots.txt"]
+  expect publish(edit state, "pages", []).removals.keys() == ["robots.txt"]
+}
+
 test "a reference has to lead to a file" {
   var state = State {}
   put(edit state, "img/by-hand", "1")
