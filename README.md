@@ -38,12 +38,31 @@ sitepub publish site pages pages --refs pages.json # replace index.html
 sitepub keeps its ledger in `SITE/.sitepub`, so tell your web server not to serve that. Its lock is an flock on SITE, so `flock -s site rsync …` copies the site between publications. NOTES.md has the finer rules.
 
 ## How sure it is
-**Proved,** given the ledger and what was seen on the disk:
-- A publication never decides to replace or remove a file that another builder owns, that the ledger doesn't know or marks as a person's, or that has changed since it was published.
-- It never decides to remove a file that one of its own outputs, or any file that stays in the ledger, refers to. Other builders' files stay in the ledger with their owners and references.
-- It's refused if another builder or a person has different contents at an output's path, or if another builder has a file where it needs a folder, or the reverse.
+The proofs are about what sitepub decides, given the ledger and what it saw on the disk. They stop there. Reading the disk and the ledger, and the file operations inside each step, are only tested.
+
+**Proved of every publication that's accepted** (src/plan.stet):
+- It doesn't replace or remove a file that another builder owns, that the ledger doesn't know or marks as a person's, or that has changed since it was published. A person's file is marked when a builder shares it, and keeps the mark while it stays.
+- Other builders' files stay in the ledger with their owners, contents and references.
+- No other builder and no person has different contents at an output's path. No other builder's file, and no person's file, link or folder, is where the other kind is needed. A person's folder is never removed, nor recorded as the publisher's.
+- Each output is written unless it's there already, and each reference that it declares leads to a file that's there afterwards.
+- It removes no file that one of its outputs, or any file that stays in the ledger, refers to. It keeps no unedited leftover that nothing in the ledger refers to. It changes a leftover only if this builder left it, or if no file but this builder's uses it.
+
+**Proved of the steps** (src/schedule.stet, src/publisher.stet):
 - Nothing is written in a dry run or after a refusal.
+- An asset is installed before a page that refers to it, and is removed only after such a page has been removed or replaced. Files that refer to each other in a circle may be installed or removed in either order. This relies on the check of circles below.
+- An interim ledger is saved before the first step, and the final one after the last. A publication only succeeds if it has taken every write and removal.
 
-**Checked on every call:** each file is hashed again as it's copied from the build, and each is compared with the ledger again just before it's replaced or removed.
+**Proved of the run after a crash** (src/recovery.stet), whatever it finds on the disk, and even if the run that crashed was itself recovering:
+- Other builders keep their files and references. An output that arrived is its builder's, with its references. Any other published file keeps its owners and references.
+- A file that's neither an output nor as it was published counts as a person's. The publisher's folders stay its own, with those that it was making.
 
-**Only tested:** reading the disk, splitting paths into folders, marking a shared file as a person's, and carrying out the steps; that fair publications are accepted and leftovers do go; the order of the steps; a person's file or folder where the other kind is needed; `owners`; and the locking and recovery. The tests compare random histories with a plain model, and try kills, power cuts, disk faults, a second command and an edit by hand at a publication's file operations. The scripts in test/ use real processes and a large site.
+**Checked on every call:** each file is hashed again as it's copied from the build, and each is compared with the ledger again just before it's replaced or removed. A library finds the circles of references, and its answer is checked before the site changes.
+
+**Only tested:**
+- That fair publications are accepted, and that running one again finishes it.
+- That leftovers which only refer to each other go, and that emptied folders do.
+- The order of folders, the order within a circle, and the order of two files that are linked only through a third that doesn't change.
+- That the syncs make each wave and each ledger last, and the locking.
+- All that `owners` prints.
+
+Random histories compare the site, the printed steps, dry runs and `owners` with a plain model. They have nested folders, people's files, folders and links, and kills and power cuts, even during recovery. A few fixed publications also get a disk fault, a kill or a power cut at each file operation, and one gets an edit by hand or a second command. The scripts in test/ use real processes and a large site.

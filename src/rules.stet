@@ -1,4 +1,5 @@
-// The words that the claims use. They share only `folders_above` with the planner.
+// The words that the claims use. They share only `folders_above` with the planner, and that has
+// claims of its own.
 import ./ledger { Builder, Digest, Ledger, Record }
 import ./paths { SitePath, folders_above }
 import ./state { State }
