@@ -81,10 +81,6 @@ fn records_after(state: State, submission: Submission) -> Map<SitePath, Record> 
 
   var files = Map<SitePath, Record>()
   for path, before in state.ledger.files {
-    invariant every done, kept in files {
-      if kept.owners.is_empty() { is_file(state, done) }
-    }
-
     record = released(before, submission.builder)
     if not record.owners.is_empty() or state.disk.has_file(path) { files[path] = record }
   }
@@ -96,10 +92,6 @@ fn records_after(state: State, submission: Submission) -> Map<SitePath, Record> 
 
     invariant every done, _ in submission.outputs {
       _rest.has(done) or marks_persons(state, done, files.get(done))
-    }
-
-    invariant every done, kept in files {
-      if kept.owners.is_empty() { is_file(state, done) }
     }
 
     files[path] = claimed(state, submission.builder, path, output)

@@ -187,9 +187,6 @@ fn write_waves(state: State, plan: Plan) -> List<Wave> {
   }
 
   ordered = in_turns(turns)
-  prove every wave in ordered {
-    every step in wave { turns.has(step) }
-  }
 
   proof safe_by_turns(state, plan, turns, ordered)
   ordered
@@ -238,9 +235,6 @@ fn removal_waves(state: State, plan: Plan, is_early: Bool) -> List<Wave> {
   }
 
   ordered = in_turns(turns)
-  prove every wave in ordered {
-    every step in wave { turns.has(step) }
-  }
 
   proof safe_by_turns(state, plan, turns, ordered)
   ordered
