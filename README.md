@@ -44,12 +44,12 @@ The proofs are about what sitepub decides, given the ledger and what it saw on t
 - It doesn't replace or remove a file that another builder owns, that the ledger doesn't know or marks as a person's, or that has changed since it was published. A person's file is marked when a builder shares it, and keeps the mark while it stays.
 - Other builders' files stay in the ledger with their owners, contents and references.
 - No other builder and no person has different contents at an output's path. No other builder's file, and no person's file, link or folder, is where the other kind is needed. A person's folder is never removed, nor recorded as the publisher's.
-- Each output is written unless it's there already, and each reference that it declares leads to a file that's there afterwards.
+- The builder stops owning what it has left out. Each output is written unless it's there already, and each reference that it declares leads to a file that's there afterwards.
 - It removes no file that one of its outputs, or any file that stays in the ledger, refers to. It keeps no unedited leftover that nothing in the ledger refers to. It changes a leftover only if this builder left it, or if no file but this builder's uses it.
 
 **Proved of the steps** (src/schedule.stet, src/publisher.stet):
 - Nothing is written in a dry run or after a refusal.
-- An asset is installed before a page that refers to it, and is removed only after such a page has been removed or replaced. Files that refer to each other in a circle may be installed or removed in either order. This relies on the check of circles below.
+- If both are written, an asset is installed before a page that refers to it. It's removed only after such a page has been removed or replaced. Files that refer to each other in a circle may be installed or removed in either order. This relies on the check of circles below.
 - An interim ledger is saved before the first step, and the final one after the last. A publication only succeeds if it has taken every write and removal.
 
 **Proved of the run after a crash** (src/recovery.stet), whatever it finds on the disk, and even if the run that crashed was itself recovering:

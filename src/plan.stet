@@ -6,7 +6,7 @@ import ./ledger { Builder, Ledger, Record, Unfinished }
 import ./paths { SitePath, folders_above }
 import ./rules {
   is_file, spares_users, is_folder_in_the_way, is_free_for, is_in_the_way, is_only_ours, is_persons,
-  is_unreferenced, keeps_others, keeps_record, marks_persons, records_output,
+  is_unreferenced, keeps_others, keeps_record, marks_persons, records_output, releases,
 }
 import ./state { State }
 import ./submission { Output, Submission }
@@ -78,6 +78,8 @@ fn records_after(state: State, submission: Submission) -> Map<SitePath, Record> 
   claim every path, record in result {
     if record.owners.is_empty() { is_file(state, path) }
   }
+
+  claim every path, record in result { releases(state, submission, path, record) }
 
   var files = Map<SitePath, Record>()
   for path, before in state.ledger.files {
@@ -250,6 +252,11 @@ pub fn decide(state: State, submission: Submission) -> Plan {
         (result.writes.has(ref) or is_file(state, ref)) and not result.removals.has(ref)
       }
     }
+  }
+
+  // What the builder has left out is no longer its own.
+  claim if succeeds {
+    every path, record in result.ledger.files { releases(state, submission, path, record) }
   }
 
   // A leftover does go once nothing refers to it, and isn't changed under someone else's page.

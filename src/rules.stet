@@ -109,3 +109,14 @@ pub spec fn spares_users(state: State, builder: Builder, path: SitePath, digest:
     }
   }
 }
+
+// The builder doesn't own a file that it has left out, and nobody gains it. If it was the last
+// owner, the file is its leftover, and any other leftover stays whose it was.
+pub spec fn releases(state: State, submission: Submission, path: SitePath, after: Record) -> Bool {
+  if submission.outputs.has(path) { return true }
+  some(before) = state.ledger.files.get(path) else return false
+  (every owner in after.owners { owner != submission.builder and before.owners.has(owner) })
+    and if after.owners.is_empty() {
+      after.left_by == if before.owners.is_empty() { before.left_by } else { submission.builder }
+    }
+}

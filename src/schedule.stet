@@ -13,12 +13,13 @@ pub data Step { action: Action, path: SitePath }
 // Steps that may reach the disk in any order. Each wave is synced before the next begins.
 pub type Wave = List<Step>
 
-// Only these two actions can destroy a file.
+// A step that can destroy something is one that the plan asks for.
 spec fn is_planned(state: State, plan: Plan, step: Step) -> Bool {
   match step.action {
     :replace => plan.writes.has(step.path) and state.disk.has_file(step.path)
     :remove => plan.removals.has(step.path)
-    :make_folder | :add | :remove_folder => true
+    :remove_folder => plan.emptied_folders.has(step.path)
+    :make_folder | :add => true
   }
 }
 
@@ -187,7 +188,6 @@ fn write_waves(state: State, plan: Plan) -> List<Wave> {
   }
 
   ordered = in_turns(turns)
-
   proof safe_by_turns(state, plan, turns, ordered)
   ordered
 }
@@ -235,7 +235,6 @@ fn removal_waves(state: State, plan: Plan, is_early: Bool) -> List<Wave> {
   }
 
   ordered = in_turns(turns)
-
   proof safe_by_turns(state, plan, turns, ordered)
   ordered
 }
