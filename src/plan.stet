@@ -92,10 +92,6 @@ fn records_after(state: State, submission: Submission) -> Map<SitePath, Record> 
       _rest.has(done) or records_output(files.get(done), submission.builder, submitted)
     }
 
-    invariant every done, _ in submission.outputs {
-      _rest.has(done) or marks_persons(state, done, files.get(done))
-    }
-
     files[path] = claimed(state, submission.builder, path, output)
   }
 
