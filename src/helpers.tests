@@ -20,7 +20,10 @@ pub fn put(edit state: State, path: SitePath, digest: Str) {
 }
 
 pub fn publish(edit state: State, builder: Builder, files: [(SitePath, Text)]) -> ignorable Plan {
-  submission = submission_of(builder, files)
+  submit(edit state, submission_of(builder, files))
+}
+
+pub fn submit(edit state: State, submission: Submission) -> ignorable Plan {
   plan = decide(state, submission)
   for path in plan.removals.keys() + plan.emptied_folders { state.disk.entries.swap_remove(path) }
   for path in plan.writes { put(edit state, path, submission.outputs[path].digest) }

@@ -1,4 +1,4 @@
-import ./helpers { publish, put, submission_of }
+import ./helpers { publish, put, submission_of, submit }
 
 fn refusals(state: State, builder: Builder, files: [(SitePath, Text)]) -> List<Text> {
   _ = decide(state, submission_of(builder, files)) catch refused {
@@ -132,10 +132,52 @@ test "one owner of a shared file can't drop another's reference" {
   expect publish(edit state, "fonts", []).removals.is_empty()
 }
 
-test "a file's only owner says what it refers to, even if it was another builder's leftover" {
-  state = with_leftovers()
-  outputs = Map.of_pairs<SitePath, Output>([("v1.css", Output { digest: "1 font", refs: [] })])
-  expect decide(state, Submission { builder: "blog", outputs }).removals.keys() == ["font"]
+// Publishes one file, and declares no references for it. Returns the files that this removes.
+fn publish_undeclared(
+  edit state: State,
+  builder: Builder,
+  path: SitePath,
+  digest: Str,
+) -> List<SitePath> {
+  outputs = Map.of_pairs([(path, Output { digest })])
+  submit(edit state, Submission { builder, outputs }).removals.keys()
+}
+
+test "a builder who takes over a leftover doesn't cancel its references" {
+  var state = with_leftovers()
+  for _ in 0..2 {
+    expect publish_undeclared(edit state, "blog", "v1.css", "1 font").is_empty()
+  }
+
+  expect publish_undeclared(edit state, "blog", "v1.css", "2") == ["font"]
+}
+
+test "nor does one who is left as the only owner of a shared file" {
+  var state = State {}
+  is_blog_first = each(false, true)
+  if is_blog_first {
+    _ = publish_undeclared(edit state, "blog", "a.css", "1 font")
+  }
+
+  publish(edit state, "styles", [("a.css", "1 font"), ("font", "1")])
+  if not is_blog_first {
+    _ = publish_undeclared(edit state, "blog", "a.css", "1 font")
+  }
+
+  publish(edit state, "styles", [])
+  expect publish_undeclared(edit state, "blog", "a.css", "1 font").is_empty()
+}
+
+test "nor does one who shares a page that was edited by hand" {
+  var state = with_leftovers()
+  put(edit state, "index", "edited")
+  publish(edit state, "pages", [])
+  expect publish_undeclared(edit state, "blog", "index", "edited").is_empty()
+}
+
+test "a builder can take back a reference of its own" {
+  var state = with_leftovers()
+  expect publish_undeclared(edit state, "styles", "v1.css", "1 font").sorted() == ["font", "v2.css"]
 }
 
 test "a person hands a file over by deleting it" {
