@@ -6,7 +6,8 @@ import ./ledger { Builder, Ledger, Record, Unfinished }
 import ./paths { SitePath, folders_above }
 import ./rules {
   is_file, spares_users, is_folder_in_the_way, is_free_for, is_in_the_way, is_only_ours, is_persons,
-  is_unreferenced, keeps_others, keeps_record, marks_persons, records_output, releases,
+  is_unreferenced, keeps_declared, keeps_others, keeps_record, marks_persons, records_output,
+  releases,
 }
 import ./state { State }
 import ./submission { Output, Submission }
@@ -218,6 +219,12 @@ pub fn decide(state: State, submission: Submission) -> Plan {
     every path, _ in state.ledger.files {
       result.removals.has(path)
         or keeps_record(state, submission, path, result.ledger.files.get(path))
+    }
+  }
+
+  claim if succeeds {
+    every path, output in submission.outputs {
+      keeps_declared(state, submission.builder, path, output.digest, result.ledger.files.get(path))
     }
   }
 

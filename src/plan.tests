@@ -1,3 +1,4 @@
+import sim
 import ./helpers { publish, put, submission_of, submit }
 
 fn refusals(state: State, builder: Builder, files: [(SitePath, Text)]) -> List<Text> {
@@ -214,4 +215,57 @@ test "a builder's own folder stays in its way while it holds something of a pers
   state.disk.entries["docs/mine"] = each(:file(none), :folder, :special)
   expect refusals(state, "pages", [("docs", "1")])
     == ["docs is a folder that holds docs/mine, added or edited by hand"]
+}
+
+const few_paths: List<SitePath> = ["a", "b", "c", "d"]
+const few_builders: List<Builder> = ["pages", "scripts", "styles"]
+
+// What builders have said that one file refers to, since it was last written.
+data Declared { latest: Map<Builder, List<SitePath>> = Map(), ever: List<SitePath> = [] }
+
+// A file that only one builder has published needs just what that one last said.
+fn Declared.may_need(self) -> List<SitePath> {
+  if @latest.size == 1 { @latest.values()[0] } else { @ever }
+}
+
+// The references have nothing to do with the contents, so builders disagree about them.
+fn random_submission(state: State) -> Submission {
+  var outputs = Map<SitePath, Output>()
+  for _ in 0..Sim.below(3) {
+    path = sim.one_of(few_paths)
+    digest = if state.disk.at(path) is :file(some(there)) and Sim.below(4) > 0 {
+      "{there}"
+    } else {
+      "{Sim.below(2)}"
+    }
+
+    outputs[path] = Output { digest, refs: few_paths.filter(_ => Sim.below(4) == 0) }
+  }
+
+  Submission { builder: sim.one_of(few_builders), outputs }
+}
+
+test "a file keeps what each builder last declared for it, and nothing is kept idly" (_run: u64) {
+  var state = State {}, declared = Map<SitePath, Declared>()
+  for _ in 0..40 {
+    if Sim.below(20) == 0 { put(edit state, sim.one_of(few_paths), "edited") }
+    submission = random_submission(state)
+    plan = submit(edit state, submission) catch _ { continue }
+    for path in plan.writes + plan.removals.keys() { declared.swap_remove(path) }
+    for path, output in submission.outputs {
+      edit said = declared.get_or_insert(path, Declared {})
+      said.latest[submission.builder] = output.refs
+      said.ever.extend(output.refs)
+    }
+
+    for _, said in declared {
+      for _, refs in said.latest { expect refs.all(ref => state.disk.has_file(ref)) }
+    }
+
+    for path, record in state.ledger.files {
+      if record.owners.is_empty() and state.is_as_published(path) {
+        expect declared.any((_, said) => said.may_need().has(path))
+      }
+    }
+  }
 }

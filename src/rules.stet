@@ -78,6 +78,27 @@ pub spec fn keeps_record(
   }
 }
 
+// The record is this builder's alone, as its only owner or as the one who left it.
+spec fn is_alone(record: Record, builder: Builder) -> Bool {
+  (every owner in record.owners { owner == builder })
+    and (record.owners.has(builder) or record.left_by == builder)
+}
+
+// A builder who submits a file as it is can't cancel what another has said that it needs.
+pub spec fn keeps_declared(
+  state: State,
+  builder: Builder,
+  path: SitePath,
+  digest: Digest,
+  after: Record?,
+) -> Bool {
+  if state.ledger.files.get(path) is some(before)
+      and (before.digest == digest or state.disk.entries.get(path) == :file(digest))
+      and not is_alone(before, builder) {
+    after is some(record) and every ref in before.refs { record.refs.has(ref) }
+  }
+}
+
 // There's a file at this path that the publisher didn't write, or that has been edited since. One
 // that wasn't read counts too.
 pub spec fn is_persons(state: State, path: SitePath) -> Bool {
