@@ -4,7 +4,6 @@
 - **Who clears a leftover?** The spec says that one builder never removes another's file, and that obsolete files linger while referenced. Here a file stops being a builder's once that builder leaves it out, so whichever publication ends its last reference clears it. The other reading would keep it until its last owner publishes again.
 - **May a page refer to something that isn't there yet?** Here it may not, since assets have to come before their pages. So the style builder has to publish before the page builder does.
 - **What does a page that was added by hand need?** Nobody declares its references, and files aren't parsed, so it protects nothing. To declare them, publish a copy of it under a builder name of its own.
-- **Whose references count when a builder takes over a leftover?** Here a file's only owner says what it refers to. So if a builder publishes a copy of another's leftover stylesheet and doesn't declare its font, the font goes. Keeping every reference for as long as the bytes stay the same would be safer, but then nobody could take back a wrong one.
 
 ## Rules that must always hold
 1. No other builder's publication removes or changes my files.
@@ -20,7 +19,8 @@
 - A build holds only regular files and folders, isn't inside the site or around it, and has no `.sitepub` at its top. Its empty folders are ignored, and an empty build is a withdrawal.
 - A new file's mode comes from the umask, and a replaced file keeps its own. An unchanged file isn't touched.
 - A publication waits for the lock for as long as it takes. It isn't all or nothing: a visitor may see some old files and some new, but each is whole.
-- No owner may change a shared file. All but one of them have to drop it first. While it's shared, it keeps every reference that any of them has declared.
+- No owner may change a shared file. All but one of them have to drop it first.
+- A builder can take back a reference that it declared for a file that's its alone. Once another builder has shared the file or taken it over, the references that it had last until it's replaced or removed, even if they were wrong.
 - A builder's path stays its own even if its file is deleted by hand, and its next publication restores the file. Until then the file keeps its assets, and `owners` lists it as a user that's missing.
 - A leftover whose last user is deleted by hand, or goes in a publication that's then interrupted, stays until anyone next publishes. `owners` lists no user for it.
 - A builder shares a person's file if the contents are identical, but the file stays that person's. To hand it over, delete it and publish again. The same goes for a published file that was edited by hand, and its references count until it's deleted.

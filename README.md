@@ -42,7 +42,7 @@ The proofs are about what sitepub decides, given the ledger and what it saw on t
 
 **Proved of every publication that's accepted** (src/plan.stet):
 - It doesn't replace or remove a file that another builder owns, that the ledger doesn't know or marks as a person's, or that has changed since it was published. A person's file is marked when a builder shares it, and keeps the mark while it stays.
-- Other builders' files stay in the ledger with their owners, contents and references.
+- Other builders' files stay in the ledger with their owners, contents and references. A builder that shares a file, takes it over or is left as its only owner can't cancel a reference that another declared for it.
 - No other builder and no person has different contents at an output's path. No other builder's file, and no person's file, link or folder, is where the other kind is needed. A person's folder is never removed, nor recorded as the publisher's.
 - The builder stops owning what it has left out. Each output is written unless it's there already, and each reference that it declares leads to a file that's there afterwards.
 - It removes no file that one of its outputs, or any file that stays in the ledger, refers to. It keeps no unedited leftover that nothing in the ledger refers to. It changes a leftover only if this builder left it, or if no file but this builder's uses it.
@@ -60,6 +60,7 @@ The proofs are about what sitepub decides, given the ledger and what it saw on t
 
 **Only tested:**
 - That fair publications are accepted, and that running one again finishes it.
+- That a builder can take back a reference of its own.
 - That leftovers which only refer to each other go, and that emptied folders do.
 - The order of folders, the order within a circle, and the order of two files that are linked only through a third that doesn't change.
 - That the syncs make each wave and each ledger last, and the locking.

@@ -15,6 +15,8 @@ pub data Record {
   left_by: Builder? = none,
   // The paths that these contents refer to. They count for as long as the file stays.
   refs: List<SitePath> = [],
+  // Those of the references that another builder may have declared, so no owner can take them back.
+  inherited_refs: List<SitePath> = [],
   // A person put these contents here before any builder did, so builders only ever share them.
   is_by_hand: Bool = false,
 }
@@ -30,6 +32,7 @@ pub data Ledger {
 }
 
 pub Ledger is Json { is_saved = true }
+pub Record is Json { omits_defaults = true }
 
 pub fn Ledger.refs_of(self, path: SitePath) -> List<SitePath> {
   if @files.get(path) is some(record) { record.refs } else { [] }

@@ -8,3 +8,8 @@ test "a ledger that names a file outside the site is refused" {
   saved = `{"files": {"../secret": {"digest": "00", "owners": ["styles"]}}}`
   expect decode(saved.bytes) fails json.Error { .. }
 }
+
+test "a ledger from before references were inherited still reads" {
+  saved = `{"files": {"a": {"digest": "00", "owners": ["x"], "refs": ["b"], "is_by_hand": false}}}`
+  expect decode(saved.bytes).files["a"] == Record { digest: "00", owners: ["x"], refs: ["b"] }
+}

@@ -3,11 +3,13 @@
 // A file's contents are words, and those after the first are the paths that it refers to.
 pub type Files = Map<Text, Text>
 
+type Refs = Map<Text, List<Text>>
+
 // All that's in a site's folder.
 pub data Tree { files: Files = Map(), folders: Set<Text> = Set(), links: Set<Text> = Set() }
 
 // What a publication that was interrupted had set out to do.
-data Intent { builder: Text, outputs: Files, persons_first: Set<Text> }
+data Intent { builder: Text, outputs: Files, persons_first: Set<Text>, inherited: Refs }
 
 pub type Model {
   pub readonly tree: Tree = Tree {},
@@ -17,7 +19,8 @@ pub type Model {
   last_owners: Map<Text, Text> = Map(),
   publishers_folders: Set<Text> = Set(),
   unfinished: Intent? = none,
-  extra_refs: Map<Text, List<Text>> = Map(),  // of a file that may be either of two versions
+  extra_refs: Refs = Map(),  // from another version of a file that was edited by hand
+  inherited: Refs = Map(),   // from a file's other builders
 }
 
 pub fn Model.new() -> Model { Model {} }
@@ -65,6 +68,24 @@ pub fn Model.as_published(self) -> Files {
   @settled().declared().filter((path, _) => @tree.files.has(path))
 }
 
+// The references that would outlast this builder's word on a file.
+fn Model.to_inherit(self, builder: Str, path: Str, contents: Str) -> List<Text> {
+  declared = @declared().get(path) else return []
+  if @published[path] != contents and @tree.files.get(path) != contents { return [] }
+  is_own = if @owners(path).is_empty() {
+    @last_owners.get(path) == builder
+  } else {
+    @owners(path) == [builder]
+  }
+
+  if is_own { @inherited[path] } else { refs_in(declared) }
+}
+
+fn Model.inherit(edit self, path: Str, refs: [Text]) {
+  @inherited[path] = refs
+  @extra_refs[path] = refs
+}
+
 // What's known of the site, given what's now at the paths of an interrupted publication.
 fn Model.settled(self) -> Model {
   var next = Model { ..self, unfinished: none }
@@ -72,7 +93,7 @@ fn Model.settled(self) -> Model {
   for path, contents in intent.outputs {
     there = @tree.files.get(path) else continue
     if there == contents {
-      if @owners(path).all(owner => owner == intent.builder) { next.extra_refs.swap_remove(path) }
+      next.inherit(path, intent.inherited[path])
       next.outputs.get_or_insert(intent.builder, Files())[path] = contents
       next.published[path] = contents
       next.persons_first.swap_remove(path)
@@ -80,6 +101,7 @@ fn Model.settled(self) -> Model {
     } else if not @published.has(path) {
       next.published[path] = contents
       next.persons_first.add(path)
+      next.last_owners.swap_remove(path)
     } else if there != @published[path] {
       next.extra_refs.get_or_insert(path, []).extend(refs_in(contents))
     }
@@ -95,7 +117,12 @@ pub fn Model.begun(self, builder: Str, finished: Model) -> Model {
   Model {
     ..@settled(),
     publishers_folders: @publishers_folders.union(finished.publishers_folders),
-    unfinished: Intent { builder, outputs, persons_first: finished.persons_first },
+    unfinished: Intent {
+      builder,
+      outputs,
+      persons_first: finished.persons_first,
+      inherited: finished.inherited,
+    },
   }
 }
 
@@ -185,7 +212,11 @@ pub fn Model.publish(edit self, builder: Str, outputs: Files) -> Bool {
 fn Model.publish_settled(edit self, builder: Str, outputs: Files) -> Bool {
   var next = copy self
   next.outputs[builder] = outputs
-  for path in @outputs.get(builder)?.keys() else [] { next.last_owners[path] = builder }
+  for path in @outputs.get(builder)?.keys() else [] {
+    next.last_owners[path] = builder
+    if @owners(path).size > 1 { next.inherit(path, refs_in(@declared()[path])) }
+  }
+
   next.persons_first.retain(path => not outputs.has(path))
   for path, contents in outputs {
     if @collides(builder, path, contents) { return false }
@@ -194,7 +225,7 @@ fn Model.publish_settled(edit self, builder: Str, outputs: Files) -> Bool {
     }
 
     if @is_persons(path) { next.persons_first.add(path) }
-    if @owners(path).all(owner => owner == builder) { next.extra_refs.swap_remove(path) }
+    next.inherit(path, @to_inherit(builder, path, contents))
     next.tree.files[path] = contents
     next.published[path] = contents
   }

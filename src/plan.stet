@@ -2,12 +2,12 @@
 import graph
 import ./conflicts { Refused }
 import ./layout
-import ./ledger { Builder, Ledger, Record, Unfinished }
+import ./ledger { Builder, Digest, Ledger, Record, Unfinished }
 import ./paths { SitePath, folders_above }
 import ./rules {
-  is_file, spares_users, is_folder_in_the_way, is_free_for, is_in_the_way, is_only_ours, is_persons,
-  is_unreferenced, keeps_declared, keeps_others, keeps_record, marks_persons, records_output,
-  releases,
+  binds, is_same_file, is_file, spares_users, is_folder_in_the_way, is_free_for, is_in_the_way,
+  is_only_ours, is_persons, is_unreferenced, keeps_declared, keeps_others, keeps_record,
+  marks_persons, records_output, releases,
 }
 import ./state { State }
 import ./submission { Output, Submission }
@@ -30,25 +30,46 @@ pub spec fn Plan.goes_early(self, path: SitePath) -> Bool {
   @removals.has(path) and @early.has(path)
 }
 
+// Returns the references that this builder has no say in, if it publishes these contents here. One
+// builder can't cancel what another has said that a file needs, so they last as long as it does.
+fn inherited_refs(
+  state: State,
+  builder: Builder,
+  path: SitePath,
+  digest: Digest,
+) -> List<SitePath> {
+  claim if state.ledger.files.get(path) is some(before)
+      and is_same_file(state, path, before, digest) {
+    every ref in before.refs {
+      if binds(before, ref, builder) { result.has(ref) }
+    }
+  }
+
+  before = state.ledger.files.get(path) else return []
+  if before.digest != digest and state.disk.at(path) != :file(digest) { return [] }
+  is_own = state.other_owners(path, builder).is_empty()
+    and (not before.owners.is_empty() or before.left_by == builder)
+  if is_own { before.inherited_refs } else { before.refs }
+}
+
 // Returns the record of a path once this builder has published this output there.
 fn claimed(state: State, builder: Builder, path: SitePath, output: Output) -> Record {
   claim records_output(result, builder, output)
   claim marks_persons(state, path, result)
+  claim keeps_declared(state, builder, path, output.digest, result)
   claim if state.ledger.files.get(path) is some(before)
       and is_free_for(state, builder, path, output.digest) {
     keeps_others(before, result, builder)
   }
 
-  others = state.other_owners(path, builder)
-
-  // One owner of a shared file can't cancel what another has said that it needs.
-  var refs = Set.of(output.refs)
-  if not others.is_empty() { refs.extend(state.ledger.files[path].refs) }
-
+  inherited = inherited_refs(state, builder, path, output.digest)
+  refs = Set.of(output.refs).union(Set.of(inherited)).keys().sorted()
+  prove every ref in inherited { refs.has(ref) }
   Record {
     digest: output.digest,
-    owners: (others + [builder]).sorted(),
-    refs: refs.keys().sorted(),
+    owners: (state.other_owners(path, builder) + [builder]).sorted(),
+    refs,
+    inherited_refs: inherited,
     is_by_hand: state.disk.has_file(path) and not state.is_as_published(path),
   }
 }
@@ -56,7 +77,8 @@ fn claimed(state: State, builder: Builder, path: SitePath, output: Output) -> Re
 fn released(record: Record, builder: Builder) -> Record {
   if not record.owners.has(builder) { return record }
   owners = record.owners.filter(owner => owner != builder)
-  Record { ..record, owners, left_by: if owners.is_empty() { builder } else { none } }
+  if owners.is_empty() { return Record { ..record, owners, left_by: builder } }
+  Record { ..record, owners, inherited_refs: record.refs }
 }
 
 // Returns every record once the builder owns its outputs and nothing else.
@@ -76,6 +98,10 @@ fn records_after(state: State, submission: Submission) -> Map<SitePath, Record> 
   }
 
   claim every path, _ in submission.outputs { marks_persons(state, path, result.get(path)) }
+  claim every path, output in submission.outputs {
+    keeps_declared(state, submission.builder, path, output.digest, result.get(path))
+  }
+
   claim every path, record in result {
     if record.owners.is_empty() { is_file(state, path) }
   }
@@ -203,6 +229,13 @@ pub fn decide(state: State, submission: Submission) -> Plan {
     }
   }
 
+  // No builder can cancel a reference that another has declared, now or in a later publication.
+  claim if succeeds {
+    every path, output in submission.outputs {
+      keeps_declared(state, submission.builder, path, output.digest, result.ledger.files.get(path))
+    }
+  }
+
   // A person's file stays theirs when a builder shares it, and no other file becomes a person's.
   claim if succeeds {
     every path, _ in submission.outputs {
@@ -219,12 +252,6 @@ pub fn decide(state: State, submission: Submission) -> Plan {
     every path, _ in state.ledger.files {
       result.removals.has(path)
         or keeps_record(state, submission, path, result.ledger.files.get(path))
-    }
-  }
-
-  claim if succeeds {
-    every path, output in submission.outputs {
-      keeps_declared(state, submission.builder, path, output.digest, result.ledger.files.get(path))
     }
   }
 
@@ -354,6 +381,13 @@ pub fn decide(state: State, submission: Submission) -> Plan {
     }
   })
 
+  prove every path in own_folders { state.ledger.folders.has(path) }
+  prove if stuck.is_empty() {
+    every obstacle in obstacles {
+      if obstacle.is_folder { own_folders.has(obstacle.path) }
+    }
+  }
+
   found = conflicts.in_contents(state, submission)
     + conflicts.in_layout(state, after, stuck)
     + conflicts.in_early_removal(state, early_files)
@@ -366,6 +400,7 @@ pub fn decide(state: State, submission: Submission) -> Plan {
 
   occupied = occupied_folders(state, writes, removals)
   new_folders = occupied.filter(folder => state.disk.at(folder) is not :folder)
+  prove every path in new_folders { state.disk.entries.get(path) is not some(:folder) }
   after.folders = own_folders.intersection(occupied).union(new_folders)
   Plan {
     writes,

@@ -1,7 +1,7 @@
 // What the next run makes of a publication that was interrupted. This is only for the prover.
 import ./paths { SitePath }
 import ./plan { Plan, decide }
-import ./rules { is_file, is_persons, keeps_others, marks_persons, records_output }
+import ./rules { is_file, is_persons, keeps_declared, keeps_others, marks_persons, records_output }
 import ./state { State }
 import ./submission { Submission }
 
@@ -20,11 +20,18 @@ pub proof fn a_crash_harms_nobody(before: State, submission: Submission, plan: P
     keeps_others(record, after.ledger.files.get(path), submission.builder)
   }
 
-  // An output that's in the site is the builder's, with its references, and is a person's only if
-  // it was before.
+  // An output that's in the site is the builder's, with its references and those that it inherits,
+  // and is a person's only if it was before.
   claim every path, output in submission.outputs {
     if after.disk.at(path) == :file(output.digest) {
       records_output(after.ledger.files.get(path), submission.builder, output)
+        and keeps_declared(
+          before,
+          submission.builder,
+          path,
+          output.digest,
+          after.ledger.files.get(path),
+        )
         and marks_persons(before, path, after.ledger.files.get(path))
     }
   }

@@ -78,10 +78,25 @@ pub spec fn keeps_record(
   }
 }
 
-// The record is this builder's alone, as its only owner or as the one who left it.
-spec fn is_alone(record: Record, builder: Builder) -> Bool {
-  (every owner in record.owners { owner == builder })
+// The file has this reference, and this builder can't take it back. A builder may only take one
+// back from a file that's its alone, as the only owner or as the one who left it, and never one
+// that it has inherited.
+pub spec fn binds(record: Record, ref: SitePath, builder: Builder) -> Bool {
+  is_alone = (every owner in record.owners { owner == builder })
     and (record.owners.has(builder) or record.left_by == builder)
+  record.refs.has(ref) and (not is_alone or record.inherited_refs.has(ref))
+}
+
+spec fn still_binds(before: Record, after: Record, ref: SitePath) -> Bool {
+  opaque
+  every builder: Builder {
+    if binds(before, ref, builder) { binds(after, ref, builder) }
+  }
+}
+
+// These contents are the ones that the record is about, or a person's edit of them.
+pub spec fn is_same_file(state: State, path: SitePath, record: Record, digest: Digest) -> Bool {
+  record.digest == digest or state.disk.entries.get(path) == :file(digest)
 }
 
 // A builder who submits a file as it is can't cancel what another has said that it needs.
@@ -92,10 +107,11 @@ pub spec fn keeps_declared(
   digest: Digest,
   after: Record?,
 ) -> Bool {
-  if state.ledger.files.get(path) is some(before)
-      and (before.digest == digest or state.disk.entries.get(path) == :file(digest))
-      and not is_alone(before, builder) {
-    after is some(record) and every ref in before.refs { record.refs.has(ref) }
+  opaque
+  if state.ledger.files.get(path) is some(before) and is_same_file(state, path, before, digest) {
+    after is some(record) and every ref in before.refs {
+      if binds(before, ref, builder) { still_binds(before, record, ref) }
+    }
   }
 }
 
@@ -131,12 +147,14 @@ pub spec fn spares_users(state: State, builder: Builder, path: SitePath, digest:
   }
 }
 
-// The builder doesn't own a file that it has left out, and nobody gains it. If it was the last
-// owner, the file is its leftover, and any other leftover stays whose it was.
+// The builder doesn't own a file that it has left out, and nobody gains it, or a say in its
+// references. If it was the last owner, the file is its leftover, and any other leftover stays
+// whose it was.
 pub spec fn releases(state: State, submission: Submission, path: SitePath, after: Record) -> Bool {
   if submission.outputs.has(path) { return true }
   some(before) = state.ledger.files.get(path) else return false
   (every owner in after.owners { owner != submission.builder and before.owners.has(owner) })
+    and (every ref in before.refs { still_binds(before, after, ref) })
     and if after.owners.is_empty() {
       after.left_by == if before.owners.is_empty() { before.left_by } else { submission.builder }
     }
