@@ -118,6 +118,14 @@ test "a leftover that's in use can be shared, but not changed under someone else
   expect refusals(state, each("styles", "pages"), [("v1.css", "other")]).is_empty()
 }
 
+test "nor under someone else's page that's waiting to be restored" {
+  var state = with_leftovers()
+  state.disk.entries.swap_remove("index")
+  expect refusals(state, "blog", [("v1.css", "other")])
+    == ["v1.css has different contents, left by styles and still in use"]
+  expect refusals(state, each("styles", "pages"), [("v1.css", "other")]).is_empty()
+}
+
 test "obsolete files that only refer to each other don't keep each other" {
   var state = State {}
   publish(edit state, "pages", [("a", "1 b"), ("b", "1 a b")])
