@@ -137,7 +137,10 @@ pub fn Model.persons_paths(self) -> Set<Text> {
 }
 
 fn Model.users(self, path: Str) -> List<Text> {
-  @tree.files.keys().filter(user => refs_in(@declared().get(user) else "").has(path))
+  declared = @declared()
+  declared.keys().filter(user => {
+    refs_in(declared[user]).has(path) and (@tree.files.has(user) or not @owners(user).is_empty())
+  })
 }
 
 fn Model.is_persons(self, path: Str) -> Bool {

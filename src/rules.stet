@@ -133,6 +133,11 @@ pub spec fn is_file(state: State, path: SitePath) -> Bool {
   state.disk.entries.get(path) is some(:file(_))
 }
 
+// The file is in the site, or has an owner who will restore it.
+pub spec fn keeps_assets(state: State, path: SitePath, record: Record) -> Bool {
+  is_file(state, path) or not record.owners.is_empty()
+}
+
 // These contents don't replace a leftover, unless this builder left it, or only this builder's
 // files use it.
 pub spec fn spares_users(state: State, builder: Builder, path: SitePath, digest: Digest) -> Bool {
@@ -142,7 +147,7 @@ pub spec fn spares_users(state: State, builder: Builder, path: SitePath, digest:
       and leftover.left_by is some(left_by)
       and left_by != builder {
     every user, record in state.ledger.files {
-      if is_file(state, user) and record.refs.has(path) { record.owners == [builder] }
+      if keeps_assets(state, user, record) and record.refs.has(path) { record.owners == [builder] }
     }
   }
 }
