@@ -45,7 +45,7 @@ The proofs are about what sitepub decides, given the ledger and what it saw on t
 - Other builders' files stay in the ledger with their owners, contents and references. A builder that shares a file, takes it over or is left as its only owner can't cancel a reference that another declared for it.
 - No other builder and no person has different contents at an output's path. No other builder's file, and no person's file, link or folder, is where the other kind is needed. A person's folder is never removed, nor recorded as the publisher's.
 - The builder stops owning what it has left out. Each output is written unless it's there already, and each reference that it declares leads to a file that's there afterwards.
-- It removes no file that one of its outputs, or any file that stays in the ledger, refers to. It keeps no unedited leftover that nothing in the ledger refers to. It changes a leftover only if this builder left it, or if no file but this builder's uses it.
+- It removes no file that one of its outputs, or any file that stays in the ledger, refers to. It keeps no unedited leftover that nothing in the ledger refers to. It changes a leftover only if this builder left it, or if no file but this builder's uses it, counting those that are waiting to be restored.
 
 **Proved of the steps** (src/schedule.stet, src/publisher.stet):
 - Nothing is written in a dry run or after a refusal.

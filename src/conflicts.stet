@@ -2,7 +2,7 @@
 import ./layout { Obstacle }
 import ./ledger { Builder, Digest, Ledger }
 import ./paths { SitePath }
-import ./rules { is_file, is_free_for, spares_users }
+import ./rules { is_file, is_free_for, keeps_assets, spares_users }
 import ./state { State }
 import ./submission { Submission }
 
@@ -58,7 +58,7 @@ fn leftover_rival(state: State, builder: Builder, path: SitePath, users: [SitePa
 
 spec fn lists_users(users: [SitePath], state: State, path: SitePath) -> Bool {
   every user, record in state.ledger.files {
-    if is_file(state, user) and record.refs.has(path) { users.has(user) }
+    if keeps_assets(state, user, record) and record.refs.has(path) { users.has(user) }
   }
 }
 
@@ -162,7 +162,7 @@ pub fn in_early_removal(state: State, early: Set<SitePath>) -> List<Conflict> {
   }
 
   var conflicts = List<Conflict>()
-  all_users = state.users()
+  all_users = state.live_users()
   for path, users in all_users {
     invariant if conflicts.is_empty() {
       every done, using in all_users {

@@ -194,7 +194,7 @@ fn early_removals(state: State, in_the_way: [SitePath], removals: Set<SitePath>)
     if removals.has(path) { result.has(path) }
   }
 
-  users = state.users()
+  users = state.live_users()
   graph.reachable(in_the_way.filter(path => removals.has(path)), path => {
     (users.get(path) else []).filter(user => removals.has(user))
   })

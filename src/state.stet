@@ -17,8 +17,22 @@ pub fn State.other_owners(self, path: SitePath, builder: Builder) -> List<Builde
   record.owners.filter(owner => owner != builder)
 }
 
-// Returns, for each path that's referred to, the files in the site that refer to it.
+// Returns, for each path that's referred to, the files that keep it. A builder's file keeps its
+// assets even while it's gone, since that builder will restore it.
 pub fn State.users(self) -> Map<SitePath, List<SitePath>> {
+  claim every user, record in @ledger.files {
+    if @disk.has_file(user) or not record.owners.is_empty() {
+      every ref in record.refs { result.get(ref) is some(users) and users.has(user) }
+    }
+  }
+
+  @ledger.users_among(@ledger.files.keys().filter(path => {
+    @disk.has_file(path) or not @ledger.files[path].owners.is_empty()
+  }))
+}
+
+// Like `users`, but only those that a visitor can fetch now.
+pub fn State.live_users(self) -> Map<SitePath, List<SitePath>> {
   claim every user, record in @ledger.files {
     if @disk.has_file(user) {
       every ref in record.refs { result.get(ref) is some(users) and users.has(user) }

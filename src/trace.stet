@@ -36,11 +36,7 @@ pub fn report(state: State, asked: Set<SitePath>) -> List<Text> {
     shown.retain(path => is_among(path, asked))
   }
 
-  // A builder's file keeps its assets even while it's gone, since that builder will restore it.
-  users = state.ledger.users_among(state.ledger.files.keys().filter(path => {
-    state.disk.has_file(path) or not state.ledger.files[path].owners.is_empty()
-  }))
-
+  users = state.users()
   var lines = List<Text>()
   for path in shown.keys().sorted() {
     lines.push("{path}: {status(state, path)}")
