@@ -38,6 +38,21 @@ test "pages that link to each other come after their assets, and the new ones fi
     == ["add z.css", "add news", "replace index"]
 }
 
+test "a new page waits for its new script, even if that links back to the home page" {
+  var state = State {}
+  publish(edit state, "pages", [("index", "1")])
+  expect order_of(state, [("about", "1 menu.js"), ("index", "2 about"), ("menu.js", "1 index")])
+    == ["add menu.js", "add about", "replace index"]
+}
+
+test "a changed page waits for its changed script, even if that leads back to it" {
+  var state = State {}
+  help: (SitePath, Text) = ("help", "1 index")
+  publish(edit state, "pages", [help, ("index", "1 menu.js"), ("menu.js", "1 help")])
+  expect order_of(state, [help, ("index", "2 menu.js"), ("menu.js", "2 help")])
+    == ["replace menu.js", "replace index"]
+}
+
 test "a builder's file becomes a folder and back, and only what has to go first does" {
   var state = State {}
   publish(edit state, "pages", [("about", "1"), ("link", "1 about"), ("other", "1")])
