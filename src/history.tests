@@ -41,18 +41,22 @@ fn random_outputs(site: Files, last: Files) -> Files {
   outputs
 }
 
-// Only in a circle of references may a file arrive before one that it uses, or go after it.
+// Only in a circle of files that all take the same step may one arrive before one that it uses, or
+// go after it. In another circle, a new file may come before one that's replaced.
 fn expect_safe_order(steps: [Text], before: Files, after: Files) {
   for at, step in steps {
     (action, some(path)) = step.cut(' ') else panic("a step names its path")
     for later in steps[at + 1..] {
       (later_action, some(other)) = later.cut(' ') else panic("a step names its path")
       if action == "remove" {
-        files = if later_action == "remove" { before } else { Files() }
+        files = before.filter((file, _) => later_action == "remove" and steps.has("remove {file}"))
         expect not refs_in(before.get(other) else "").has(path)
           or closure(files, ["{path}"]).has(other)
       } else if later_action != "remove" {
-        expect not refs_in(after[path]).has(other) or closure(after, ["{other}"]).has(path)
+        if not refs_in(after[path]).has(other) { continue }
+        expect action == later_action or action == "add"
+        files = after.filter((file, _) => action != later_action or steps.has("{action} {file}"))
+        expect closure(files, ["{other}"]).has(path)
       }
     }
   }

@@ -38,6 +38,22 @@ fn staying(state: State, plan: Plan) -> Ledger {
   }
 }
 
+// The files that a plan adds, or those that it replaces.
+fn written(state: State, plan: Plan, is_new: Bool) -> Ledger {
+  claim every path, record in result.files {
+    plan.ledger.files.get(path) == record
+      and plan.writes.has(path)
+      and is_file(state, path) != is_new
+  }
+
+  claim every path in plan.writes {
+    if is_file(state, path) != is_new { result.refs_of(path) == plan.ledger.refs_of(path) }
+  }
+
+  paths = Set.of(plan.writes).filter(path => state.disk.has_file(path) != is_new)
+  Ledger { files: plan.ledger.files.filter((path, _) => paths.has(path)) }
+}
+
 // The files that a plan removes. No file that stays refers to them any longer, so only their own
 // references count.
 fn going(state: State, plan: Plan) -> Ledger {
@@ -50,14 +66,20 @@ fn going(state: State, plan: Plan) -> Ledger {
   Ledger { files: state.ledger.files.filter((path, _) => plan.removals.has(path)) }
 }
 
-// Whether `first` may reach the disk before `second` does. Outside a circle of references, a page
-// isn't installed before its asset, and an asset doesn't go before its page has gone or changed.
+// Whether `first` may reach the disk before `second` does. A page isn't installed before its asset,
+// and an asset doesn't go before its page has gone or changed, unless they're in a circle of files
+// that are all added, all replaced or all removed. In any other circle, a new page may start out
+// with its asset's old contents, but not without it.
 pub spec fn may_precede(state: State, plan: Plan, first: Step, second: Step) -> Bool {
   opaque
   if first.action is :add | :replace
       and second.action is :add | :replace
       and plan.ledger.refs_of(first.path).has(second.path) {
-    leads_to(staying(state, plan), second.path, first.path)
+    if first.action == second.action {
+      leads_to(written(state, plan, is_new: first.action is :add), second.path, first.path)
+    } else {
+      first.action is :add and leads_to(staying(state, plan), second.path, first.path)
+    }
   } else if first.action is :remove
       and second.action is :remove | :replace
       and state.ledger.refs_of(second.path).has(first.path) {
