@@ -28,7 +28,7 @@
 - If a person writes a file during a publication, or has it open for writing, the publication stops when it gets there, with code 3. A write in the last instant before the file goes is kept too, unless the run also dies in that instant, or the disk can't swap two files.
 - A leftover that's in use can be shared by anyone. It can be changed only by the builder who left it, or by the one builder whose files use it.
 - A reference has to lead to a regular file. Links in the site are never followed, replaced or removed.
-- Files that refer to each other in a circle can't each come first. They come after all else that they use, and the new ones come before the replaced ones. So a crash can leave a new or an obsolete file without another of its circle.
+- Files that refer to each other in a circle can't each come first. They come after all else that they use, and the new ones come before the replaced ones. Among the new ones, and among the replaced, assets still come first where they can. So a crash can leave a file without one that it uses only in a circle of files that are all new, or all obsolete.
 - A builder may turn its own file into a folder, or the reverse, but only once no file that's staying refers to what has to go. That may take two publications.
 - Only folders that the publisher made are removed, once they're empty. It knows them by name, so it takes for its own a folder that a person makes again before the next publication, or makes where an interrupted one was about to.
 - After an interrupted publication, its builder owns both its old files and the new ones that arrived, until it publishes again or withdraws.

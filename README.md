@@ -49,7 +49,7 @@ The proofs are about what sitepub decides, given the ledger and what it saw on t
 
 **Proved of the steps** (src/schedule.stet, src/publisher.stet):
 - Nothing is written in a dry run or after a refusal.
-- If both are written, an asset is installed before a page that refers to it. It's removed only after such a page has been removed or replaced. Files that refer to each other in a circle may be installed or removed in either order. This relies on the check of circles below.
+- If both are written, an asset is installed before a page that refers to it. It's removed only after such a page has been removed or replaced. Files that refer to each other in a circle may come in either order, if all of them are added, all replaced or all removed. In any other circle, the one exception is that a new page may come before an asset's new contents. This relies on the check of circles below.
 - An interim ledger is saved before the first step, and the final one after the last. A publication only succeeds if it has taken every write and removal.
 
 **Proved of the run after a crash** (src/recovery.stet), whatever it finds on the disk, and even if the run that crashed was itself recovering:
@@ -62,7 +62,7 @@ The proofs are about what sitepub decides, given the ledger and what it saw on t
 - That fair publications are accepted, and that running one again finishes it.
 - That a builder can take back a reference of its own.
 - That leftovers which only refer to each other go, and that emptied folders do.
-- The order of folders, the order within a circle, and the order of two files that are linked only through a third that doesn't change.
+- The order of folders, and the order of two files that are linked only through a third that doesn't change.
 - That the syncs make each wave and each ledger last, and the locking.
 - All that `owners` prints.
 

@@ -58,12 +58,14 @@ proof fn all_precede(ledger: Ledger, order: [SitePath], start: SitePath) {
   if order.size > 0 { all_precede(ledger, order[..order.size - 1], start) }
 }
 
-// A ranked file is above each one that it refers to, if both are changing and aren't in a circle.
+// A ranked file is above each one that it refers to, if both are changing, or level with it if
+// they're in a circle.
 pub spec fn is_ranked(ledger: Ledger, changing: Set<SitePath>, ranks: Map<SitePath, Int>) -> Bool {
   every path, rank in ranks {
     every ref in ledger.refs_of(path) {
       if changing.has(path) {
-        ranks.get(ref) is some(below) and (below < rank or leads_to(ledger, ref, path))
+        ranks.get(ref) is some(below)
+          and (below < rank or below == rank and leads_to(ledger, ref, path))
       }
     }
   }

@@ -119,7 +119,10 @@ fn wave_of(action: Action, paths: [SitePath]) -> Wave {
   paths.map(path => Step { action, path })
 }
 
-spec fn is_by_turn(turns: Map<Step, Int>, waves: [Wave]) -> Bool {
+// When a step is taken. The second number only orders the steps that tie on the first.
+type Turn = (Int, Int)
+
+spec fn is_by_turn(turns: Map<Step, Turn>, waves: [Wave]) -> Bool {
   every j, later in waves {
     every i in 0..=j {
       every first in waves[i] {
@@ -132,7 +135,7 @@ spec fn is_by_turn(turns: Map<Step, Int>, waves: [Wave]) -> Bool {
 }
 
 // Returns a wave for each turn, lowest first.
-fn in_turns(turns: Map<Step, Int>) -> List<Wave> {
+fn in_turns(turns: Map<Step, Turn>) -> List<Wave> {
   claim every wave in result {
     every step in wave { turns.has(step) }
   }
@@ -143,7 +146,7 @@ fn in_turns(turns: Map<Step, Int>) -> List<Wave> {
 
   claim is_by_turn(turns, result)
 
-  var by_turn = Map<Int, Wave>()
+  var by_turn = Map<Turn, Wave>()
   for step, turn in turns {
     invariant every number, wave in by_turn {
       every done in wave { turns.get(done) == number }
@@ -167,6 +170,7 @@ fn in_turns(turns: Map<Step, Int>) -> List<Wave> {
 
 // Assets come before the pages that use them. Within a rank, new files come first, so that even in
 // a circle of links, a page that's already live never points at one that's missing.
+// That breaks many circles, so the new files are then ranked among themselves, as are the replaced.
 fn write_waves(state: State, plan: Plan) -> List<Wave> {
   claim every wave in result {
     every step in wave {
@@ -182,13 +186,21 @@ fn write_waves(state: State, plan: Plan) -> List<Wave> {
   claim is_safe_order(state, plan, result)
 
   ranks = ranks_of(Set.of(plan.writes), staying(state, plan))
-  var turns = Map<Step, Int>()
+  (added, replaced) = (written(state, plan, is_new: true), written(state, plan, is_new: false))
+  added_ranks = ranks_of(Set.of(added.files.keys()), added)
+  replaced_ranks = ranks_of(Set.of(replaced.files.keys()), replaced)
+  var turns = Map<Step, Turn>()
   for at, path in plan.writes {
     invariant every step, turn in turns {
       plan.writes.has(step.path)
-        and (step.action is :add or step.action is :replace and state.disk.has_file(step.path))
         and ranks.get(step.path) is some(rank)
-        and 2 * rank <= turn <= 2 * rank + 1
+        and if state.disk.has_file(step.path) {
+          step.action is :replace
+            and turn.0 == 2 * rank + 1
+            and replaced_ranks.get(step.path) == turn.1
+        } else {
+          step.action is :add and turn.0 == 2 * rank and added_ranks.get(step.path) == turn.1
+        }
     }
 
     invariant every done in plan.writes[..at] {
@@ -197,9 +209,9 @@ fn write_waves(state: State, plan: Plan) -> List<Wave> {
     }
 
     if state.disk.has_file(path) {
-      turns[Step { action: :replace, path }] = 2 * ranks[path] + 1
+      turns[Step { action: :replace, path }] = (2 * ranks[path] + 1, replaced_ranks[path])
     } else {
-      turns[Step { action: :add, path }] = 2 * ranks[path]
+      turns[Step { action: :add, path }] = (2 * ranks[path], added_ranks[path])
     }
   }
 
@@ -234,20 +246,20 @@ fn removal_waves(state: State, plan: Plan, is_early: Bool) -> List<Wave> {
   files = plan.removals.filter(path => plan.early.has(path) == is_early)
   prove every path in files { plan.removals.has(path) and plan.early.has(path) == is_early }
   ranks = ranks_of(files, going(state, plan))
-  var turns = Map<Step, Int>()
+  var turns = Map<Step, Turn>()
   for path in files {
     invariant every step, turn in turns {
       step.action is :remove
         and files.has(step.path)
         and ranks.get(step.path) is some(rank)
-        and turn == -rank
+        and turn == (-rank, 0)
     }
 
     invariant every done in files {
       _rest.has(done) or turns.has(Step { action: :remove, path: done })
     }
 
-    turns[Step { action: :remove, path }] = -ranks[path]
+    turns[Step { action: :remove, path }] = (-ranks[path], 0)
   }
 
   prove every first, a in turns {
@@ -278,7 +290,7 @@ pub spec fn can_be_ordered(state: State, plan: Plan) -> Bool {
     }
 }
 
-proof fn safe_by_turns(state: State, plan: Plan, turns: Map<Step, Int>, waves: [Wave]) {
+proof fn safe_by_turns(state: State, plan: Plan, turns: Map<Step, Turn>, waves: [Wave]) {
   require is_by_turn(turns, waves)
   require every first, a in turns {
     every second, b in turns {
