@@ -232,20 +232,19 @@ test "whatever fails, others can carry on, and no file or folder loses its owner
 
 const more_than_enough = 400
 
-// Runs the page builder's publication once for each of its file operations, and writes this file
-// just before that one. Returns the exit code.
-fn publish_while_writing(path: Str, contents: Str) -> Int {
+// Runs the page builder's publication once for each of its file operations, and makes this change
+// just before that one.
+fn publish_during(change: concurrent fn()) {
   operation = each(1..=more_than_enough)
-  (result, write) = sim.pause_at_file_operation(
+  (_, changed) = sim.pause_at_file_operation(
     operation,
     1m,
     () => run_command(publish_command("pages", "p2")),
-    _ => write_file(path, contents),
+    _ => change(),
   )
 
-  if operation == more_than_enough { expect write is none }
-  if write is none { write_file(path, contents) }
-  result.exit_code
+  if operation == more_than_enough { expect changed is none }
+  if changed is none { change() }
 }
 
 // These are the paths that it adds, replaces and removes, and one in a folder that it empties.
@@ -253,12 +252,25 @@ test "a file that's written by hand at any moment of a publication is kept" with
   set_time_limit(120s)
   with_busy_site(() => {
     path = each("site/lib/v2", "site/index", "site/js/v1", "site/js/new")
-    _ = publish_while_writing(path, "mine")
+    publish_during(() => write_file(path, "mine"))
     expect read_file(path) == "mine"
     expect_no_broken_refs()
 
     _ = lines_of("withdraw site pages")
     expect read_file(path) == "mine"
+  })
+}
+
+test "so is a folder that a person puts in place of a page" with scenarios {
+  set_time_limit(120s)
+  with_busy_site(() => {
+    publish_during(() => {
+      remove_file("site/index")
+      write_file("site/index/notes", "mine")
+    })
+
+    _ = lines_of("withdraw site pages")
+    expect read_file("site/index/notes") == "mine"
   })
 }
 
