@@ -1,6 +1,7 @@
 // These tests run the real main on a simulated machine.
 import file_details
 import sim
+import system
 import server/scenarios {
   CommandResult, check_concurrent, power_loss, main_host, read_file, remove_file, run_command,
   write_file,
@@ -261,16 +262,38 @@ test "a file that's written by hand at any moment of a publication is kept" with
   })
 }
 
-test "so is a folder that a person puts in place of a page" with scenarios {
+type Entry = file | folder | link
+
+// The new entry is made elsewhere and moved in, as an editor or mv would do it.
+fn prepare_by_hand(entry: Entry) {
+  match entry {
+    :file => write_file("mine", "mine")
+    :folder => write_file("mine/notes", "mine")
+    :link => main_host().run_function(() => file_details.make_symlink("/here/nowhere", "mine"))
+  }
+}
+
+fn move_in_by_hand(path: Str) {
+  place = system.any_path("site/{path}")
+  main_host().run_function(() => {
+    io.make_folders(system.any_path("site/{path}".cut_last('/').0), durable: false)
+    io.remove(place, durable: false)
+    io.rename("mine", place, durable: false)
+  })
+}
+
+test "so is any kind of entry that a person puts in a file's place" with scenarios {
   set_time_limit(120s)
   with_busy_site(() => {
-    publish_during(() => {
-      remove_file("site/index")
-      write_file("site/index/notes", "mine")
-    })
-
+    (entry, path) = (each(Entry.all), each("lib/v2", "index", "js/v1"))
+    prepare_by_hand(entry)
+    publish_during(() => move_in_by_hand(path))
     _ = lines_of("withdraw site pages")
-    expect read_file("site/index/notes") == "mine"
+    match entry {
+      :file => expect read_file("site/{path}") == "mine"
+      :folder => expect read_file("site/{path}/notes") == "mine"
+      :link => expect site_tree().links.has(path)
+    }
   })
 }
 
