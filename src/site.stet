@@ -139,8 +139,9 @@ fn Site.replace(self, path: SitePath, published: Digest, draft: Str) {
     return @folder.rename(draft, path, durable: false)
   }
 
+  // What came out may even be a folder, which only another swap can put back.
   if not @looks_like(draft, seen) {
-    @folder.rename(draft, path)
+    _ = @folder.swap(draft, path)
     fail @folder.error(path, :changed)
   }
 }
