@@ -36,11 +36,13 @@ pub proof fn a_crash_harms_nobody(before: State, submission: Submission, plan: P
     }
   }
 
-  // Any other published file keeps its owners, its references and its mark.
+  // Any other published file keeps its owners or whoever left it, its references and its mark.
   claim every path, record in before.ledger.files {
     holds_output(after, submission, path)
       or (after.ledger.files.get(path) is some(kept)
         and kept.owners == record.owners
+        and kept.left_by == record.left_by
+        and kept.inherited_refs == record.inherited_refs
         and kept.digest == record.digest
         and kept.is_by_hand == record.is_by_hand
         and every ref in record.refs { kept.refs.has(ref) })
