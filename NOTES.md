@@ -2,8 +2,11 @@
 
 ## Open questions
 - **Who clears a leftover?** The spec says that one builder never removes another's file, and that obsolete files linger while referenced. Here a file stops being a builder's once that builder leaves it out, so whichever publication ends its last reference clears it. The other reading would keep it until its last owner publishes again.
-- **May a page refer to something that isn't there yet?** Here it may not, since assets have to come before their pages. So the style builder has to publish before the page builder does.
+- **May a page refer to something that isn't there yet?** Here it may not, since assets have to come before their pages. So the style builder has to publish before the page builder does, and if two builders' new files refer to each other, one has to publish first without that reference. The other reading would accept the reference, and let the page go live without its asset.
 - **What does a page that was added by hand need?** Nobody declares its references, and files aren't parsed, so it protects nothing. To declare them, publish a copy of it under a builder name of its own.
+- **Should an edit be rescued if the run dies in the same instant?** A person's write that lands between a file's last check and its replacement or removal is put back. If the run is killed or the disk fails just then, the edit is left in `.sitepub/staging`, and the next publication clears it. The alternative is to keep whatever can't be recognized there, in a folder that someone would have to look through.
+- **May a builder change a leftover that it has taken over?** Here it may, as any only owner may, even while another builder's page uses it. So a change that's refused in one publication can be made in two, by sharing the file first. The alternative is to refuse it for as long as another builder's file refers to it.
+- **Should a new file take its folder's group and default ACL?** Here it takes those of `.sitepub`, where it's written, and that normally has SITE's. So setgid on one folder inside the site has no effect on its new files, and with umask 027 a web server may not be able to read them. The alternative is to copy them from the folder that the file goes into.
 
 ## Rules that must always hold
 1. No other builder's publication removes or changes my files.
@@ -15,17 +18,18 @@
 7. These rules hold when builders run at the same time, and when one is killed or loses power.
 
 ## Other rules
-- SITE has to exist, so that a typo doesn't start a second site. It's all on one file system, and one that tells upper case from lower. Builders that run as different users need to be able to write each other's files and folders, as with a shared group and umask 002.
+- SITE has to exist, so that a typo doesn't start a second site. It's all on one file system, and one that tells upper case from lower. All builders run on one machine, since a lock on an NFS or SMB folder may not keep out others. Builders that run as different users need to be able to write each other's files and folders, as with a shared group and umask 002.
 - A build holds only regular files and folders, isn't inside the site or around it, and has no `.sitepub` at its top. Its empty folders are ignored, and an empty build is a withdrawal.
 - A new file's mode comes from the umask, and a replaced file keeps its own. An unchanged file isn't touched.
 - A publication waits for the lock for as long as it takes. It isn't all or nothing: a visitor may see some old files and some new, but each is whole.
+- Even a withdrawal needs room on the disk for a second copy of the ledger.
 - No owner may change a shared file. All but one of them have to drop it first.
 - A builder can take back a reference that it declared for a file that's its alone. Once another builder has shared the file or taken it over, the references that it had last until it's replaced or removed, even if they were wrong.
 - A builder's path stays its own even if its file is deleted by hand, and its next publication restores the file. Until then the file keeps its assets, and `owners` lists it as a user that's missing.
 - A leftover whose last user is deleted by hand, or goes in a publication that's then interrupted, stays until anyone next publishes. `owners` lists no user for it.
-- A builder shares a person's file if the contents are identical, but the file stays that person's. To hand it over, delete it and publish again. The same goes for a published file that was edited by hand, and its references count until it's deleted.
+- A builder shares a person's file if the contents are identical, but the file stays that person's. To hand it over, delete it and publish again. The same goes for a published file that was edited by hand, and its references count until it's deleted, or the builder who declared them takes them back.
 - Files are told apart by their contents. So a file with exactly the bytes that were published at its path, or were being published when a run was interrupted, counts as the builder's, whoever put it there.
-- If a person writes a file during a publication, or has it open for writing, the publication stops when it gets there, with code 3. A write in the last instant before the file goes is kept too, unless the run also dies in that instant, or the disk can't swap two files.
+- If a person writes a file during a publication, or has it open for writing, the publication stops when it gets there, with code 3. A write in the last instant before the file goes is kept too, unless the run also dies or fails in that instant, or the disk can't swap two files. Linux only says that a file is open for writing to its owner or root, and only on a local disk.
 - A leftover that's in use can be shared by anyone. It can be changed only by the builder who left it, or by the one builder whose files use it.
 - A reference has to lead to a regular file. Links in the site are never followed, replaced or removed.
 - Files that refer to each other in a circle can't each come first. They come after all else that they use, and the new ones come before the replaced ones. Among the new ones, and among the replaced, assets still come first where they can. So a crash can leave a file without one that it uses only in a circle of files that are all new, or all obsolete.

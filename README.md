@@ -30,10 +30,11 @@ sitepub publish site pages pages --refs pages.json # replace index.html
 
 | Exit code | Meaning |
 |-|-|
-| 0 | It's done, and on the disk |
+| 0 | It's done, and what it wrote is on the disk |
 | 1 | It was refused, for the reasons that it lists, and nothing changed. For `owners`, a path isn't in the site |
 | 2 | The input was wrong, or a file couldn't be read or copied. The site's files didn't change |
 | 3 | It stopped partway. Run the command again to finish, as you would after a kill or a power cut |
+| 101, 141 | Its output couldn't be written, or its pipe was closed. A publication prints last, so it's done all the same. 101 is also the code of a bug, which says so |
 
 sitepub keeps its ledger in `SITE/.sitepub`, so tell your web server not to serve that. Its lock is an flock on SITE, so `flock -s site rsync …` copies the site between publications. NOTES.md has the finer rules.
 
@@ -66,4 +67,4 @@ The proofs are about what sitepub decides, given the ledger and what it saw on t
 - That the syncs make each wave and each ledger last, and the locking.
 - All that `owners` prints.
 
-Random histories compare the site, the printed steps, dry runs and `owners` with a plain model. They have nested folders, people's files, folders and links, and kills and power cuts, even during recovery. A few fixed publications also get a disk fault, a kill or a power cut at each file operation, and one gets an edit by hand or a second command. The scripts in test/ use real processes and a large site.
+Random histories compare the site, the printed steps, dry runs and `owners` with a plain model. They have nested folders, people's files, folders and links, and kills and power cuts, even during recovery. A few fixed publications also get a disk fault, a kill or a power cut at each file operation, and one gets a second command, or a person's file, folder or link. Other histories have builders who disagree about a file's references. The scripts in test/ use real processes and a large site.

@@ -54,3 +54,10 @@ expect_exit 0 owners site
 expect_text err "by styles, didn't finish"
 expect_exit 0 publish site styles styles
 expect_text site/css/a.css three
+
+# Output that can't be written is reported, and doesn't stop the publication.
+echo four > styles/css/a.css
+code=0
+"$PROGRAM" publish site styles styles > /dev/full 2> err || code=$?
+test $code = 101
+expect_text site/css/a.css four
