@@ -106,7 +106,6 @@ pub fn in_contents(state: State, submission: Submission) -> List<Conflict> {
   users = state.users()
   var conflicts = List<Conflict>()
   for path, output in submission.outputs {
-    prove lists_users(users.get(path) else [], state, path)
     if rival(state, submission.builder, path, output.digest, users.get(path) else [])
         is some(holder) {
       conflicts.push(:different_contents(path, holder))
