@@ -1,11 +1,7 @@
 # Notes
 
 ## Open questions
-- **Who clears a leftover?** The spec says that one builder never removes another's file, and that obsolete files linger while referenced. Here a file stops being a builder's once that builder leaves it out, so whichever publication ends its last reference clears it. The other reading would keep it until its last owner publishes again.
-- **May a page refer to something that isn't there yet?** Here it may not, since assets have to come before their pages. So the style builder has to publish before the page builder does, and if two builders' new files refer to each other, one has to publish first without that reference. The other reading would accept the reference, and let the page go live without its asset.
-- **What does a page that was added by hand need?** Nobody declares its references, and files aren't parsed, so it protects nothing. To declare them, publish a copy of it under a builder name of its own.
 - **Should an edit be rescued if the run dies in the same instant?** A person's write that lands between a file's last check and its replacement or removal is put back. If the run is killed or the disk fails just then, the edit is left in `.sitepub/staging`, and the next publication clears it. The alternative is to keep whatever can't be recognized there, in a folder that someone would have to look through.
-- **May a builder change a leftover that it has taken over?** Here it may, as any only owner may, even while another builder's page uses it. So a change that's refused in one publication can be made in two, by sharing the file first. The alternative is to refuse it for as long as another builder's file refers to it.
 - **Should a new file take its folder's group and default ACL?** Here it takes those of `.sitepub`, where it's written, and that normally has SITE's. So setgid on one folder inside the site has no effect on its new files, and with umask 027 a web server may not be able to read them. The alternative is to copy them from the folder that the file goes into.
 
 ## Rules that must always hold
@@ -30,7 +26,11 @@
 - A builder shares a person's file if the contents are identical, but the file stays that person's. To hand it over, delete it and publish again. The same goes for a published file that was edited by hand, and its references count until it's deleted, or the builder who declared them takes them back.
 - Files are told apart by their contents. So a file with exactly the bytes that were published at its path, or were being published when a run was interrupted, counts as the builder's, whoever put it there.
 - If a person writes a file during a publication, or has it open for writing, the publication stops when it gets there, with code 3. A write in the last instant before the file goes is kept too, unless the run also dies or fails in that instant, or the disk can't swap two files. Linux only says that a file is open for writing to its owner or root, and only on a local disk.
+- A file stops being a builder's once that builder leaves it out, so whichever publication ends a leftover's last reference clears it.
 - A leftover that's in use can be shared by anyone. It can be changed only by the builder who left it, or by the one builder whose files use it.
+- A builder that takes over a leftover, by publishing the same contents, owns it and may then change it, even while another builder's page uses it. That's how a file is handed over.
+- A page that was added by hand protects nothing. To declare its references, publish a copy of it under a builder name of its own.
+- A reference to a file that isn't there is refused. So if two builders' new files refer to each other, one has to publish first without that reference.
 - A reference has to lead to a regular file. Links in the site are never followed, replaced or removed.
 - Files that refer to each other in a circle can't each come first. They come after all else that they use, and the new ones come before the replaced ones. Among the new ones, and among the replaced, assets still come first where they can. So a crash can leave a file without one that it uses only in a circle of files that are all new, or all obsolete.
 - A builder may turn its own file into a folder, or the reverse, but only once no file that's staying refers to what has to go. That may take two publications.
