@@ -2,7 +2,9 @@
 import io
 import json
 import sim
-import server/scenarios { main_host, read_file, run_command, start_command, write_file }
+import server/scenarios {
+  HostProcess, main_host, read_file, run_command, start_command, write_file,
+}
 import ./model { Files, Tree, refs_in }
 
 // Runs a command that has to succeed, and returns the lines that it printed.
@@ -69,6 +71,38 @@ pub fn kill_when_changed(command: Str, path: Str) {
     sim.sleep(10us)
   }
 
+  kill_now(process)
+}
+
+// Starts a command, and makes a person's change just before this one of its file operations. If the
+// command then takes that change out of the site, this returns the process at that very moment.
+pub fn run_until_displaced(
+  command: Str,
+  at: Int,
+  change: concurrent fn(),
+  is_in_site: concurrent fn() -> Bool,
+) -> HostProcess? {
+  (process, _) = sim.pause_at_file_operation(
+    at,
+    1m,
+    () => {
+      started = start_command(command)
+      while started.exit_code() is none and (read_file("changed") is none or is_in_site()) {
+        sim.sleep(10us)
+      }
+
+      started
+    },
+    _ => {
+      change()
+      write_file("changed", "")
+    },
+  )
+
+  if process.exit_code() is none { process } else { none }
+}
+
+pub fn kill_now(process: HostProcess) {
   process.signal(:kill)
   expect process.wait_for_exit(1s) != 0
 }

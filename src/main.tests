@@ -8,7 +8,8 @@ import server/scenarios {
 }
 import ./history
 import ./machine {
-  all_files, kill_when_changed, lines_of, publish_command, site_files, site_tree, write_build,
+  all_files, kill_now, kill_when_changed, lines_of, publish_command, run_until_displaced,
+  site_files, site_tree, write_build,
 }
 import ./model { refs_in }
 
@@ -294,6 +295,24 @@ test "so is any kind of entry that a person puts in a file's place" with scenari
       :folder => expect read_file("site/{path}/notes") == "mine"
       :link => expect site_tree().links.has(path)
     }
+  })
+}
+
+test "an edit is rescued if the run is killed just as it's replaced or removed" with scenarios {
+  with_site([("old/a.html", "old"), ("new/a.html", "new"), ("other/b.css", "b")], () => {
+    _ = lines_of("publish site pages old")
+    process = run_until_displaced(
+      each("publish site pages new", "withdraw site pages"),
+      at: each(1..=more_than_enough),
+      () => write_file("site/a.html", "my edit"),
+      () => read_file("site/a.html") == "my edit",
+    ) else return
+    kill_now(process)
+
+    result = run_command("publish site styles other")
+    expect (result.exit_code, result.stdout) == (0, "add b.css\n")
+    expect read_file("site/.sitepub/rescued/1/a.html") == "my edit"
+    expect result.stderr.contains("site/.sitepub/rescued/1/a.html")
   })
 }
 
