@@ -129,7 +129,11 @@ fn publish_to_both(edit expected: Model, publication: Publication) {
   steps = result.stdout.lines().map(line => "{line}")
   expect steps.sorted() == changes(before.tree.files, expected.tree.files)
   expect_safe_order(steps, before.as_published(), expected.as_published())
-  if result.exit_code == 0 { expect_reasons_for_leftovers() }
+  if result.exit_code != 0 { return }
+  expect_reasons_for_leftovers()
+
+  // People only write between runs here, so whatever a crash has left is cleared, and not rescued.
+  expect main_host().run_function(() => io.list_names("site/.sitepub")) == ["ledger.json"]
 }
 
 fn saved_ledger() -> Text { read_file("site/.sitepub/ledger.json") else "" }

@@ -3,12 +3,12 @@ import file_details
 import sim
 import system
 import server/scenarios {
-  CommandResult, check_concurrent, power_loss, main_host, read_file, remove_file, run_command,
-  write_file,
+  CommandResult, HostProcess, check_concurrent, power_loss, main_host, read_file, remove_file,
+  run_command, write_file,
 }
 import ./history
 import ./machine {
-  all_files, kill_now, kill_when_changed, lines_of, publish_command, run_until_displaced,
+  all_files, cut_power, kill_now, kill_when_changed, lines_of, publish_command, run_until_displaced,
   site_files, site_tree, write_build,
 }
 import ./model { refs_in }
@@ -313,6 +313,82 @@ test "an edit is rescued if the run is killed just as it's replaced or removed" 
     expect (result.exit_code, result.stdout) == (0, "add b.css\n")
     expect read_file("site/.sitepub/rescued/1/a.html") == "my edit"
     expect result.stderr.contains("site/.sitepub/rescued/1/a.html")
+  })
+}
+
+// Whether the entry that `prepare_by_hand` made is at this path.
+fn is_there(entry: Entry, path: Str) -> Bool {
+  match entry {
+    :file => read_file(path) == "mine"
+    :folder => read_file("{path}/notes") == "mine"
+    :link => main_host().run_function(() => {
+      file_details.metadata(system.any_path(path), follow: false)?.kind is some(:link)
+    })
+  }
+}
+
+fn rescued_numbers() -> List<Text> {
+  main_host().run_function(() => {
+    io.list_names("site/.sitepub/rescued") catch io.Error { reason: :missing, .. } { [] }
+  })
+}
+
+// The person's entry is in one place, and nothing else was rescued.
+fn expect_kept(entry: Entry, path: Str, told: CommandResult) {
+  place = "site/.sitepub/rescued/1/{path}"
+  expect told.exit_code == 0
+  power_loss()
+  if is_there(entry, "site/{path}") {
+    expect rescued_numbers().is_empty() and told.stderr.is_empty()
+  } else {
+    expect is_there(entry, place) and rescued_numbers() == ["1"] and told.stderr.contains(place)
+  }
+}
+
+// Runs the page builder's publication until it has moved a person's entry out of the site. That's
+// none unless the entry arrives in the last instant, so this tries each file operation.
+fn displace(entry: Entry, path: Str) -> HostProcess? {
+  prepare_by_hand(entry)
+  run_until_displaced(
+    publish_command("pages", "p2"),
+    at: each(1..=more_than_enough),
+    () => {
+      move_in_by_hand(path)
+      main_host().run_function(() => io.sync_tree("."))
+    },
+    () => is_there(entry, "site/{path}"),
+  )
+}
+
+test "whatever fails once a person's entry is moved aside, it's put back or rescued"
+    with scenarios {
+  set_time_limit(120s)
+  with_busy_site(() => {
+    (entry, path) = (each(Entry.file, Entry.folder), each("index", "js/v1"))
+    process = displace(entry, path) else return
+    _ = simulate(() => process.wait_for_exit(1m))
+    expect_kept(entry, path, run_command("withdraw site styles"))
+  })
+}
+
+// A link is put back in no simulated time, so `displace` would miss it. Here the disk lets one more
+// change through, which may be the one that moves the link aside, and then fails.
+test "so is a person's link" with scenarios {
+  set_time_limit(120s)
+  with_busy_site(() => {
+    (path, loses_power) = (each("index", "js/v1"), each(false, true))
+    prepare_by_hand(:link)
+    publish_during(() => {
+      move_in_by_hand(path)
+      main_host().run_function(() => io.sync_tree("."))
+      main_host().edit_disk(disk => {
+        if loses_power { disk.power_loss_after = 1 } else { disk.failing_changes = [1] }
+      })
+    })
+
+    if loses_power { cut_power() }
+    main_host().edit_disk(disk => (disk.power_loss_after, disk.failing_changes) = (-1, []))
+    expect_kept(:link, path, run_command("withdraw site styles"))
   })
 }
 
