@@ -1,7 +1,6 @@
 # Notes
 
 ## Open questions
-- **Should an edit be rescued if the run dies in the same instant?** A person's write that lands between a file's last check and its replacement or removal is put back. If the run is killed or the disk fails just then, the edit is left in `.sitepub/staging`, and the next publication clears it. The alternative is to keep whatever can't be recognized there, in a folder that someone would have to look through.
 - **Should a new file take its folder's group and default ACL?** Here it takes those of `.sitepub`, where it's written, and that normally has SITE's. So setgid on one folder inside the site has no effect on its new files, and with umask 027 a web server may not be able to read them. The alternative is to copy them from the folder that the file goes into.
 
 ## Rules that must always hold
@@ -12,6 +11,7 @@
 5. A page never goes live before the assets that it uses.
 6. I can find out who owns any path, and why a leftover is still there.
 7. These rules hold when builders run at the same time, and when one is killed or loses power.
+8. What I wrote by hand is never destroyed, whenever a publication dies. It's in the site, or it's kept and I'm told where.
 
 ## Other rules
 - SITE has to exist, so that a typo doesn't start a second site. It's all on one file system, and one that tells upper case from lower. All builders run on one machine, since a lock on an NFS or SMB folder may not keep out others. Builders that run as different users need to be able to write each other's files and folders, as with a shared group and umask 002.
@@ -25,7 +25,10 @@
 - A leftover whose last user is deleted by hand, or goes in a publication that's then interrupted, stays until anyone next publishes. `owners` lists no user for it.
 - A builder shares a person's file if the contents are identical, but the file stays that person's. To hand it over, delete it and publish again. The same goes for a published file that was edited by hand, and its references count until it's deleted, or the builder who declared them takes them back.
 - Files are told apart by their contents. So a file with exactly the bytes that were published at its path, or were being published when a run was interrupted, counts as the builder's, whoever put it there.
-- If a person writes a file during a publication, or has it open for writing, the publication stops when it gets there, with code 3. A write in the last instant before the file goes is kept too, unless the run also dies or fails in that instant, or the disk can't swap two files. Linux only says that a file is open for writing to its owner or root, and only on a local disk.
+- If a person writes a file during a publication, or has it open for writing, the publication stops when it gets there, with code 3. A write in the last instant before the file goes is put back, or is rescued if the run dies or fails just then. On a disk that can't swap two files, such as NFS, a write in the last instant before a replacement is lost. Linux only says that a file is open for writing to its owner or root, and only on a local disk.
+- Each rescued entry gets a number of its own, and a number is free only if nothing has that name. A power cut can leave an entry under two names, and then both are kept.
+- A file in the staging folder that can't be read, or is open for writing, is rescued whatever it holds. If a rescue fails, the publication stops with code 2, and the edit waits for the next.
+- A rescued file keeps its permissions, but the folders above it are new. So it's no longer shielded by the mode of the folder that it was in.
 - A file stops being a builder's once that builder leaves it out, so whichever publication ends a leftover's last reference clears it.
 - A leftover that's in use can be shared by anyone. It can be changed only by the builder who left it, or by the one builder whose files use it.
 - A builder that takes over a leftover, by publishing the same contents, owns it and may then change it, even while another builder's page uses it. That's how a file is handed over.

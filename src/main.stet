@@ -4,6 +4,7 @@ import io
 import printf
 import ./conflicts { Refused }
 import ./ledger { Builder }
+import ./messages { complain }
 import ./paths { SitePath }
 import ./publisher { Interrupted }
 import ./schedule { Step }
@@ -42,10 +43,6 @@ const exit_interrupted = 3
 
 // A file's name may hold anything, so it mustn't be able to add a line or drive the terminal.
 fn print(line: Str) { Console.print(printf.replace_control_chars(line)) }
-
-fn complain(message: Str) {
-  io.print_error("sitepub: {printf.replace_control_chars(message)}")
-}
 
 fn stop(exit_code: u8, message: Str) -> u8 {
   complain(message)

@@ -3,13 +3,13 @@ import file_details
 import sim
 import system
 import server/scenarios {
-  CommandResult, HostProcess, check_concurrent, power_loss, main_host, read_file, remove_file,
-  run_command, write_file,
+  CommandResult, HostProcess, check_concurrent, power_loss, main_host, read_file, read_file_bytes,
+  remove_file, run_command, write_file,
 }
 import ./history
 import ./machine {
-  all_files, cut_power, kill_now, kill_when_changed, lines_of, publish_command, run_until_displaced,
-  site_files, site_tree, write_build,
+  all_files, cut_power, kill_now, kill_when_changed, lines_of, publish_command, run_and_kill,
+  run_until_displaced, site_files, site_tree, write_build,
 }
 import ./model { refs_in }
 
@@ -333,62 +333,185 @@ fn rescued_numbers() -> List<Text> {
   })
 }
 
-// The person's entry is in one place, and nothing else was rescued.
+// Returns where this entry was rescued to, and checks that nothing else was. That can be two
+// places, since a power cut can leave what was moved under both of its names.
+fn rescued_places(entry: Entry, path: Str) -> List<Text> {
+  places = List.filled_by(rescued_numbers().size, at => "site/.sitepub/rescued/{at + 1}/{path}")
+  for place in places { expect is_there(entry, place) }
+  places
+}
+
+// The person's entry is in the site, or it's kept and they're told where.
 fn expect_kept(entry: Entry, path: Str, told: CommandResult) {
-  place = "site/.sitepub/rescued/1/{path}"
   expect told.exit_code == 0
   power_loss()
-  if is_there(entry, "site/{path}") {
-    expect rescued_numbers().is_empty() and told.stderr.is_empty()
-  } else {
-    expect is_there(entry, place) and rescued_numbers() == ["1"] and told.stderr.contains(place)
+  places = rescued_places(entry, path)
+  for place in places { expect told.stderr.contains(place) }
+  if places.is_empty() {
+    expect is_there(entry, "site/{path}") and told.stderr.is_empty()
   }
 }
 
-// Runs the page builder's publication until it has moved a person's entry out of the site. That's
-// none unless the entry arrives in the last instant, so this tries each file operation.
-fn displace(entry: Entry, path: Str) -> HostProcess? {
-  prepare_by_hand(entry)
-  run_until_displaced(
-    publish_command("pages", "p2"),
-    at: each(1..=more_than_enough),
-    () => {
-      move_in_by_hand(path)
-      main_host().run_function(() => io.sync_tree("."))
-    },
-    () => is_there(entry, "site/{path}"),
-  )
+// Finds, in rehearsals, the file operation at which the page builder's publication moves this file.
+fn operation_that_moves(path: Str) -> Int {
+  var before = 1, after = more_than_enough
+  while after - before > 1 {
+    middle = (before + after) / 2
+    moved = sim.in_own_run(() => {
+      var answer = List<u8>()
+      with_busy_site(() => {
+        published = read_file("site/{path}")
+        run_and_kill(publish_command("pages", "p2"), at: middle)
+        if read_file("site/{path}") != published { answer.push(1) }
+      })
+
+      answer
+    })
+
+    if moved.is_empty() { before = middle } else { after = middle }
+  }
+
+  before
+}
+
+fn move_in_and_sync(path: Str) {
+  move_in_by_hand(path)
+  main_host().run_function(() => io.sync_tree("."))
 }
 
 test "whatever fails once a person's entry is moved aside, it's put back or rescued"
     with scenarios {
   set_time_limit(120s)
+  path = each("index", "js/v1")
+  operation = operation_that_moves(path)
   with_busy_site(() => {
-    (entry, path) = (each(Entry.file, Entry.folder), each("index", "js/v1"))
-    process = displace(entry, path) else return
+    entry = each(Entry.file, Entry.folder)
+    prepare_by_hand(entry)
+    process = run_until_displaced(
+      publish_command("pages", "p2"),
+      at: operation,
+      () => move_in_and_sync(path),
+      () => is_there(entry, "site/{path}"),
+    ) else panic("the entry came after the last check")
     _ = simulate(() => process.wait_for_exit(1m))
     expect_kept(entry, path, run_command("withdraw site styles"))
   })
 }
 
-// A link is put back in no simulated time, so `displace` would miss it. Here the disk lets one more
-// change through, which may be the one that moves the link aside, and then fails.
+// A link is put back in no simulated time, so that test would miss it. Here the disk lets one more
+// change through, which moves the link aside, and then fails.
 test "so is a person's link" with scenarios {
-  set_time_limit(120s)
+  path = each("index", "js/v1")
+  operation = operation_that_moves(path)
   with_busy_site(() => {
-    (path, loses_power) = (each("index", "js/v1"), each(false, true))
+    (loses_power, seed) = (each(false, true), each(0..10))
     prepare_by_hand(:link)
-    publish_during(() => {
-      move_in_by_hand(path)
-      main_host().run_function(() => io.sync_tree("."))
-      main_host().edit_disk(disk => {
-        if loses_power { disk.power_loss_after = 1 } else { disk.failing_changes = [1] }
-      })
-    })
+    _ = sim.pause_at_file_operation(
+      operation,
+      1m,
+      () => run_command(publish_command("pages", "p2")),
+      _ => {
+        move_in_and_sync(path)
+        main_host().edit_disk(disk => {
+          if loses_power { disk.power_loss_after = 1 } else { disk.failing_changes = [1] }
+        })
+      },
+    )
 
-    if loses_power { cut_power() }
-    main_host().edit_disk(disk => (disk.power_loss_after, disk.failing_changes) = (-1, []))
+    if loses_power {
+      main_host().edit_disk(disk => disk.restart(seed))
+    } else {
+      expect not is_there(:link, "site/{path}")
+    }
+
     expect_kept(:link, path, run_command("withdraw site styles"))
+  })
+}
+
+// Kills a publication when it has just swapped out this file, and then edits the
+// file where it is, as someone who had opened it would.
+fn strand_edit(command: Str, path: Str) {
+  published = read_file_bytes("site/{path}")
+  kill_when_changed(command, path)
+  [place] = all_files().keys().filter(name => {
+    name.starts_with("site/.sitepub/") and read_file_bytes(name) == published
+  }) else panic("it was moved aside")
+
+  write_file(place, "mine")
+  main_host().run_function(() => io.sync_tree("."))
+}
+
+fn with_stranded_edit(scene: fn()) {
+  with_site([], () => {
+    write_build("p1", [("a/b/page", "1")])
+    write_build("p2", [("a/b/page", "2"), ("new", "2 a/b/page")])
+    _ = lines_of(publish_command("pages", "p1"))
+    strand_edit(publish_command("pages", "p2"), "a/b/page")
+    scene()
+  })
+}
+
+fn expect_rescue_to_finish() {
+  expect run_command(publish_command("pages", "p2")).exit_code == 0
+  power_loss()
+  expect not rescued_places(:file, "a/b/page").is_empty()
+  expect site_files() == Map.of_pairs([("a/b/page", "2"), ("new", "2 a/b/page")])
+}
+
+test "whatever fails during a rescue, the next publication finishes it" with scenarios {
+  set_time_limit(120s)
+  with_stranded_edit(() => {
+    _ = simulate(() => run_command("withdraw site styles"))
+    expect_rescue_to_finish()
+  })
+}
+
+test "so it does if rescues are killed again and again, and lose power" (_run: u64) with scenarios {
+  set_time_limit(120s)
+  with_stranded_edit(() => {
+    for _ in 0..6 {
+      run_and_kill("withdraw site styles", at: 1 + Sim.below(250))
+      if Sim.below(3) == 0 { cut_power() }
+    }
+
+    expect_rescue_to_finish()
+  })
+}
+
+test "a rescue takes the lowest free number, and leaves earlier ones alone" with scenarios {
+  with_stranded_edit(() => {
+    write_file("site/.sitepub/rescued/1/other", "first")
+    write_file("site/.sitepub/rescued/3/a/b/page", "third")
+    expect run_command("withdraw site pages").stdout == "remove a/b/page\n"
+    expect rescued_numbers() == ["1", "2", "3"]
+    for (path, contents) in [
+      ("1/other", "first"),
+      ("2/a/b/page", "mine"),
+      ("3/a/b/page", "third"),
+    ] {
+      expect read_file("site/.sitepub/rescued/{path}") == contents
+    }
+  })
+}
+
+test "a rescue makes room for itself on a full disk" with scenarios {
+  with_site([("old/a", "old"), ("new/a", "new"), ("new/b", "b".repeat(100_000))], () => {
+    write_file("refs", `{"b": ["a"]}`)
+    _ = lines_of("publish site pages old")
+    strand_edit("publish site pages new --refs refs", "a")
+    main_host().edit_disk(disk => disk.free_bytes = 0)
+    expect run_command("withdraw site pages").stdout == "remove a\n"
+    expect rescued_places(:file, "a").size == 1
+  })
+}
+
+test "a dry run, a refusal and owners rescue nothing" with scenarios {
+  with_stranded_edit(() => {
+    before = all_files()
+    expect run_command("withdraw site pages --dry-run").exit_code == 0
+    expect run_command("owners site").exit_code == 0
+    expect run_command(publish_command("blog", "p1")).exit_code == 1
+    expect all_files() == before and rescued_numbers().is_empty()
   })
 }
 

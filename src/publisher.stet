@@ -1,5 +1,6 @@
 // One publication, from taking the lock to saving the ledger.
 import io
+import ./journal { Journal }
 import ./plan { Plan }
 import ./rules { is_only_ours, is_unreferenced }
 import ./schedule { Step, can_be_ordered, is_complete, is_safe_order }
@@ -81,8 +82,24 @@ fn carry_out(
     last Site.save_ledger(_, saved) returned _ and identical(saved, decided.ledger)
   }
 
+  // The staging folder is only emptied once a person's edits are out of it. No step can move one in
+  // before the journal is saved, and once a step has failed, the folder is left as it is.
+  claim before Site.clear_staging(_) {
+    Site.rescue_edits returned _
+      and (Site.apply never called
+        or (last Site.save_ledger(_, saved) returned _ and identical(saved, decided.ledger)))
+  }
+
+  claim before Site.stage(_, _, _, _) { Site.rescue_edits returned _ and Site.apply never called }
+  claim before Site.apply(_, _, _, wave) {
+    wave.is_empty()
+      or (last Site.save_journal(_, saved) returned _
+        and identical(saved, Journal.of(state, submission, decided)))
+  }
+
   waves = schedule.waves(state, decided)
   target.sync_unfinished(state)
+  target.rescue_edits()
   target.stage(build, submission, decided.writes) catch e {
     target.clear_staging()
     fail e
@@ -90,6 +107,7 @@ fn carry_out(
 
   {
     if waves.any(wave => not wave.is_empty()) {
+      target.save_journal(Journal.of(state, submission, decided))
       target.save_ledger(decided.interim_ledger(state.ledger, submission))
     }
 

@@ -1,16 +1,17 @@
-// The site's folder. Nothing else in the program changes a file.
+// The site's folder. Every change to a file is made here, or by a module that this hands it to.
 import io
+import json
 import ./contents
+import ./journal { Journal, draft_place, journal_file, removal_place, staging_folder }
 import ./ledger { Digest, Ledger }
 import ./paths { SitePath, is_among, parent, state_folder }
+import ./rescue
 import ./schedule { Step, Wave }
 import ./state { State }
 import ./submission { Submission }
 import ./survey
 
 const ledger_file = "{state_folder}/ledger.json"
-const staging_folder = "{state_folder}/staging"
-const removed_file = "{staging_folder}/removed"
 
 // A Site holds its lock for as long as it's open. The lock is on the folder itself, so taking it
 // creates nothing, and it ends with the process, however that ends.
@@ -93,9 +94,9 @@ pub fn Site.save_ledger(self, next: Ledger) {
   @folder.save(ledger_file, next.encode())
 }
 
-fn staged_name(submission: Submission, path: SitePath) -> Text {
-  "{staging_folder}/{submission.outputs.position(path) else panic("only outputs are staged")}"
-}
+pub fn Site.save_journal(self, next: Journal) { @folder.save(journal_file, json.encode(next)) }
+
+pub fn Site.rescue_edits(self) { rescue.keep_edits(@folder) }
 
 pub fn Site.clear_staging(self) { @folder.remove_tree(staging_folder, durable: false) }
 
@@ -107,7 +108,7 @@ pub fn Site.stage(self, build: read io.Folder?, submission: Submission, writes: 
   for path in writes {
     source = build else panic("outputs come with their build")
     replacing: Str? = if @folder.stat(path)?.kind is some(:file) { path } else { none }
-    draft = @folder.create_new(staged_name(submission, path), replacing)
+    draft = @folder.create_new(draft_place(submission, path), replacing)
     copied = contents.stream(source, path, piece => draft.add(piece))
     if copied != submission.outputs[path].digest { fail source.error(path, :changed) }
     draft.close()
@@ -146,24 +147,24 @@ fn Site.replace(self, path: SitePath, published: Digest, draft: Str) {
   }
 }
 
-fn Site.remove(self, path: SitePath, published: Digest) {
+fn Site.remove(self, path: SitePath, published: Digest, aside: Str) {
   seen = @check_untouched(path, published)
-  @folder.rename(path, removed_file, durable: false)
-  if not @looks_like(removed_file, seen) {
-    @folder.rename_new(removed_file, path)
+  @folder.rename(path, aside, durable: false)
+  if not @looks_like(aside, seen) {
+    @folder.rename_new(aside, path)
     fail @folder.error(path, :changed)
   }
 
-  @folder.remove(removed_file, durable: false)
+  @folder.remove(aside, durable: false)
 }
 
 fn Site.take_step(self, state: State, submission: Submission, step: Step) {
   path = step.path
   match step.action {
     :make_folder => @folder.make_folders(path, durable: false)
-    :add => @folder.rename_new(staged_name(submission, path), path, durable: false)
-    :replace => @replace(path, state.ledger.files[path].digest, staged_name(submission, path))
-    :remove => @remove(path, state.ledger.files[path].digest)
+    :add => @folder.rename_new(draft_place(submission, path), path, durable: false)
+    :replace => @replace(path, state.ledger.files[path].digest, draft_place(submission, path))
+    :remove => @remove(path, state.ledger.files[path].digest, removal_place(state, path))
     // If someone has just put a file in it, the folder stays, and is theirs from now on.
     :remove_folder => _ = @folder.remove_folder_if_empty(path, durable: false)
   }
