@@ -28,6 +28,7 @@
 - If a person writes a file during a publication, or has it open for writing, the publication stops when it gets there, with code 3. A write in the last instant before the file goes is put back, or is rescued if the run dies or fails just then. On a disk that can't swap two files, such as NFS, a write in the last instant before a replacement is lost. Linux only says that a file is open for writing to its owner or root, and only on a local disk.
 - Each rescued entry gets a number of its own, and a number is free only if nothing has that name. A power cut can leave an entry under two names, and then both are kept.
 - A file in the staging folder that can't be read, or is open for writing, is rescued whatever it holds. If a rescue fails, the publication stops with code 2, and the edit waits for the next.
+- After an older version's crash, or if the journal in the staging folder is damaged, the ledger has to say what was whose. If it can't tell the path, the name is `unknown`. If an older version died twice in a row, the second run's drafts may be rescued too, since they look like edits.
 - A rescued file keeps its permissions, but the folders above it are new. So it's no longer shielded by the mode of the folder that it was in.
 - A file stops being a builder's once that builder leaves it out, so whichever publication ends a leftover's last reference clears it.
 - A leftover that's in use can be shared by anyone. It can be changed only by the builder who left it, or by the one builder whose files use it.

@@ -515,6 +515,55 @@ test "a dry run, a refusal and owners rescue nothing" with scenarios {
   })
 }
 
+// Leaves the site as an older version did, with these files in its staging folder. It was killed
+// when it had replaced a, and had moved b aside to remove it.
+fn with_older_crash(staged: [(Str, Str)], scene: fn()) {
+  with_site([("old/a", "a1"), ("old/b", "b1"), ("new/a", "a2"), ("new/c", "c2")], () => {
+    _ = lines_of("publish site pages old")
+    kill_when_changed("publish site pages new", "b")
+    main_host().run_function(() => {
+      io.sync_tree(".")
+      io.remove_tree("site/.sitepub/staging")
+    })
+
+    for (name, contents) in staged { write_file("site/.sitepub/staging/{name}", contents) }
+    main_host().run_function(() => io.sync_tree("."))
+    scene()
+  })
+}
+
+test "whatever fails, an edit that an older version left is rescued" with scenarios {
+  set_time_limit(120s)
+  (edited, own, path) = each(("0", ("removed", "b1"), "a"), ("removed", ("0", "a1"), "b"))
+  with_older_crash([(edited, "mine"), own, ("1", "c2")], () => {
+    _ = simulate(() => run_command("withdraw site styles"))
+    expect run_command("withdraw site styles").exit_code == 0
+    expect not rescued_places(:file, path).is_empty()
+  })
+}
+
+test "it's rescued though its path can't be told, or it matches another page" with scenarios {
+  with_older_crash([("removed", "c2")], () => {
+    write_file("site/a", "edited")
+    expect run_command("withdraw site styles").stderr.contains("rescued/1/unknown")
+    expect read_file("site/.sitepub/rescued/1/unknown") == "c2"
+  })
+}
+
+test "an older version's partial draft is cleared" with scenarios {
+  with_site([("site/.sitepub/staging/0", "half of a dr")], () => {
+    expect lines_of("withdraw site pages").is_empty()
+    expect all_files().keys() == ["site/.sitepub/ledger.json"]
+  })
+}
+
+test "a damaged journal loses no edit" with scenarios {
+  with_stranded_edit(() => {
+    write_file("site/.sitepub/staging/journal.json", "")
+    expect_rescue_to_finish()
+  })
+}
+
 test "any path can be traced to its owners" with scenarios {
   with_busy_site(() => {
     write_build("b", [("js/v1", "1"), ("robots", "mine")])

@@ -96,7 +96,12 @@ pub fn Site.save_ledger(self, next: Ledger) {
 
 pub fn Site.save_journal(self, next: Journal) { @folder.save(journal_file, json.encode(next)) }
 
-pub fn Site.rescue_edits(self) { rescue.keep_edits(@folder) }
+// The ledger is read as it was saved, since settling it drops the digests of replaced files.
+pub fn Site.rescue_edits(self) {
+  if @folder.stat(staging_folder)?.kind is some(:folder) {
+    rescue.keep_edits(@folder, @read_ledger())
+  }
+}
 
 pub fn Site.clear_staging(self) { @folder.remove_tree(staging_folder, durable: false) }
 
