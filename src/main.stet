@@ -7,6 +7,7 @@ import ./ledger { Builder }
 import ./messages { complain }
 import ./paths { SitePath }
 import ./publisher { Interrupted }
+import ./rescue
 import ./schedule { Step }
 import ./site { DamagedLedger }
 import ./submission { Invalid, Submission }
@@ -104,6 +105,11 @@ fn run(command: Command) {
     :withdraw(site_folder, builder, options) =>
       submit(site_folder.path(), Submission { builder }, none, options.dry_run)
     :owners(site_folder, asked) => print_owners(site_folder.path(), asked)
+  }
+
+  match command {
+    :publish(site_folder, _, _, _) | :withdraw(site_folder, _, _) | :owners(site_folder, _) =>
+      rescue.remind(site_folder.path())
   }
 }
 

@@ -515,6 +515,57 @@ test "a dry run, a refusal and owners rescue nothing" with scenarios {
   })
 }
 
+const reminder =
+  "sitepub: site/.sitepub/rescued holds edits that were rescued. Please look at them\n"
+
+fn expect_reminder(command: Str, stdout: Str, input: Str = "") {
+  expect run_command(command, input) == CommandResult { stdout, stderr: reminder }
+}
+
+test "a rescued file is out of the site, and each success names its folder" with scenarios {
+  files: [(Str, [u8])] = [
+    ("site/.sitepub/rescued/1/about.html", "my edit\n"),
+    ("styles/css/v1.css", "p \{}\n"),
+    ("pages/index.html", "<p>Home</p>\n"),
+    ("same/css/v1.css", "p \{}\n"),
+    ("other/css/v1.css", "p \{ color: red }\n"),
+    ("bad.refs", `{"index.html": ["css/v1.css", "about.html"]}`),
+  ]
+  with_site(files, () => {
+    expect_reminder("publish site styles styles", "add css/v1.css\n")
+    expect_failure(
+      "publish site pages pages --refs bad.refs",
+      1,
+      "index.html refers to about.html, which isn't a file in the site or the build",
+    )
+
+    refs = `{"index.html": ["css/v1.css"]}`
+    expect_reminder("publish site pages pages --refs -", "add index.html\n", input: refs)
+    expect_reminder("withdraw site styles", "")
+    refused = run_command("publish site blog other")
+    expect (refused.exit_code, refused.stdout) == (1, "") and refused.stderr.contains("css/v1.css")
+    expect_reminder("publish site blog same", "")
+    expect_reminder("publish site blog other --dry-run", "replace css/v1.css\n")
+    expect_reminder(
+      "owners site",
+      "css/v1.css: owned by blog\n  used by index.html, owned by pages\nindex.html: owned by pages\n",
+    )
+
+    expect read_file("site/.sitepub/rescued/1/about.html") == "my edit\n"
+    main_host().run_function(() => io.remove_tree("site/.sitepub/rescued/1"))
+    _ = lines_of("owners site")
+  })
+}
+
+test "a rescued folder that can't be listed is named, and stops nothing" with scenarios {
+  with_site([("site/.sitepub/rescued/1/a", "mine"), ("s/a", "1")], () => {
+    main_host().run_function(() => file_details.chmod("site/.sitepub/rescued", 0))
+    result = run_command("publish site styles s")
+    expect (result.exit_code, result.stdout) == (0, "add a\n")
+    expect result.stderr.lines().size == 1 and result.stderr.contains("site/.sitepub/rescued")
+  })
+}
+
 // Leaves the site as an older version did, with these files in its staging folder. It was killed
 // when it had replaced a, and had moved b aside to remove it.
 fn with_older_crash(staged: [(Str, Str)], scene: fn()) {

@@ -127,3 +127,17 @@ pub fn keep_edits(site: io.Folder, ledger: Ledger) {
     }
   }
 }
+
+// Names the rescued folder if it holds anything. If it can't be listed, someone should look too.
+pub fn remind(site_path: Path) {
+  claim never uses files except [files.read]
+
+  {
+    site = io.Folder.open_to_read(site_path)
+    if not site.list_names(rescued_folder).is_empty() {
+      complain("{site.name_of(rescued_folder)} holds edits that were rescued. Please look at them")
+    }
+  } catch e {
+    if e.reason is not :missing { complain("can't look in {rescued_folder}: {e.unquoted()}") }
+  }
+}
