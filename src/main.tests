@@ -615,6 +615,40 @@ test "a damaged journal loses no edit" with scenarios {
   })
 }
 
+const www_data = 33
+
+// Only the web server's group can enter site/private, and new files there get that group.
+fn with_private_folder(scene: fn()) {
+  with_site([("p/private/a.html", "a"), ("p/private/sub/b.html", "b"), ("p/index", "i")], () => {
+    main_host().edit_disk(disk => disk.default_umask = 0o027)
+    main_host().run_function(() => {
+      io.make_folders("site/private")
+      file_details.chown("site/private", none, www_data)
+      file_details.chmod("site/private", 0o2750)
+      io.sync_tree(".")
+    })
+
+    scene()
+  })
+}
+
+fn group_and_mode(path: Str) -> (Int, Int) {
+  found = main_host().run_function(() => {
+    file_details.metadata(system.any_path("site/{path}"), follow: false)
+  }) else panic("it was published")
+
+  (found.group, found.mode)
+}
+
+test "the web server can read a new page in its setgid folder" with scenarios {
+  with_private_folder(() => {
+    _ = lines_of("publish site pages p")
+    expect group_and_mode("private/a.html") == (www_data, 0o640)
+    expect group_and_mode("private/sub/b.html") == (www_data, 0o640)
+    expect group_and_mode("index") == (0, 0o640)
+  })
+}
+
 test "any path can be traced to its owners" with scenarios {
   with_busy_site(() => {
     write_build("b", [("js/v1", "1"), ("robots", "mine")])
