@@ -1,7 +1,7 @@
 # Notes
 
 ## Open questions
-- **Should a new file take its folder's group and default ACL?** Here it takes those of `.sitepub`, where it's written, and that normally has SITE's. So setgid on one folder inside the site has no effect on its new files, and with umask 027 a web server may not be able to read them. The alternative is to copy them from the folder that the file goes into.
+None.
 
 ## Rules that must always hold
 1. No other builder's publication removes or changes my files.
@@ -12,11 +12,13 @@
 6. I can find out who owns any path, and why a leftover is still there.
 7. These rules hold when builders run at the same time, and when one is killed or loses power.
 8. What I wrote by hand is never destroyed, whenever a publication dies. It's in the site, or it's kept and I'm told where.
+9. Whoever could read a file that I made by hand in a folder can read one that I publish there, and nobody else can, unless I'm warned.
 
 ## Other rules
 - SITE has to exist, so that a typo doesn't start a second site. It's all on one file system, and one that tells upper case from lower. All builders run on one machine, since a lock on an NFS or SMB folder may not keep out others. Builders that run as different users need to be able to write each other's files and folders, as with a shared group and umask 002.
 - A build holds only regular files and folders, isn't inside the site or around it, and has no `.sitepub` at its top. Its empty folders are ignored, and an empty build is a withdrawal.
-- A new file's mode comes from the umask, and a replaced file keeps its own. An unchanged file isn't touched.
+- A replaced file keeps its own permissions, and an unchanged one isn't touched. If this user can't keep a replaced file's group, its permissions are narrowed, and its folder gets the same warning as for a new file. A dry run gives no such warnings.
+- To get a folder's group and default ACL, a publication may make an empty folder in it for an instant, named `.sitepub-` and 16 hex digits. After a crash, the next publication removes that, or names it if its user may not.
 - A publication waits for the lock for as long as it takes. It isn't all or nothing: a visitor may see some old files and some new, but each is whole.
 - Even a withdrawal needs room on the disk for a second copy of the ledger.
 - No owner may change a shared file. All but one of them have to drop it first.

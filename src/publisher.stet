@@ -90,7 +90,10 @@ fn carry_out(
         or (last Site.save_ledger(_, saved) returned _ and identical(saved, decided.ledger)))
   }
 
-  claim before Site.stage(_, _, _, _) { Site.rescue_edits returned _ and Site.apply never called }
+  claim before Site.stage(_, _, _, _, _) {
+    Site.rescue_edits returned _ and Site.apply never called
+  }
+
   claim before Site.apply(_, _, _, wave) {
     wave.is_empty()
       or (last Site.save_journal(_, saved) returned _
@@ -100,7 +103,7 @@ fn carry_out(
   waves = schedule.waves(state, decided)
   target.sync_unfinished(state)
   target.rescue_edits()
-  target.stage(build, submission, decided.writes) catch e {
+  target.stage(state, build, submission, decided.writes) catch e {
     target.clear_staging()
     fail e
   }

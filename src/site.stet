@@ -5,6 +5,7 @@ import ./contents
 import ./journal { Journal, draft_place, journal_file, removal_place, staging_folder }
 import ./ledger { Digest, Ledger }
 import ./paths { SitePath, is_among, parent, state_folder }
+import ./permissions { Drafter }
 import ./rescue
 import ./schedule { Step, Wave }
 import ./state { State }
@@ -48,7 +49,9 @@ fn Site.read_state(
 ) -> State {
   if saved.unfinished is some(unfinished) { to_read.extend(unfinished.incoming.keys()) }
   files = Set.of(saved.files.keys()).union(to_read).union(others)
-  State.settled(saved, survey.look(@folder, files, saved.folders, to_read))
+  var disk = survey.look(@folder, files, saved.folders, to_read)
+  permissions.hide_probe(@folder, edit disk)
+  State.settled(saved, disk)
 }
 
 pub fn Site.state_to_publish(self, submission: Submission) -> State {
@@ -103,17 +106,26 @@ pub fn Site.rescue_edits(self) {
   }
 }
 
-pub fn Site.clear_staging(self) { @folder.remove_tree(staging_folder, durable: false) }
+pub fn Site.clear_staging(self) {
+  permissions.remove_probe(@folder)
+  @folder.remove_tree(staging_folder, durable: false)
+}
 
 // Copies these outputs onto the site's disk, where no page can see them yet. So a full disk, or a
 // build that's still changing, stops a publication before it has changed the site.
-pub fn Site.stage(self, build: read io.Folder?, submission: Submission, writes: [SitePath]) {
+pub fn Site.stage(
+  self,
+  state: State,
+  build: read io.Folder?,
+  submission: Submission,
+  writes: [SitePath],
+) {
   @clear_staging()
   @folder.make_folders(staging_folder, durable: false)
+  var drafter = Drafter(@folder)
   for path in writes {
     source = build else panic("outputs come with their build")
-    replacing: Str? = if @folder.stat(path)?.kind is some(:file) { path } else { none }
-    draft = @folder.create_new(draft_place(submission, path), replacing)
+    draft = drafter.create(@folder, state.disk, path, draft_place(submission, path))
     copied = contents.stream(source, path, piece => draft.add(piece))
     if copied != submission.outputs[path].digest { fail source.error(path, :changed) }
     draft.close()
