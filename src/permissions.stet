@@ -19,13 +19,17 @@ const acl_attributes: List<Text> = ["system.posix_acl_default", "system.nfs4_acl
 const probe_note = "{staging_folder}/probe"
 
 // What a folder passes on. The group counts even without setgid, as on a disk mounted with grpid.
-data Defaults { group: Int, is_setgid: Bool, acls: List<List<u8>> }
+data Defaults { group: Int, is_setgid: Bool, acls: List<Acl> }
+
+// An ACL that can't be read is taken to differ from every other folder's.
+type Acl = absent | known(List<u8>) | unreadable(folder: Text)
 
 fn defaults_of(folder: io.Folder) -> Defaults {
   found = file_details.metadata_of(folder)
   acls = acl_attributes.map(name => match FileInfo.get_attribute(folder.handle, name) {
-    :ok(acl) => acl
-    :failed(:missing | :unsupported) => []
+    :ok(acl) => Acl.known(acl)
+    :failed(:missing | :unsupported) => Acl.absent
+    :failed(:denied | :invalid) => Acl.unreadable(folder.name)
     :failed(reason) => fail folder.error("", reason)
   })
 
