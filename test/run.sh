@@ -55,6 +55,17 @@ expect_text err "by styles, didn't finish"
 expect_exit 0 publish site styles styles
 expect_text site/css/a.css three
 
+# Whatever a person left in an older version's staging folder is rescued as it is.
+mkdir -p site/.sitepub/staging/0/notes
+echo mine > site/.sitepub/staging/0/notes/today
+ln -s nowhere site/.sitepub/staging/1
+mkfifo site/.sitepub/staging/removed
+expect_exit 0 publish site styles styles
+expect_text site/.sitepub/rescued/1/unknown/notes/today mine
+test -L site/.sitepub/rescued/2/unknown
+test -p site/.sitepub/rescued/3/unknown
+test ! -e site/.sitepub/staging
+
 # Output that can't be written is reported, and doesn't stop the publication.
 echo four > styles/css/a.css
 code=0
