@@ -20,7 +20,7 @@ None.
 - A replaced file keeps its own permissions, and an unchanged one isn't touched. If this user can't keep a replaced file's group, its permissions are narrowed, and its folder gets the same warning as for a new file. A dry run gives no such warnings.
 - To get a folder's group and default ACL, a publication may make an empty folder in it for an instant, named `.sitepub-` and 16 hex digits. After a crash, the next publication removes that, or names it if its user may not.
 - A publication waits for the lock for as long as it takes. It isn't all or nothing: a visitor may see some old files and some new, but each is whole.
-- Even a withdrawal needs room on the disk for a second copy of the ledger.
+- Even a withdrawal needs room on the disk for a second copy of the ledger, and for the journal of its steps.
 - No owner may change a shared file. All but one of them have to drop it first.
 - A builder can take back a reference that it declared for a file that's its alone. Once another builder has shared the file or taken it over, the references that it had last until it's replaced or removed, even if they were wrong.
 - A builder's path stays its own even if its file is deleted by hand, and its next publication restores the file. Until then the file keeps its assets, and `owners` lists it as a user that's missing.
@@ -31,7 +31,7 @@ None.
 - Each rescued entry gets a number of its own, and a number is free only if nothing has that name. A power cut can leave an entry under two names, and then both are kept.
 - A file in the staging folder that can't be read, or is open for writing, is rescued whatever it holds. If a rescue fails, the publication stops with code 2, and the edit waits for the next.
 - After an older version's crash, or if the journal in the staging folder is damaged, the ledger has to say what was whose. If it can't tell the path, the name is `unknown`. If an older version died twice in a row, the second run's drafts may be rescued too, since they look like edits.
-- A rescued file keeps its permissions, but the folders above it are new. So it's no longer shielded by the mode of the folder that it was in.
+- A rescued file keeps its permissions, but the folders above it are new. So, like a draft, it isn't shielded by the mode of its folder in the site.
 - A file stops being a builder's once that builder leaves it out, so whichever publication ends a leftover's last reference clears it.
 - A leftover that's in use can be shared by anyone. It can be changed only by the builder who left it, or by the one builder whose files use it.
 - A builder that takes over a leftover, by publishing the same contents, owns it and may then change it, even while another builder's page uses it. That's how a file is handed over.

@@ -38,6 +38,16 @@ sitepub publish site pages pages --refs pages.json # replace index.html
 
 sitepub keeps its ledger in `SITE/.sitepub`, so tell your web server not to serve that. Its lock is an flock on SITE, so `flock -s site rsync …` copies the site between publications. NOTES.md has the finer rules.
 
+## Rescued edits
+If you save a file just as it's replaced or removed, it's put back. If the run dies in that instant, the next publication or withdrawal that isn't refused moves your file, link or folder to `SITE/.sitepub/rescued/N/PATH`, and says so on standard error. N is the lowest free number. sitepub never changes what's there, and it isn't part of the site. Every command that succeeds names that folder until you've emptied it, numbered folders and all.
+
+Upgrade all builders together, since an older sitepub clears such an edit away. On a disk that can't swap two files, such as NFS, a write in the last instant before a replacement is still lost.
+
+## Permissions
+A new file gets the group, mode and ACL that it would have if you had made it in that folder by hand, even if you aren't in the folder's group. A replaced file keeps its own.
+
+For that, sitepub may have to make an empty folder there and move it to `.sitepub`, with its setgid bit. If this user or this disk doesn't allow that, the file gets what `.sitepub` passes on, and a warning on standard error names its folder. That happens, for one, if you aren't in a setgid folder's group and its default ACL denies the owner `x`. The ACLs that it knows are POSIX's and, untried, NFSv4's. It doesn't look at others, such as SMB's, and doesn't warn of them.
+
 ## How sure it is
 The proofs are about what sitepub decides, given the ledger and what it saw on the disk. They stop there. Reading the disk and the ledger, and the file operations inside each step, are only tested.
 
@@ -51,6 +61,8 @@ The proofs are about what sitepub decides, given the ledger and what it saw on t
 **Proved of the steps** (src/schedule.stet, src/publisher.stet):
 - Nothing is written in a dry run or after a refusal.
 - If both are written, an asset is installed before a page that refers to it. It's removed only after such a page has been removed or replaced. Files that refer to each other in a circle may come in either order, if all of them are added, all replaced or all removed. In any other circle, the one exception is that a new page may come before an asset's new contents. This relies on the check of circles below.
+- The staging folder is only emptied after the rescue has run, and once the steps have begun, not until the final ledger is saved. The journal that the next rescue needs is saved before the first step.
+- The rescue deletes a file only when its check has just found the publisher's own contents there (src/rescue.stet). That check, what the journal says, and moving the rest to safety are only tested.
 - An interim ledger is saved before the first step, and the final one after the last. A publication only succeeds if it has taken every write and removal.
 
 **Proved of the run after a crash** (src/recovery.stet), whatever it finds on the disk, and even if the run that crashed was itself recovering:
@@ -66,5 +78,6 @@ The proofs are about what sitepub decides, given the ledger and what it saw on t
 - The order of folders, and the order of two files that are linked only through a third that doesn't change.
 - That the syncs make each wave and each ledger last, and the locking.
 - All that `owners` prints.
+- New files' permissions, the warnings, and that nothing stray stays. The tests of a user who isn't in a folder's group use the simulated disk alone.
 
-Random histories compare the site, the printed steps, dry runs and `owners` with a plain model. They have nested folders, people's files, folders and links, and kills and power cuts, even during recovery. A few fixed publications also get a disk fault, a kill or a power cut at each file operation, and one gets a second command, or a person's file, folder or link. Other histories have builders who disagree about a file's references. The scripts in test/ use real processes and a large site.
+Random histories compare the site, the printed steps, dry runs and `owners` with a plain model. They have nested folders, people's files, folders and links, and kills and power cuts, even during recovery. A few fixed publications also get a disk fault, a kill or a power cut at each file operation, and one gets a second command, or a person's file, folder or link. A person's last-instant write is followed by each such failure, and so is its rescue. Other histories have builders who disagree about a file's references. The scripts in test/ use real processes and a large site, and one, which needs Python 3, compares new files with hand-made ones under random groups, ACLs and umasks.
