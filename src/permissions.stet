@@ -58,6 +58,9 @@ pub fn remove_probe(site: io.Folder) {
   probe = noted_probe(site) else return
   {
     _ = site.remove_folder_if_empty(probe, durable: false)
+
+    // If it was moved already, that only lasts once both ends are synced.
+    site.sync(staging_folder)
     site.sync(parent(probe) else "")
   } catch e {
     match e.reason {
