@@ -505,6 +505,23 @@ test "a rescue makes room for itself on a full disk" with scenarios {
   })
 }
 
+test "a file that's as it was published is rescued only if it's being written or can't be read"
+    with scenarios {
+  with_site([("old/a", "old"), ("new/a", "new")], () => {
+    _ = lines_of("publish site pages old")
+    kill_when_changed("publish site pages new", "a")
+    (is_open, is_unreadable) = each((false, false), (true, false), (false, true))
+    place: Path = "site/.sitepub/staging/draft-0"
+    _writer: io.File? = main_host().run_function(() => {
+      if is_unreadable { file_details.chmod(place, 0) }
+      if is_open { io.open_to_write(place) } else { none }
+    })
+
+    expect run_command("withdraw site styles").exit_code == 0
+    expect (read_file("site/.sitepub/rescued/1/a") == "old") == (is_open or is_unreadable)
+  })
+}
+
 test "a dry run, a refusal and owners rescue nothing" with scenarios {
   with_stranded_edit(() => {
     before = all_files()
