@@ -1,14 +1,14 @@
 # Notes
 
 ## Open questions
-None.
+- Should a publication also go on past a folder that holds published files and can't be listed, or past a leftover or a file of its own that can't be read? It still stops with code 2, since it can't tell what's there or whose it is. Only the search for references warns and goes on.
 
 ## Rules that must always hold
 1. No other builder's publication removes or changes my files.
 2. A file that I added or edited by hand is never removed or overwritten.
 3. Different contents at one path, or a file where a folder is needed, stop the publication before anything changes.
-4. An asset is never cleared away while a file in the site refers to it, and it does go once none does.
-5. A page never goes live before the assets that it uses.
+4. An asset is never cleared away while a file in the site refers to it, and it does go once none does. That covers what any readable page or stylesheet loads, whoever wrote it, even after a crash.
+5. A page never goes live before the assets that it uses, unless I allowed one to be missing or they refer to each other in a circle.
 6. I can find out who owns any path, and why a leftover is still there.
 7. These rules hold when builders run at the same time, and when one is killed or loses power.
 8. What I wrote by hand is never destroyed, whenever a publication dies. It's in the site, or it's kept and I'm told where.
@@ -22,10 +22,10 @@ None.
 - A publication waits for the lock for as long as it takes. It isn't all or nothing: a visitor may see some old files and some new, but each is whole.
 - Even a withdrawal needs room on the disk for a second copy of the ledger, and for the journal of its steps.
 - No owner may change a shared file. All but one of them have to drop it first.
-- A builder can take back a reference that it declared for a file that's its alone. Once another builder has shared the file or taken it over, the references that it had last until it's replaced or removed, even if they were wrong.
+- A reference that was found in a builder's file lasts until that builder changes or drops the file. A builder can take back a reference that it declared for a file that's its alone. Once another builder has shared the file or taken it over, the references that it had last until it's replaced or removed, even if they were wrong.
 - A builder's path stays its own even if its file is deleted by hand, and its next publication restores the file. Until then the file keeps its assets, and `owners` lists it as a user that's missing.
 - A leftover whose last user is deleted by hand, or goes in a publication that's then interrupted, stays until anyone next publishes. `owners` lists no user for it.
-- A builder shares a person's file if the contents are identical, but the file stays that person's. To hand it over, delete it and publish again. The same goes for a published file that was edited by hand, and its references count until it's deleted, or the builder who declared them takes them back.
+- A builder shares a person's file if the contents are identical, but the file stays that person's. To hand it over, delete it and publish again. The same goes for a published file that was edited by hand, and the references that it was published with count until it's deleted, or the builder who published them takes them back.
 - Files are told apart by their contents. So a file with exactly the bytes that were published at its path, or were being published when a run was interrupted, counts as the builder's, whoever put it there.
 - If a person writes a file during a publication, or has it open for writing, the publication stops when it gets there, with code 3. A write in the last instant before the file goes is put back, or is rescued if the run dies or fails just then. On a disk that can't swap two files, such as NFS, a write in the last instant before a replacement is lost. Linux only says that a file is open for writing to its owner or root, and only on a local disk.
 - Each rescued entry gets a number of its own, and a number is free only if nothing has that name. A power cut can leave an entry under two names, and then both are kept.
@@ -35,8 +35,10 @@ None.
 - A file stops being a builder's once that builder leaves it out, so whichever publication ends a leftover's last reference clears it.
 - A leftover that's in use can be shared by anyone. It can be changed only by the builder who left it, or by the one builder whose files use it.
 - A builder that takes over a leftover, by publishing the same contents, owns it and may then change it, even while another builder's page uses it. That's how a file is handed over.
-- A page that was added by hand protects nothing. To declare its references, publish a copy of it under a builder name of its own.
-- A reference to a file that isn't there is refused. So if two builders' new files refer to each other, one has to publish first without that reference.
+- Every page and stylesheet in the site protects what it refers to when a command looks, though it isn't published by being read. If one can't be read, or a folder can't, there's a warning, and only the references in the ledger count for it.
+- An address is read as a browser reads it, so spaces around it and line breaks in it are dropped, and `\` is `/`. Its path is then read as a web server would, so `a//b` and `a%2Fb` are `a/b`. One that names a folder, or a place in `.sitepub`, is missing.
+- A page's base applies to all of its addresses, even those above it, unless the `<base>` is inside a template or an SVG. Other addresses count inside those, and inside `<noscript>`.
+- An output's reference to a file that isn't there is refused, even if the output hasn't changed. `--allow-missing` makes that a warning, unless the reference is also declared, and it still counts. So if two builders' new files refer to each other, one has to publish first with that option, or without declaring the reference.
 - A reference has to lead to a regular file. Links in the site are never followed, replaced or removed.
 - Files that refer to each other in a circle can't each come first. They come after all else that they use, and the new ones come before the replaced ones. Among the new ones, and among the replaced, assets still come first where they can. So a crash can leave a file without one that it uses only in a circle of files that are all new, or all obsolete.
 - A builder may turn its own file into a folder, or the reverse, but only once no file that's staying refers to what has to go. That may take two publications.
