@@ -9,12 +9,16 @@ import ./submission { Submission }
 // Who stands in the way.
 pub type Holder = builders(List<Builder>) | leftover(Builder) | hand
 
+// An output's reference that leads to no file.
+pub data Missing { output: SitePath, ref: Text }
+
 pub type Conflict =
   | different_contents(path: SitePath, holder: Holder)
   | needs_folder(output: SitePath, file: SitePath, holder: Holder)
   | needs_file(output: SitePath, entry: SitePath, holder: Holder)
   | in_use(obstacle: SitePath, user: SitePath)
-  | missing_ref(output: SitePath, ref: SitePath)
+  | missing_ref(Missing)
+  | missing_found_ref(Missing)
 
 pub data Refused { conflicts: List<Conflict> }
 
@@ -26,6 +30,10 @@ fn Holder.text(self) -> Text {
   }
 }
 
+pub fn Missing.text(self) -> Text {
+  "{@output} refers to {@ref}, which isn't a file in the site or the build"
+}
+
 pub fn Conflict.text(self) -> Text {
   match self {
     :different_contents(path, holder) => "{path} has different contents, {holder.text()}"
@@ -34,8 +42,8 @@ pub fn Conflict.text(self) -> Text {
     :needs_file(output, entry, holder) if entry == output => "{output} is a folder {holder.text()}"
     :needs_file(output, entry, holder) => "{output} is a folder that holds {entry}, {holder.text()}"
     :in_use(obstacle, user) => "{obstacle} would have to go first, but {user} still refers to it"
-    :missing_ref(output, ref) =>
-      "{output} refers to {ref}, which isn't a file in the site or the build"
+    :missing_ref(missing) => missing.text()
+    :missing_found_ref(missing) => "{missing.text()}. To publish it anyway, pass --allow-missing"
   }
 }
 
@@ -118,19 +126,47 @@ pub fn in_contents(state: State, submission: Submission) -> List<Conflict> {
 // A link doesn't count as a file, since nothing would protect the file that it leads to.
 pub fn in_refs(state: State, submission: Submission) -> List<Conflict> {
   claim result.is_empty() == every _, output in submission.outputs {
-    every ref in output.refs { submission.outputs.has(ref) or is_file(state, ref) }
+    every ref in output.declared { submission.outputs.has(ref) or is_file(state, ref) }
   }
 
   var conflicts = List<Conflict>()
   for path, output in submission.outputs {
-    for ref in output.refs {
+    for ref in output.declared {
       if not submission.outputs.has(ref) and not state.disk.has_file(ref) {
-        conflicts.push(:missing_ref(path, ref))
+        conflicts.push(:missing_ref(Missing { output: path, ref }))
       }
     }
   }
 
   conflicts
+}
+
+// Leaves out those that are declared too, since no option lets them through.
+pub fn missing_found_refs(state: State, submission: Submission) -> List<Missing> {
+  claim result.is_empty() == every _, output in submission.outputs {
+    output.found.dead_ends.is_empty() and every ref in output.found.paths {
+      submission.outputs.has(ref) or is_file(state, ref) or output.declared.has(ref)
+    }
+  }
+
+  var missing = List<Missing>()
+  for path, output in submission.outputs {
+    absent = output.found.paths.filter(ref => {
+      not submission.outputs.has(ref)
+        and not state.disk.has_file(ref)
+        and not output.declared.has(ref)
+    })
+
+    missing.append(absent.map(ref => Missing { output: path, ref }))
+    missing.append(output.found.dead_ends.map(ref => Missing { output: path, ref }))
+  }
+
+  missing
+}
+
+pub fn in_found_refs(state: State, submission: Submission) -> List<Conflict> {
+  if submission.allows_missing { return [] }
+  missing_found_refs(state, submission).map(missing => :missing_found_ref(missing))
 }
 
 // Takes the obstacles that can't be removed. One conflict is enough for each contested path.

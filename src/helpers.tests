@@ -7,7 +7,7 @@ import ./submission { Output, Submission }
 
 // In these tests, a file's contents stand for its digest. The words after the first are its refs.
 fn output_of(contents: Str) -> Output {
-  Output { digest: contents, refs: contents.split(' ').list()[1..].map(word => SitePath(word)) }
+  Output { digest: contents, declared: contents.split(' ').list()[1..].map(word => SitePath(word)) }
 }
 
 pub fn submission_of(builder: Builder, files: [(SitePath, Text)]) -> Submission {

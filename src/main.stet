@@ -23,7 +23,8 @@ type Command =
   | owners(site: cli.File, paths: List<SitePath>)
 
 data PublishOptions {
-  refs: cli.FileOrDash?,  // JSON that lists the paths that each file refers to
+  refs: cli.FileOrDash?,  // JSON that lists more paths that each file refers to
+  allow_missing: Bool,    // only warn if a page or a stylesheet loads a file that isn't there
   dry_run: Bool,          // say what would change, and change nothing
 }
 
@@ -78,6 +79,7 @@ fn publish(site_path: Path, builder: Builder, build_path: Path, options: Publish
 
   build = io.Folder.open_to_read(build_path)
   var submitted = submission.read(builder, build)
+  submitted.allows_missing = options.allow_missing
   if options.refs is some(refs) {
     submitted.declare_refs(io.reader_or_stdin(refs.path()).read_all())
   }

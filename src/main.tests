@@ -124,6 +124,77 @@ test "an old stylesheet stays until the pages have moved on" with scenarios {
   })
 }
 
+const stylesheet_link = "<link rel=stylesheet href=/v1.css>"
+
+test "references are found without --refs, which only adds to them" with scenarios {
+  with_site([("s/v1.css", "url(z.png)"), ("s/z.png", "z"), ("s/app.js", "1")], () => {
+    expect lines_of("publish site styles s") == ["add app.js", "add z.png", "add v1.css"]
+    write_file("p/index.html", stylesheet_link)
+    write_file("refs", `{"index.html": ["app.js"]}`)
+    _ = lines_of("publish site pages p --refs refs")
+    expect lines_of("withdraw site styles").is_empty()
+
+    // Only the declared one can be taken back, and the found one outlasts the file.
+    write_file("refs", `{"index.html": []}`)
+    expect lines_of("publish site pages p --refs refs") == ["remove app.js"]
+    remove_file("site/index.html")
+    expect lines_of("withdraw site styles").is_empty()
+
+    write_file("p/index.html", "<p>Plain")
+    expect lines_of("publish site pages p") == ["add index.html", "remove v1.css", "remove z.png"]
+  })
+}
+
+fn missing(output: Str, ref: Str) -> Text {
+  "{output} refers to {ref}, which isn't a file in the site or the build"
+}
+
+test "a found reference that leads to no regular file is refused, or else warned of"
+    with scenarios {
+  with_site([("site/img/a.png", "a"), ("site/.sitepub/a.png", "a")], () => {
+    main_host().run_function(() => file_details.make_symlink("img", "site/link"))
+    ref = each("b.png", "img", "img/", "/", "img/a.png/b", "link", "link/a.png", ".sitepub/a.png")
+    write_file("p/a.html", "<img src=img/a.png><img src='{ref}'><img src='{ref}?again'>")
+    message = missing("a.html", ref)
+    for command in ["publish site pages p", "publish site pages p -n"] {
+      expect_failure(command, 1, "{message}. To publish it anyway, pass --allow-missing")
+    }
+
+    allowed = CommandResult { stdout: "add a.html\n", stderr: "sitepub: warning: {message}\n" }
+    expect run_command("publish site pages p --allow-missing --dry-run") == allowed
+    expect run_command("publish site pages p --allow-missing") == allowed
+    expect run_command("publish site pages p").exit_code == 1
+  })
+}
+
+test "a missing reference that's declared is refused all the same" with scenarios {
+  with_site([("p/a.html", "<img src=b.png>"), ("refs", `{"a.html": ["b.png"]}`)], () => {
+    expect run_command("publish site pages p --refs refs {each("", "--allow-missing")}")
+      == CommandResult {
+        exit_code: 1,
+        stderr: "sitepub: {missing("a.html", "b.png")}\nsitepub: refused, so nothing was changed\n",
+      }
+  })
+}
+
+test "two builders' new files can refer to each other, and each is then protected" with scenarios {
+  with_site([("a/a.css", "@import 'b.css'"), ("b/b.css", "@import 'a.css'")], () => {
+    expect run_command("publish site one a --allow-missing").stdout == "add a.css\n"
+    expect lines_of("publish site two b") == ["add b.css"]
+    expect lines_of("withdraw site two").is_empty()
+    expect lines_of("withdraw site one").sorted() == ["remove a.css", "remove b.css"]
+  })
+}
+
+test "a found reference to a person's file leaves their folders theirs" with scenarios {
+  with_site([("p/a.html", "<img src=up/loads/a.png>"), ("site/up/loads/a.png", "a")], () => {
+    expect lines_of("publish site pages p") == ["add a.html"]
+    remove_file("site/up/loads/a.png")
+    expect lines_of("withdraw site pages") == ["remove a.html"]
+    expect site_tree().folders.has("up/loads")
+  })
+}
+
 fn expect_no_broken_refs() {
   files = site_files()
   for _, contents in files {

@@ -6,3 +6,5 @@ import printf
 pub fn complain(message: Str) {
   io.print_error("sitepub: {printf.replace_control_chars(message)}")
 }
+
+pub fn warn_unreadable(failure: io.Error) { complain("warning: can't read {failure.unquoted()}") }

@@ -63,7 +63,7 @@ fn claimed(state: State, builder: Builder, path: SitePath, output: Output) -> Re
   }
 
   inherited = inherited_refs(state, builder, path, output.digest)
-  refs = Set.of(output.refs).union(Set.of(inherited)).keys().sorted()
+  refs = Set.of(output.refs()).union(Set.of(inherited)).keys().sorted()
   prove every ref in inherited { refs.has(ref) }
   Record {
     digest: output.digest,
@@ -265,7 +265,7 @@ pub fn decide(state: State, submission: Submission) -> Plan {
   }
 
   // Just the outputs that aren't there yet are written, and each reference leads to a file that is
-  // there afterwards.
+  // there afterwards, unless it was only found and may be missing.
   claim if succeeds {
     every path in result.writes { submission.outputs.has(path) }
   }
@@ -278,10 +278,17 @@ pub fn decide(state: State, submission: Submission) -> Plan {
 
   claim if succeeds {
     every _, output in submission.outputs {
-      every ref in output.refs {
-        (result.writes.has(ref) or is_file(state, ref)) and not result.removals.has(ref)
+      every ref in output.refs() {
+        not result.removals.has(ref)
+          and (result.writes.has(ref)
+            or is_file(state, ref)
+            or submission.allows_missing and not output.declared.has(ref))
       }
     }
+  }
+
+  claim if succeeds and not submission.allows_missing {
+    every _, output in submission.outputs { output.found.dead_ends.is_empty() }
   }
 
   // What the builder has left out is no longer its own.
@@ -392,6 +399,7 @@ pub fn decide(state: State, submission: Submission) -> Plan {
     + conflicts.in_layout(state, after, stuck)
     + conflicts.in_early_removal(state, early_files)
     + conflicts.in_refs(state, submission)
+    + conflicts.in_found_refs(state, submission)
   if not found.is_empty() { fail Refused { conflicts: found } }
 
   writes = submission.outputs.keys().filter(path => {

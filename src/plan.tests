@@ -136,7 +136,7 @@ test "one owner of a shared file can't drop another's reference" {
   var state = State {}
   publish(edit state, "fonts", [("font", "1")])
   publish(edit state, "styles", [("a.css", "1 font")])
-  outputs = Map.of_pairs<SitePath, Output>([("a.css", Output { digest: "1 font", refs: [] })])
+  outputs = Map.of_pairs<SitePath, Output>([("a.css", Output { digest: "1 font", declared: [] })])
   state.ledger = decide(state, Submission { builder: "pages", outputs }).ledger
   expect publish(edit state, "fonts", []).removals.is_empty()
 }
@@ -247,7 +247,7 @@ fn random_submission(state: State) -> Submission {
       "{Sim.below(2)}"
     }
 
-    outputs[path] = Output { digest, refs: few_paths.filter(_ => Sim.below(4) == 0) }
+    outputs[path] = Output { digest, declared: few_paths.filter(_ => Sim.below(4) == 0) }
   }
 
   Submission { builder: sim.one_of(few_builders), outputs }
@@ -262,8 +262,8 @@ test "a file keeps what each builder last declared for it, and nothing is kept i
     for path in plan.writes + plan.removals.keys() { declared.swap_remove(path) }
     for path, output in submission.outputs {
       edit said = declared.get_or_insert(path, Declared {})
-      said.latest[submission.builder] = output.refs
-      said.ever.extend(output.refs)
+      said.latest[submission.builder] = output.declared
+      said.ever.extend(output.declared)
     }
 
     for _, said in declared {

@@ -1,6 +1,8 @@
 // One publication, from taking the lock to saving the ledger.
 import io
+import ./conflicts
 import ./journal { Journal }
+import ./messages { complain }
 import ./plan { Plan }
 import ./rules { is_only_ours, is_unreferenced }
 import ./schedule { Step, can_be_ordered, is_complete, is_safe_order }
@@ -11,10 +13,18 @@ import ./submission { Submission }
 // A failure that came after the site had begun to change.
 pub data Interrupted { cause: io.Error }
 
+fn warn_of_missing(state: State, submission: Submission) {
+  for missing in conflicts.missing_found_refs(state, submission) {
+    complain("warning: {missing.text()}")
+  }
+}
+
 // Returns the steps that `publish` would take.
 pub fn preview(site_path: Path, submission: Submission) -> List<Step> {
   state = site.open_to_read(site_path).state_to_publish(submission)
-  schedule.waves(state, plan.decide(state, submission)).flat_map(wave => wave)
+  decided = plan.decide(state, submission)
+  warn_of_missing(state, submission)
+  schedule.waves(state, decided).flat_map(wave => wave)
 }
 
 // Returns the steps that it took. `build` is none only if there are no outputs.
@@ -39,7 +49,9 @@ pub fn publish(site_path: Path, submission: Submission, build: read io.Folder?) 
 
   target = site.open_to_edit(site_path)
   state = target.state_to_publish(submission)
-  carry_out(target, state, submission, build, plan.decide(state, submission))
+  decided = plan.decide(state, submission)
+  warn_of_missing(state, submission)
+  carry_out(target, state, submission, build, decided)
 }
 
 fn carry_out(

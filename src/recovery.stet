@@ -61,7 +61,8 @@ pub proof fn a_crash_harms_nobody(before: State, submission: Submission, plan: P
     if is_file(after, path)
         and not (before.ledger.files.get(path) is some(record)
           and after.disk.at(path) == :file(record.digest)) {
-      after.ledger.files.get(path) is some(kept) and every ref in output.refs { kept.refs.has(ref) }
+      after.ledger.files.get(path) is some(kept)
+        and every ref in output.refs() { kept.refs.has(ref) }
     }
   }
 

@@ -46,7 +46,7 @@ pub spec fn records_output(after: Record?, builder: Builder, output: Output) -> 
   after is some(record)
     and record.owners.has(builder)
     and record.digest == output.digest
-    and every ref in output.refs { record.refs.has(ref) }
+    and every ref in output.refs() { record.refs.has(ref) }
 }
 
 // Whether a file at this path would be where an output needs a folder, or inside an output.

@@ -58,13 +58,20 @@ pub fn Site.state_to_publish(self, submission: Submission) -> State {
   saved = @read_ledger()
 
   // A file that only other builders own can't be touched, so there's no need to read it.
-  var to_read = Set.of(submission.outputs.keys()), refs = Set<SitePath>()
+  var to_read = Set.of(submission.outputs.keys())
   for path, record in saved.files {
     if record.owners.all(owner => owner == submission.builder) { to_read.add(path) }
   }
 
-  for _, output in submission.outputs { refs.extend(output.refs) }
-  @read_state(saved, refs, to_read)
+  var declared = Set<SitePath>(), found = Set<SitePath>()
+  for _, output in submission.outputs {
+    declared.extend(output.declared)
+    found.extend(output.found.paths.filter(path => not submission.outputs.has(path)))
+  }
+
+  var state = @read_state(saved, declared, to_read)
+  state.disk.look_for(@folder, found)
+  state
 }
 
 pub fn Site.state_to_trace(self, asked: Set<SitePath>) -> State {

@@ -4,13 +4,28 @@ import json
 import ./contents
 import ./ledger { Builder, Digest }
 import ./paths { SitePath }
+import ./references { References }
 
-pub data Output { digest: Digest, refs: List<SitePath> = [] }
+pub data Output { digest: Digest, declared: List<SitePath> = [], found: References = References {} }
+
+pub fn Output.refs(self) -> List<SitePath> { @declared + @found.paths }
 
 // `outputs` is complete, so the builder gives up any file of its own that isn't there.
-pub data Submission { builder: Builder, outputs: Map<SitePath, Output> = Map() }
+pub data Submission {
+  builder: Builder,
+  outputs: Map<SitePath, Output> = Map(),
+  allows_missing: Bool = false,  // whether a found reference may lead to no file
+}
 
 pub data Invalid { message: Text }
+
+// A page is read only once, so that its references are those of the contents that were hashed.
+fn read_output(build: io.Folder, path: SitePath) -> Output {
+  if references.format_of(path) is none { return Output { digest: contents.digest(build, path) } }
+  var whole = List<u8>()
+  digest = contents.stream(build, path, piece => whole.extend(piece))
+  Output { digest, found: references.find(path, whole) }
+}
 
 // Takes every file in the builder's own folder as an output.
 pub fn read(builder: Builder, build: io.Folder) -> Submission {
@@ -21,7 +36,7 @@ pub fn read(builder: Builder, build: io.Folder) -> Submission {
     if entry.stat.kind is not :file { fail Invalid { message: "{name} isn't a regular file" } }
     path = SitePath.of(entry.name)
       else fail Invalid { message: "{name} has a name that the publisher keeps for itself" }
-    outputs[path] = Output { digest: contents.digest(build, path) }
+    outputs[path] = read_output(build, path)
   }
 
   Submission { builder, outputs }
@@ -36,6 +51,6 @@ pub fn Submission.declare_refs(edit self, source: [u8]) {
   for path, refs in declared {
     edit output = @outputs.get(path)
       else fail Invalid { message: "the references list {path}, which isn't in the build" }
-    output.refs = refs
+    output.declared = refs
   }
 }

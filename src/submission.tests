@@ -41,5 +41,5 @@ test "references are taken exactly or not at all" {
   expect submission.declare_refs(wrong) fails Invalid { .. }
 
   submission.declare_refs(`{"page": ["a.css", "img/b.png"]}`)
-  expect submission.outputs["page"].refs == ["a.css", "img/b.png"]
+  expect submission.outputs["page"].declared == ["a.css", "img/b.png"]
 }

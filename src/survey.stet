@@ -2,6 +2,7 @@
 import io
 import ./contents
 import ./ledger { Digest }
+import ./messages { warn_unreadable }
 import ./paths { SitePath, folders_above, is_among }
 
 pub type Found =
@@ -45,4 +46,24 @@ pub fn look(
   }
 
   survey
+}
+
+// Whether there's a regular file at a path that a page has named. That may be anywhere, and may be
+// too long to be a name at all, so nothing here stops a command.
+fn is_file_at(site: io.Folder, path: SitePath) -> Bool {
+  found = site.stat(path) catch e {
+    if e.reason is not :link | :invalid { warn_unreadable(e) }
+    return false
+  }
+
+  found?.kind is some(:file)
+}
+
+// Adds those of these files that are there and weren't seen, without listing their folders.
+pub fn Survey.look_for(edit self, site: io.Folder, files: Set<SitePath>) {
+  for path in files {
+    if @entries.has(path) or not is_file_at(site, path) { continue }
+    for folder in folders_above(path) { _ = @entries.get_or_insert(folder, :folder) }
+    @entries[path] = :file(none)
+  }
 }
