@@ -1,6 +1,7 @@
 // The publisher's memory of a site: what was published at each path, and by whom.
 import json { Json }
 import ./paths { SitePath }
+import ./ref_graph { RefGraph }
 
 pub type Builder = Text where not it.is_empty(), "can't be empty"
 
@@ -38,22 +39,18 @@ pub fn Ledger.refs_of(self, path: SitePath) -> List<SitePath> {
   if @files.get(path) is some(record) { record.refs } else { [] }
 }
 
-// Returns, for each path that any of these files refers to, those of them that do.
-pub fn Ledger.users_among(self, files: [SitePath]) -> Map<SitePath, List<SitePath>> {
-  claim every user in files {
-    every ref in @refs_of(user) { result.get(ref) is some(users) and users.has(user) }
+// Returns the references of those of its files that are wanted.
+pub fn Ledger.graph(self, wanted: Set<SitePath>) -> RefGraph {
+  claim every path: SitePath {
+    result.refs.get(path) == if wanted.has(path) { @files.get(path)?.refs } else { none }
   }
 
-  claim every ref, users in result {
-    every user in users { files.has(user) and @refs_of(user).has(ref) }
+  var refs = Map<SitePath, List<SitePath>>()
+  for path, record in @files {
+    if wanted.has(path) { refs[path] = record.refs }
   }
 
-  var users = Map<SitePath, List<SitePath>>()
-  for path in files {
-    for ref in @refs_of(path) { users.get_or_insert(ref, []).push(path) }
-  }
-
-  users
+  RefGraph { refs }
 }
 
 pub fn Ledger.encode(self) -> Text { json.pretty(json.encode(self)) + "\n" }

@@ -1,8 +1,8 @@
 // Puts a plan's changes in an order that keeps the site working all the way through.
-import ./ledger { Ledger }
 import ./paths { SitePath }
 import ./plan { Plan }
 import ./ranks { leads_to, ranks_of }
+import ./ref_graph { RefGraph }
 import ./rules { is_file }
 import ./state { State }
 
@@ -25,45 +25,40 @@ spec fn is_planned(state: State, plan: Plan, step: Step) -> Bool {
 
 // The files that are in the site after a plan. A file that was deleted by hand leads nowhere, and
 // mustn't seem to close a circle.
-fn staying(state: State, plan: Plan) -> Ledger {
-  claim every path, record in result.files {
-    plan.ledger.files.get(path) == record and (plan.writes.has(path) or is_file(state, path))
+fn staying(state: State, plan: Plan) -> RefGraph {
+  claim every path, refs in result.refs {
+    plan.ledger.refs_of(path) == refs and (plan.writes.has(path) or is_file(state, path))
   }
 
   claim every path in plan.writes { result.refs_of(path) == plan.ledger.refs_of(path) }
 
-  written = Set.of(plan.writes)
-  Ledger {
-    files: plan.ledger.files.filter((path, _) => written.has(path) or state.disk.has_file(path)),
-  }
+  present = plan.ledger.files.keys().filter(path => state.disk.has_file(path))
+  plan.ledger.graph(Set.of(present + plan.writes))
 }
 
 // The files that a plan adds, or those that it replaces.
-fn written(state: State, plan: Plan, is_new: Bool) -> Ledger {
-  claim every path, record in result.files {
-    plan.ledger.files.get(path) == record
-      and plan.writes.has(path)
-      and is_file(state, path) != is_new
+fn written(state: State, plan: Plan, is_new: Bool) -> RefGraph {
+  claim every path, refs in result.refs {
+    plan.ledger.refs_of(path) == refs and plan.writes.has(path) and is_file(state, path) != is_new
   }
 
   claim every path in plan.writes {
     if is_file(state, path) != is_new { result.refs_of(path) == plan.ledger.refs_of(path) }
   }
 
-  paths = Set.of(plan.writes).filter(path => state.disk.has_file(path) != is_new)
-  Ledger { files: plan.ledger.files.filter((path, _) => paths.has(path)) }
+  plan.ledger.graph(Set.of(plan.writes).filter(path => state.disk.has_file(path) != is_new))
 }
 
 // The files that a plan removes. No file that stays refers to them any longer, so only their own
 // references count.
-fn going(state: State, plan: Plan) -> Ledger {
-  claim every path, record in result.files {
-    state.ledger.files.get(path) == record and plan.removals.has(path)
+fn going(state: State, plan: Plan) -> RefGraph {
+  claim every path, refs in result.refs {
+    state.ledger.refs_of(path) == refs and plan.removals.has(path)
   }
 
   claim every path in plan.removals { result.refs_of(path) == state.ledger.refs_of(path) }
 
-  Ledger { files: state.ledger.files.filter((path, _) => plan.removals.has(path)) }
+  state.ledger.graph(plan.removals)
 }
 
 // Whether `first` may reach the disk before `second` does. A page isn't installed before its asset,
@@ -187,8 +182,8 @@ fn write_waves(state: State, plan: Plan) -> List<Wave> {
 
   ranks = ranks_of(Set.of(plan.writes), staying(state, plan))
   (added, replaced) = (written(state, plan, is_new: true), written(state, plan, is_new: false))
-  added_ranks = ranks_of(Set.of(added.files.keys()), added)
-  replaced_ranks = ranks_of(Set.of(replaced.files.keys()), replaced)
+  added_ranks = ranks_of(Set.of(added.refs.keys()), added)
+  replaced_ranks = ranks_of(Set.of(replaced.refs.keys()), replaced)
   var turns = Map<Step, Turn>()
   for at, path in plan.writes {
     invariant every step, turn in turns {

@@ -17,6 +17,10 @@ pub fn State.other_owners(self, path: SitePath, builder: Builder) -> List<Builde
   record.owners.filter(owner => owner != builder)
 }
 
+fn State.users_among(self, files: [SitePath]) -> Map<SitePath, List<SitePath>> {
+  @ledger.graph(Set.of(files)).users_among(files)
+}
+
 // Returns, for each path that's referred to, the files that keep it. A builder's file keeps its
 // assets even while it's gone, since that builder will restore it.
 pub fn State.users(self) -> Map<SitePath, List<SitePath>> {
@@ -26,7 +30,7 @@ pub fn State.users(self) -> Map<SitePath, List<SitePath>> {
     }
   }
 
-  @ledger.users_among(@ledger.files.keys().filter(path => {
+  @users_among(@ledger.files.keys().filter(path => {
     @disk.has_file(path) or not @ledger.files[path].owners.is_empty()
   }))
 }
@@ -39,7 +43,7 @@ pub fn State.live_users(self) -> Map<SitePath, List<SitePath>> {
     }
   }
 
-  @ledger.users_among(@ledger.files.keys().filter(path => @disk.has_file(path)))
+  @users_among(@ledger.files.keys().filter(path => @disk.has_file(path)))
 }
 
 // Whether `after` is the right record for a path, given its record and the incoming one, and what's
