@@ -54,20 +54,24 @@ fn holder_of(state: State, after: Ledger, path: SitePath) -> Holder {
   :hand
 }
 
+fn is_owned_only_by(state: State, builder: Builder, path: SitePath) -> Bool {
+  state.ledger.files.get(path) is some(record) and record.owners == [builder]
+}
+
 // A leftover may be replaced by the builder who left it, or by the only one who still uses it.
 fn leftover_rival(state: State, builder: Builder, path: SitePath, users: [SitePath]) -> Holder? {
   left_by = try state.ledger.files[path].left_by
-  if left_by == builder or users.all(user => state.ledger.files[user].owners == [builder]) {
-    return none
-  }
-
+  if left_by == builder or users.all(user => is_owned_only_by(state, builder, user)) { return none }
   :leftover(left_by)
 }
 
 spec fn lists_users(users: [SitePath], state: State, path: SitePath) -> Bool {
-  every user, record in state.ledger.files {
+  (every user, record in state.ledger.files {
     if keeps_assets(state, user, record) and record.refs.has(path) { users.has(user) }
-  }
+  })
+    and every user, refs in state.loads().refs {
+      if refs.has(path) { users.has(user) }
+    }
 }
 
 // Returns whoever stops this builder from having these contents at this path.
@@ -193,6 +197,12 @@ pub fn in_early_removal(state: State, early: Set<SitePath>) -> List<Conflict> {
   claim if result.is_empty() {
     every user, record in state.ledger.files {
       if is_file(state, user) and any ref in record.refs { early.has(ref) } { early.has(user) }
+    }
+  }
+
+  claim if result.is_empty() {
+    every user, refs in state.loads().refs {
+      if any ref in refs { early.has(ref) } { early.has(user) }
     }
   }
 

@@ -195,6 +195,154 @@ test "a found reference to a person's file leaves their folders theirs" with sce
   })
 }
 
+// The style builder has published v1.css, which uses a font.
+fn with_styles(scene: fn()) {
+  with_site([("s/v1.css", "url(font)"), ("s/font", "1")], () => {
+    _ = lines_of("publish site styles s")
+    scene()
+  })
+}
+
+const styles_removed: List<Text> = ["remove v1.css", "remove font"]
+
+test "a person's page protects its assets for as long as it loads them" with scenarios {
+  with_styles(() => {
+    write_file("site/a/b/promo.HTM", "{stylesheet_link}<img src=gone.png>")
+    write_file("site/z.css", "url(font)")
+    expect lines_of("withdraw site styles -n").is_empty()
+    expect lines_of("withdraw site styles").is_empty()
+    expect lines_of("owners site") == [
+      "font: left by styles",
+      "  used by v1.css, left by styles",
+      "  used by z.css, added by hand",
+      "v1.css: left by styles",
+      "  used by a/b/promo.HTM, added by hand",
+    ]
+
+    write_file("site/a/b/promo.HTM", "<p>Over")
+    expect lines_of("withdraw site blog") == ["remove v1.css"]
+    remove_file("site/z.css")
+    expect lines_of("withdraw site blog") == ["remove font"]
+  })
+}
+
+test "an edited page keeps what it was published with, and what it loads now" with scenarios {
+  with_styles(() => {
+    write_file("p/index.html", "<img src=a.png>")
+    write_file("p/a.png", "a")
+    _ = lines_of("publish site pages p")
+    write_file("site/index.html", stylesheet_link)
+    expect lines_of("withdraw site styles").is_empty()
+    expect lines_of("withdraw site pages").is_empty()
+
+    write_file("site/index.html", "<p>Plain")
+    expect lines_of("withdraw site pages") == styles_removed
+  })
+}
+
+test "a link isn't followed to a page, and .sitepub isn't searched" with scenarios {
+  with_styles(() => {
+    write_file("elsewhere/a.html", stylesheet_link)
+    write_file("site/.sitepub/a.html", stylesheet_link)
+    write_file("site/folder.html/a.txt", stylesheet_link)
+    main_host().run_function(() => {
+      file_details.make_symlink("../elsewhere", "site/link")
+      file_details.make_symlink(".sitepub/a.html", "site/link.html")
+    })
+
+    expect lines_of("withdraw site styles") == styles_removed
+  })
+}
+
+test "a leftover isn't changed or made a folder under a person's page" with scenarios {
+  with_styles(() => {
+    write_file("site/promo.html", stylesheet_link)
+    write_file("folder/v1.css/a", "a")
+    expect_failure(
+      "publish site styles folder",
+      1,
+      "v1.css/a needs a folder, but v1.css is a file left by styles and still in use",
+    )
+
+    write_file("b/index.html", stylesheet_link)
+    _ = lines_of("publish site blog b")
+    _ = lines_of("withdraw site styles")
+    write_file("b/v1.css", "url(font) other")
+    expect_failure(
+      "publish site blog b",
+      1,
+      "v1.css has different contents, left by styles and still in use",
+    )
+
+    remove_file("site/promo.html")
+    expect lines_of("publish site blog b") == ["replace v1.css"]
+  })
+}
+
+// An older version recorded no references unless they were declared.
+fn forget_refs() {
+  path = "site/.sitepub/ledger.json"
+  var saved = ledger.decode(read_file_bytes(path) else panic("something was published"))
+  for _, edit record in saved.files { record.refs = [] }
+  write_file(path, saved.encode())
+}
+
+test "an older version's pages keep their assets, and go before them" with scenarios {
+  with_styles(() => {
+    write_file("p/z.html", stylesheet_link)
+    _ = lines_of("publish site pages p")
+    forget_refs()
+    expect lines_of("withdraw site styles").is_empty()
+    expect lines_of("owners site v1.css")
+      == ["v1.css: left by styles", "  used by z.html, owned by pages"]
+
+    write_file("p2/z.html", "<p>Plain")
+    expect lines_of("publish site pages p2 -n") == ["replace z.html"] + styles_removed
+    write_file("p2/v1.css/a", "a")
+    expect_failure(
+      "publish site pages p2",
+      1,
+      "v1.css would have to go first, but z.html still refers to it",
+    )
+
+    expect lines_of("withdraw site pages") == ["remove z.html"] + styles_removed
+  })
+}
+
+fn make_unreadable(path: Str) {
+  main_host().run_function(() => file_details.chmod(system.any_path("site/{path}"), 0))
+}
+
+test "what can't be searched is named, and the references that are known still count"
+    with scenarios {
+  with_styles(() => {
+    write_file("p/index.html", "<img src=font>")
+    _ = lines_of("publish site pages p")
+    write_file("site/private/promo.html", stylesheet_link)
+    hidden = each("private", "private/promo.html")
+    for path in ["index.html", hidden] { make_unreadable(path) }
+
+    // With nothing to clear, nothing has to be searched.
+    expect lines_of("publish site styles s").is_empty()
+
+    warnings = ["index.html", hidden].map(path => {
+      "sitepub: warning: can't read site/{path}: access is denied"
+    })
+
+    for (command, stdout) in [
+      ("withdraw site styles", "remove v1.css\n"),
+      (
+        "owners site",
+        "font: left by styles\n  used by index.html, owned by pages\nindex.html: owned by pages\n",
+      ),
+    ] {
+      result = run_command(command)
+      expect (result.exit_code, result.stdout) == (0, stdout)
+      expect result.stderr.lines().map(line => "{line}").sorted() == warnings
+    }
+  })
+}
+
 fn expect_no_broken_refs() {
   files = site_files()
   for _, contents in files {
@@ -291,7 +439,9 @@ test "a folder that the publisher can't read doesn't stop it from recovering" wi
     main_host()
       .run_function(() => file_details.make_folder("site/lost+found", mode: 0, durable: false))
     kill_when_changed(publish_command("pages", "p2"), "index")
-    _ = lines_of(publish_command("pages", "p2"))
+    result = run_command(publish_command("pages", "p2"))
+    expect (result.exit_code, result.stderr)
+      == (0, "sitepub: warning: can't read site/lost+found: access is denied\n")
   })
 }
 

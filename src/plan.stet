@@ -7,7 +7,7 @@ import ./paths { SitePath, folders_above }
 import ./rules {
   binds, is_same_file, is_file, spares_users, is_folder_in_the_way, is_free_for, is_in_the_way,
   is_only_ours, is_persons, is_unreferenced, keeps_declared, keeps_others, keeps_record,
-  marks_persons, records_output, releases,
+  marks_persons, records_output, releases, stays_loaded,
 }
 import ./state { State }
 import ./submission { Output, Submission }
@@ -125,9 +125,15 @@ fn records_after(state: State, submission: Submission) -> Map<SitePath, Record> 
   files
 }
 
+fn outputs_to_write(state: State, submission: Submission) -> List<SitePath> {
+  submission.outputs.keys().filter(path => {
+    state.disk.at(path) != :file(submission.outputs[path].digest)
+  })
+}
+
 // Returns the leftovers that no builder's file and no person's leads to, even through other
 // leftovers. Those that only refer to each other go together.
-fn unneeded(state: State, after: Ledger) -> Set<SitePath> {
+fn unneeded(state: State, after: Ledger, writes: [SitePath]) -> Set<SitePath> {
   claim every path in result {
     after.files.get(path) is some(record)
       and record.owners.is_empty()
@@ -138,37 +144,59 @@ fn unneeded(state: State, after: Ledger) -> Set<SitePath> {
     result.has(path) or every ref in record.refs { not result.has(ref) }
   }
 
+  claim every path in result { not stays_loaded(state, writes, result, path) }
   claim every path, record in after.files {
     result.has(path)
       or not record.owners.is_empty()
       or not state.is_as_published(path)
+      or stays_loaded(state, writes, result, path)
       or any user, using in after.files { not result.has(user) and using.refs.has(path) }
   }
 
+  loads = state.loads().without(Set.of(writes))
   held = after.files.keys().filter(path => {
     not after.files[path].owners.is_empty() or not state.is_as_published(path)
-  })
+  }) + loads.refs.keys().filter(path => not after.files.has(path))
 
-  needed = graph.reachable(held, path => after.refs_of(path))
+  needed = graph.reachable(held, path => after.refs_of(path) + loads.refs_of(path))
   prove every path in needed {
     every ref in after.refs_of(path) { needed.has(ref) }
+  }
+
+  prove every path in needed {
+    every ref in loads.refs_of(path) { needed.has(ref) }
   }
 
   prove every path, record in after.files { after.refs_of(path) == record.refs }
   spec order = needed.keys()
   prove every at, path in order {
-    held.has(path) or any earlier in 0..at { after.refs_of(order[earlier]).has(path) }
+    held.has(path) or any earlier in 0..at {
+      after.refs_of(order[earlier]).has(path) or loads.refs_of(order[earlier]).has(path)
+    }
   }
 
   prove every path in needed {
-    held.has(path) or any user in needed { after.refs_of(user).has(path) }
+    held.has(path) or any user in needed {
+      after.refs_of(user).has(path) or loads.refs_of(user).has(path)
+    }
   }
 
   prove every path in needed {
-    held.has(path) or any user, using in after.files { needed.has(user) and using.refs.has(path) }
+    held.has(path)
+      or (any user, using in after.files { needed.has(user) and using.refs.has(path) })
+      or any user, refs in loads.refs { needed.has(user) and refs.has(path) }
   }
 
   Set.of(after.files.keys()).difference(needed)
+}
+
+// Whether a page that hasn't been read could stand in this publication's way. More pages can only
+// save a file from going, or stop another builder's leftover from being changed.
+pub fn needs_search(state: State, submission: Submission) -> Bool {
+  writes = outputs_to_write(state, submission)
+  writes.any(path => {
+    state.ledger.files.get(path)?.left_by is some(left_by) and left_by != submission.builder
+  }) or not unneeded(state, Ledger { files: records_after(state, submission) }, writes).is_empty()
 }
 
 // Returns the folders that have something in them after these changes.
@@ -249,6 +277,12 @@ pub fn decide(state: State, submission: Submission) -> Plan {
   }
 
   claim if succeeds {
+    every path in result.removals {
+      not stays_loaded(state, result.writes, result.removals, path)
+    }
+  }
+
+  claim if succeeds {
     every path, _ in state.ledger.files {
       result.removals.has(path)
         or keeps_record(state, submission, path, result.ledger.files.get(path))
@@ -260,6 +294,21 @@ pub fn decide(state: State, submission: Submission) -> Plan {
     every user, record in state.ledger.files {
       if is_file(state, user) and any ref in record.refs { result.goes_early(ref) } {
         result.goes_early(user)
+      }
+    }
+  }
+
+  claim if succeeds {
+    every user, refs in state.loads().refs {
+      if any ref in refs { result.goes_early(ref) } { result.goes_early(user) }
+    }
+  }
+
+  // Nothing is removed, and no other builder's leftover is changed, without a search of the site.
+  claim if succeeds and not needs_search(state, submission) {
+    result.removals.is_empty() and every path in result.writes {
+      if state.ledger.files.get(path) is some(record) and record.left_by is some(left_by) {
+        left_by == submission.builder
       }
     }
   }
@@ -299,7 +348,8 @@ pub fn decide(state: State, submission: Submission) -> Plan {
   // A leftover does go once nothing refers to it, and isn't changed under someone else's page.
   claim if succeeds {
     every path, record in result.ledger.files {
-      if is_unreferenced(result.ledger, path) {
+      if is_unreferenced(result.ledger, path)
+          and not stays_loaded(state, result.writes, result.removals, path) {
         not record.owners.is_empty() or is_persons(state, path)
       }
     }
@@ -360,7 +410,8 @@ pub fn decide(state: State, submission: Submission) -> Plan {
   }
 
   var after = Ledger { files: records_after(state, submission) }
-  removals = unneeded(state, after)
+  writes = outputs_to_write(state, submission)
+  removals = unneeded(state, after, writes)
   spec everything = after
   prove every path, record in after.files {
     if record.owners.is_empty() and not is_persons(state, path) { state.is_as_published(path) }
@@ -374,6 +425,7 @@ pub fn decide(state: State, submission: Submission) -> Plan {
   prove every path, record in after.files {
     not record.owners.is_empty()
       or is_persons(state, path)
+      or stays_loaded(state, writes, removals, path)
       or any _, using in after.files { using.refs.has(path) }
   }
 
@@ -401,10 +453,6 @@ pub fn decide(state: State, submission: Submission) -> Plan {
     + conflicts.in_refs(state, submission)
     + conflicts.in_found_refs(state, submission)
   if not found.is_empty() { fail Refused { conflicts: found } }
-
-  writes = submission.outputs.keys().filter(path => {
-    state.disk.at(path) != :file(submission.outputs[path].digest)
-  })
 
   occupied = occupied_folders(state, writes, removals)
   new_folders = occupied.filter(folder => state.disk.at(folder) is not :folder)

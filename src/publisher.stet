@@ -4,7 +4,7 @@ import ./conflicts
 import ./journal { Journal }
 import ./messages { complain }
 import ./plan { Plan }
-import ./rules { is_only_ours, is_unreferenced }
+import ./rules { is_only_ours, is_unreferenced, stays_loaded }
 import ./schedule { Step, can_be_ordered, is_complete, is_safe_order }
 import ./site { Site }
 import ./state { State }
@@ -40,6 +40,17 @@ pub fn publish(site_path: Path, submission: Submission, build: read io.Folder?) 
   claim before Site.apply(_, _, _, wave) {
     last plan.decide returned decided and every step in wave {
       if step.action is :remove { is_unreferenced(decided.ledger, step.path) }
+    }
+  }
+
+  // The whole site is searched before a file is removed, and no page that stays was seen to load
+  // it.
+  claim before Site.apply(_, found, _, wave) {
+    last plan.decide returned decided and every step in wave {
+      if step.action is :remove {
+        found.disk.pages.is_whole
+          and not stays_loaded(found, decided.writes, decided.removals, step.path)
+      }
     }
   }
 

@@ -5,6 +5,26 @@ pub data RefGraph { refs: Map<SitePath, List<SitePath>> = Map() }
 
 pub fn RefGraph.refs_of(self, path: SitePath) -> List<SitePath> { @refs.get(path) else [] }
 
+pub fn RefGraph.without(self, files: Set<SitePath>) -> RefGraph {
+  claim every path: SitePath {
+    result.refs.get(path) == if files.has(path) { none } else { @refs.get(path) }
+  }
+
+  RefGraph { refs: @refs.filter((path, _) => not files.has(path)) }
+}
+
+// Returns the references of both. One that they share is listed twice.
+pub fn RefGraph.joined(self, other: RefGraph) -> RefGraph {
+  claim every path: SitePath {
+    result.refs.has(path) == (@refs.has(path) or other.refs.has(path))
+      and result.refs_of(path) == @refs_of(path) + other.refs_of(path)
+  }
+
+  var both = copy @refs
+  for path, refs in other.refs { both[path] = @refs_of(path) + refs }
+  RefGraph { refs: both }
+}
+
 // Returns, for each path that any of these files refers to, those of them that do.
 pub fn RefGraph.users_among(self, files: [SitePath]) -> Map<SitePath, List<SitePath>> {
   claim every user in files {

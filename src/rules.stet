@@ -18,6 +18,18 @@ pub spec fn is_unreferenced(ledger: Ledger, path: SitePath) -> Bool {
   every _, record in ledger.files { not record.refs.has(path) }
 }
 
+// A page or a stylesheet was seen to load this path, and isn't being replaced or removed.
+pub spec fn stays_loaded(
+  state: State,
+  writes: [SitePath],
+  removals: Set<SitePath>,
+  path: SitePath,
+) -> Bool {
+  any user, refs in state.disk.pages.loads.refs {
+    refs.has(path) and not writes.has(user) and not removals.has(user)
+  }
+}
+
 // A builder may put these contents at this path without harming anyone's file.
 pub spec fn is_free_for(state: State, builder: Builder, path: SitePath, digest: Digest) -> Bool {
   (if state.ledger.files.get(path) is some(record) and record.digest != digest {
@@ -146,9 +158,14 @@ pub spec fn spares_users(state: State, builder: Builder, path: SitePath, digest:
       and state.ledger.files.get(path) is some(leftover)
       and leftover.left_by is some(left_by)
       and left_by != builder {
-    every user, record in state.ledger.files {
+    (every user, record in state.ledger.files {
       if keeps_assets(state, user, record) and record.refs.has(path) { record.owners == [builder] }
-    }
+    })
+      and every user, refs in state.disk.pages.loads.refs {
+        if refs.has(path) {
+          state.ledger.files.get(user) is some(record) and record.owners == [builder]
+        }
+      }
   }
 }
 

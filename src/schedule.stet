@@ -27,13 +27,19 @@ spec fn is_planned(state: State, plan: Plan, step: Step) -> Bool {
 // mustn't seem to close a circle.
 fn staying(state: State, plan: Plan) -> RefGraph {
   claim every path, refs in result.refs {
-    plan.ledger.refs_of(path) == refs and (plan.writes.has(path) or is_file(state, path))
+    every ref in refs {
+      plan.ledger.refs_of(path).has(ref) and (plan.writes.has(path) or is_file(state, path))
+        or state.loads().refs_of(path).has(ref)
+          and not plan.writes.has(path)
+          and not plan.removals.has(path)
+    }
   }
 
   claim every path in plan.writes { result.refs_of(path) == plan.ledger.refs_of(path) }
 
   present = plan.ledger.files.keys().filter(path => state.disk.has_file(path))
-  plan.ledger.graph(Set.of(present + plan.writes))
+  loads = state.loads().without(plan.removals.union(Set.of(plan.writes)))
+  plan.ledger.graph(Set.of(present + plan.writes)).joined(loads)
 }
 
 // The files that a plan adds, or those that it replaces.
@@ -52,13 +58,11 @@ fn written(state: State, plan: Plan, is_new: Bool) -> RefGraph {
 // The files that a plan removes. No file that stays refers to them any longer, so only their own
 // references count.
 fn going(state: State, plan: Plan) -> RefGraph {
-  claim every path, refs in result.refs {
-    state.ledger.refs_of(path) == refs and plan.removals.has(path)
-  }
+  claim every path, refs in result.refs { state.refs_of(path) == refs and plan.removals.has(path) }
 
-  claim every path in plan.removals { result.refs_of(path) == state.ledger.refs_of(path) }
+  claim every path in plan.removals { result.refs_of(path) == state.refs_of(path) }
 
-  state.ledger.graph(plan.removals)
+  RefGraph { refs: Map.of(plan.removals.keys(), path => (path, state.refs_of(path))) }
 }
 
 // Whether `first` may reach the disk before `second` does. A page isn't installed before its asset,
@@ -77,7 +81,7 @@ pub spec fn may_precede(state: State, plan: Plan, first: Step, second: Step) -> 
     }
   } else if first.action is :remove
       and second.action is :remove | :replace
-      and state.ledger.refs_of(second.path).has(first.path) {
+      and state.refs_of(second.path).has(first.path) {
     second.action is :remove and leads_to(going(state, plan), first.path, second.path)
   } else {
     true
@@ -278,10 +282,13 @@ fn emptying_wave(plan: Plan, is_early: Bool) -> Wave {
 // What the order takes from `decide`.
 pub spec fn can_be_ordered(state: State, plan: Plan) -> Bool {
   (every path in plan.removals { is_file(state, path) and not plan.writes.has(path) })
-    and every user, record in state.ledger.files {
+    and (every user, record in state.ledger.files {
       if is_file(state, user) and any ref in record.refs { plan.goes_early(ref) } {
         plan.goes_early(user)
       }
+    })
+    and every user, refs in state.loads().refs {
+      if any ref in refs { plan.goes_early(ref) } { plan.goes_early(user) }
     }
 }
 

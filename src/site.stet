@@ -6,8 +6,10 @@ import ./journal { Journal, draft_place, journal_file, removal_place, staging_fo
 import ./ledger { Digest, Ledger }
 import ./paths { SitePath, is_among, parent, state_folder }
 import ./permissions { Drafter }
+import ./plan
 import ./rescue
 import ./schedule { Step, Wave }
+import ./search { Pages }
 import ./state { State }
 import ./submission { Submission }
 import ./survey
@@ -55,6 +57,10 @@ fn Site.read_state(
 }
 
 pub fn Site.state_to_publish(self, submission: Submission) -> State {
+  claim if succeeds {
+    result.disk.pages.is_whole or not plan.needs_search(result, submission)
+  }
+
   saved = @read_ledger()
 
   // A file that only other builders own can't be touched, so there's no need to read it.
@@ -71,13 +77,18 @@ pub fn Site.state_to_publish(self, submission: Submission) -> State {
 
   var state = @read_state(saved, declared, to_read)
   state.disk.look_for(@folder, found)
+  if plan.needs_search(state, submission) { state.disk.pages.search(@folder) }
   state
 }
 
 pub fn Site.state_to_trace(self, asked: Set<SitePath>) -> State {
   saved = @read_ledger()
+  var pages = Pages {}
+  pages.search(@folder)
   to_read = saved.files.keys().filter(path => asked.is_empty() or is_among(path, asked))
-  @read_state(saved, asked, Set.of(to_read))
+  var state = @read_state(saved, asked, Set.of(to_read).difference(pages.unreadable))
+  state.disk.pages = pages
+  state
 }
 
 // Files move in and out by way of the staging folder, and a move lasts once both ends are synced.

@@ -1,6 +1,7 @@
 // A site as a publication finds it: what the ledger says, beside what the disk holds.
 import ./ledger { Builder, Ledger, Record }
 import ./paths { SitePath }
+import ./ref_graph { RefGraph }
 import ./survey { Found, Survey }
 
 pub data State { ledger: Ledger = Ledger {}, disk: Survey = Survey {} }
@@ -17,8 +18,25 @@ pub fn State.other_owners(self, path: SitePath, builder: Builder) -> List<Builde
   record.owners.filter(owner => owner != builder)
 }
 
-fn State.users_among(self, files: [SitePath]) -> Map<SitePath, List<SitePath>> {
-  @ledger.graph(Set.of(files)).users_among(files)
+// What the site's pages and stylesheets were seen to load. That counts beside the ledger's word.
+pub fn State.loads(self) -> read RefGraph { @disk.pages.loads }
+
+pub fn State.refs_of(self, path: SitePath) -> List<SitePath> {
+  @ledger.refs_of(path) + @loads().refs_of(path)
+}
+
+// The users are these files of the ledger, and all the pages that were read.
+fn State.users_among(self, recorded: [SitePath]) -> Map<SitePath, List<SitePath>> {
+  claim every user in recorded {
+    every ref in @ledger.refs_of(user) { result.get(ref) is some(users) and users.has(user) }
+  }
+
+  claim every user, refs in @loads().refs {
+    every ref in refs { result.get(ref) is some(users) and users.has(user) }
+  }
+
+  files = @ledger.graph(Set.of(recorded)).joined(@loads())
+  files.users_among(files.refs.keys())
 }
 
 // Returns, for each path that's referred to, the files that keep it. A builder's file keeps its
@@ -28,6 +46,10 @@ pub fn State.users(self) -> Map<SitePath, List<SitePath>> {
     if @disk.has_file(user) or not record.owners.is_empty() {
       every ref in record.refs { result.get(ref) is some(users) and users.has(user) }
     }
+  }
+
+  claim every user, refs in @loads().refs {
+    every ref in refs { result.get(ref) is some(users) and users.has(user) }
   }
 
   @users_among(@ledger.files.keys().filter(path => {
@@ -41,6 +63,10 @@ pub fn State.live_users(self) -> Map<SitePath, List<SitePath>> {
     if @disk.has_file(user) {
       every ref in record.refs { result.get(ref) is some(users) and users.has(user) }
     }
+  }
+
+  claim every user, refs in @loads().refs {
+    every ref in refs { result.get(ref) is some(users) and users.has(user) }
   }
 
   @users_among(@ledger.files.keys().filter(path => @disk.has_file(path)))

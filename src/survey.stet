@@ -4,6 +4,7 @@ import ./contents
 import ./ledger { Digest }
 import ./messages { warn_unreadable }
 import ./paths { SitePath, folders_above, is_among }
+import ./search { Pages }
 
 pub type Found =
   | nothing
@@ -11,7 +12,7 @@ pub type Found =
   | file(Digest?)  // The digest is none if there was no need to read the file.
   | special        // a link, a pipe or a device
 
-pub data Survey { entries: Map<SitePath, Found> = Map() }
+pub data Survey { entries: Map<SitePath, Found> = Map(), pages: Pages = Pages {} }
 
 pub fn Survey.at(self, path: SitePath) -> Found { @entries.get(path) else :nothing }
 

@@ -14,7 +14,7 @@ fn status(state: State, path: SitePath) -> Text {
   remark = match state.disk.at(path) {
     :nothing => ", but missing"
     :folder | :special => ", but replaced by hand"
-    :file(found) if found != record.digest => ", but edited by hand"
+    :file(some(found)) if found != record.digest => ", but edited by hand"
     :file(_) if record.is_by_hand and not record.owners.is_empty() => ", and added by hand"
     :file(_) => ""
   }
@@ -24,11 +24,15 @@ fn status(state: State, path: SitePath) -> Text {
 
 // A user's contents may not have been read, so this only tells whether it's there.
 fn user_status(state: State, user: SitePath) -> Text {
-  if state.disk.has_file(user) { holders(state.ledger.files[user]) } else { status(state, user) }
+  if state.disk.has_file(user) and state.ledger.files.get(user) is some(record) {
+    holders(record)
+  } else {
+    status(state, user)
+  }
 }
 
 // Describes the files that are at or below the asked paths, or else all that were published. The
-// survey must have read those that the ledger knows.
+// survey must have read those that the ledger knows, or have warned that it can't.
 pub fn report(state: State, asked: Set<SitePath>) -> List<Text> {
   var shown = Set.of(state.ledger.files.keys())
   if not asked.is_empty() {
@@ -40,7 +44,7 @@ pub fn report(state: State, asked: Set<SitePath>) -> List<Text> {
   var lines = List<Text>()
   for path in shown.keys().sorted() {
     lines.push("{path}: {status(state, path)}")
-    for user in (users.get(path) else []).sorted() {
+    for user in Set.of(users.get(path) else []).keys().sorted() {
       lines.push("  used by {user}, {user_status(state, user)}")
     }
   }
