@@ -309,6 +309,26 @@ test "an older version's pages keep their assets, and go before them" with scena
   })
 }
 
+test "a page waits for what it loads by way of others' files, whoever wrote them" with scenarios {
+  with_site([("s/b.css", "@import 'c.css'"), ("s/c.css", "url(z.png) url(gone.css)")], () => {
+    match each("by hand", "older version", "this version") {
+      "by hand" => main_host().run_function(() => {
+        for name in ["b.css", "c.css"] { io.copy_file("s/{name}", "site/{name}") }
+      })
+      writer => {
+        expect run_command("publish site styles s --allow-missing").exit_code == 0
+        if writer == "older version" { forget_refs() }
+      }
+    }
+
+    is_declared = each(false, true)
+    write_file("p/a.html", if is_declared { "" } else { "<link rel=stylesheet href=b.css>" })
+    write_file("refs", if is_declared { `{"a.html": ["b.css"]}` } else { `{}` })
+    write_file("p/z.png", "z")
+    expect lines_of("publish site pages p --refs refs") == ["add z.png", "add a.html"]
+  })
+}
+
 fn make_unreadable(path: Str) {
   main_host().run_function(() => file_details.chmod(system.any_path("site/{path}"), 0))
 }

@@ -1,9 +1,11 @@
 // Reads what the site's pages and stylesheets refer to now, whoever wrote them.
 import io
+import ./ledger { Ledger }
 import ./messages { warn_unreadable }
 import ./paths { SitePath, state_folder }
 import ./ref_graph { RefGraph }
 import ./references
+import ./submission { Submission }
 
 // The pages and stylesheets that have been looked at.
 pub data Pages {
@@ -16,7 +18,7 @@ pub data Pages {
 pub fn Pages.read(edit self, site: io.Folder, path: SitePath) {
   if references.format_of(path) is none or @loads.refs.has(path) or @unreadable.has(path) { return }
   contents = site.read(path) catch e {
-    if e.reason is not :missing | :not_folder | :is_folder | :link | :not_file {
+    if e.reason is not :missing | :not_folder | :is_folder | :link | :not_file | :invalid {
       warn_unreadable(e)
       @unreadable.add(path)
     }
@@ -25,6 +27,27 @@ pub fn Pages.read(edit self, site: io.Folder, path: SitePath) {
   }
 
   @loads.refs[path] = references.find(path, contents).paths
+}
+
+// Reads the files that the outputs lead to, since an output may need another by way of those. A
+// published page that's only declared isn't read, as the ledger's word will do for the order, and
+// declared links may lead to every page in the site.
+pub fn Pages.follow(edit self, site: io.Folder, ledger: Ledger, submission: Submission) {
+  var waiting = List<(SitePath, Bool)>(), done = Set<(SitePath, Bool)>()
+  for _, output in submission.outputs {
+    waiting.append(output.declared.map(ref => (ref, false)))
+    waiting.append(output.found.paths.map(ref => (ref, true)))
+  }
+
+  while waiting.pop() is some((path, is_loaded)) {
+    if submission.outputs.has(path) or not done.add((path, is_loaded)) { continue }
+    if is_loaded or not ledger.files.has(path) or references.format_of(path) is some(:css) {
+      @read(site, path)
+    }
+
+    waiting.append(ledger.refs_of(path).map(ref => (ref, false)))
+    waiting.append(@loads.refs_of(path).map(ref => (ref, true)))
+  }
 }
 
 pub fn Pages.search(edit self, site: io.Folder) {

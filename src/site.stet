@@ -77,6 +77,7 @@ pub fn Site.state_to_publish(self, submission: Submission) -> State {
 
   var state = @read_state(saved, declared, to_read)
   state.disk.look_for(@folder, found)
+  state.disk.pages.follow(@folder, state.ledger, submission)
   if plan.needs_search(state, submission) { state.disk.pages.search(@folder) }
   state
 }
