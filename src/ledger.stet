@@ -30,13 +30,24 @@ pub data Ledger {
   // The folders that the publisher made. It never removes any other.
   folders: Set<SitePath> = Set(),
   unfinished: Unfinished? = none,
+  // Pages that were last seen to load a leftover. They protect nothing by being listed, but reading
+  // them first usually shows that nothing can go, which saves a search of the whole site.
+  keepers: Set<SitePath> = Set(),
 }
 
-pub Ledger is Json { is_saved = true }
+pub Ledger is Json {
+  is_saved = true
+  omits_defaults = true
+}
+
 pub Record is Json { omits_defaults = true }
 
 pub fn Ledger.refs_of(self, path: SitePath) -> List<SitePath> {
   if @files.get(path) is some(record) { record.refs } else { [] }
+}
+
+pub fn Ledger.is_leftover(self, path: SitePath) -> Bool {
+  @files.get(path) is some(record) and record.owners.is_empty()
 }
 
 // Returns the references of those of its files that are wanted.

@@ -363,6 +363,34 @@ test "what can't be searched is named, and the references that are known still c
   })
 }
 
+// The unreadable page is named whenever the whole site is searched.
+fn searches(command: Str, stdout: Str) -> Bool {
+  result = run_command(command)
+  expect (result.exit_code, result.stdout) == (0, stdout)
+  result.stderr.contains("unreadable.html")
+}
+
+test "the site isn't searched again while the same page keeps a leftover" with scenarios {
+  with_styles(() => {
+    if each(false, true) { forget_refs() }
+    for page in ["a.html", "b.html", "unreadable.html"] {
+      write_file("site/{page}", stylesheet_link)
+    }
+
+    make_unreadable("unreadable.html")
+    expect searches("withdraw site styles", "")
+    write_file("p/index.html", "<p>Home")
+    expect not searches("publish site pages p", "add index.html\n")
+    expect not searches("publish site pages p", "")
+
+    remove_file("site/a.html")
+    expect searches("publish site pages p", "")
+    expect not searches("publish site pages p", "")
+    write_file("site/b.html", "<p>Over")
+    expect searches("publish site pages p", "remove v1.css\nremove font\n")
+  })
+}
+
 fn expect_no_broken_refs() {
   files = site_files()
   for _, contents in files {

@@ -199,6 +199,22 @@ pub fn needs_search(state: State, submission: Submission) -> Bool {
   }) or not unneeded(state, Ledger { files: records_after(state, submission) }, writes).is_empty()
 }
 
+// Returns, for each leftover that only a page's contents show to be in use, one such page. It's not
+// another leftover, since those may only be keeping each other.
+fn keepers(state: State, after: Ledger, changing: Set<SitePath>) -> Set<SitePath> {
+  var first_users = Map<SitePath, SitePath>()
+  for user, refs in state.loads().refs {
+    if changing.has(user) or after.is_leftover(user) { continue }
+    for ref in refs {
+      if after.is_leftover(ref) and not after.refs_of(user).has(ref) {
+        _ = first_users.get_or_insert(ref, user)
+      }
+    }
+  }
+
+  Set.of(first_users.values())
+}
+
 // Returns the folders that have something in them after these changes.
 fn occupied_folders(state: State, writes: [SitePath], removals: Set<SitePath>) -> Set<SitePath> {
   var occupied = Set.of(writes.flat_map(path => folders_above(path)))
@@ -458,6 +474,7 @@ pub fn decide(state: State, submission: Submission) -> Plan {
   new_folders = occupied.filter(folder => state.disk.at(folder) is not :folder)
   prove every path in new_folders { state.disk.entries.get(path) is not some(:folder) }
   after.folders = own_folders.intersection(occupied).union(new_folders)
+  after.keepers = keepers(state, after, removals.union(Set.of(writes)))
   Plan {
     writes,
     removals,
@@ -486,7 +503,7 @@ pub fn Plan.interim_ledger(self, before: Ledger, submission: Submission) -> Ledg
   })
 
   Ledger {
-    files: before.files,
+    ..before,
     folders: before.folders.union(@ledger.folders),
     unfinished: Unfinished { builder: submission.builder, incoming },
   }

@@ -78,6 +78,11 @@ pub fn Site.state_to_publish(self, submission: Submission) -> State {
   var state = @read_state(saved, declared, to_read)
   state.disk.look_for(@folder, found)
   state.disk.pages.follow(@folder, state.ledger, submission)
+  if not plan.needs_search(state, submission) { return state }
+
+  // A leftover can linger under a person's page for months, and mustn't slow every publication.
+  leftovers = state.ledger.files.keys().filter(path => state.ledger.is_leftover(path))
+  for path in state.ledger.keepers.keys() + leftovers { state.disk.pages.read(@folder, path) }
   if plan.needs_search(state, submission) { state.disk.pages.search(@folder) }
   state
 }

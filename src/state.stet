@@ -130,5 +130,5 @@ pub fn State.settled(saved: Ledger, take disk: Survey) -> State {
     }
   }
 
-  State { ledger: Ledger { files, folders: saved.folders, unfinished }, disk }
+  State { ledger: Ledger { ..saved, files }, disk }
 }
