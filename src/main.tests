@@ -391,6 +391,66 @@ test "the site isn't searched again while the same page keeps a leftover" with s
   })
 }
 
+fn write_lines(path: Str, lines: [Str]) { write_file(path, lines.join("\n") + "\n") }
+
+test "builders and a person share a site without declaring anything" with scenarios {
+  with_site([], () => {
+    write_file("site/promo.html", "<link rel=stylesheet href=/css/v1.css><img src=gone.png>\n")
+    write_file("styles/fonts/My Font.woff2", "font\n")
+    write_lines("styles/css/v1.css", [
+      `@font-face { src: url("../fonts/My%20Font.woff2?v=1#x") }`,
+      `/* url(old.png) */`,
+      `p { content: "url(no.png)"; background: url(data:image/png;base64,AAAA) }`,
+    ])
+    expect lines_of("publish site styles styles") == ["add fonts/My Font.woff2", "add css/v1.css"]
+
+    write_file("pages/img/a.png", "a\n")
+    write_lines("pages/blog/a.html", [
+      `<LINK REL="Alternate Stylesheet" HREF="../css/v1.css"><link rel=canonical href=/blog/>`,
+      `<script src="//cdn/lib.js"></script><!-- <img src=old.png> --><a href="next.html">Next</a>`,
+      `<img srcset="/img/a.png 1x, ../../img/b.png 2x">`,
+    ])
+    message = missing("blog/a.html", "img/b.png")
+    expect_failure(
+      "publish site pages pages",
+      1,
+      "{message}. To publish it anyway, pass --allow-missing",
+    )
+    expect run_command("publish site pages pages --allow-missing") == CommandResult {
+      stdout: "add img/a.png\nadd blog/a.html\n",
+      stderr: "sitepub: warning: {message}\n",
+    }
+
+    write_file("styles2/css/v2.css", "@import 'z.css';\n")
+    write_file("styles2/css/z.css", "p \{ background: URL( /img/b.png ) }\n")
+    write_file("styles2/img/b.png", "b\n")
+    expect lines_of("publish site styles styles2")
+      == ["add img/b.png", "add css/z.css", "add css/v2.css"]
+    expect lines_of("withdraw site styles") == ["remove css/v2.css", "remove css/z.css"]
+    expect lines_of("owners site") == [
+      "blog/a.html: owned by pages",
+      "css/v1.css: left by styles",
+      "  used by blog/a.html, owned by pages",
+      "  used by promo.html, added by hand",
+      "fonts/My Font.woff2: left by styles",
+      "  used by css/v1.css, left by styles",
+      "img/a.png: owned by pages",
+      "  used by blog/a.html, owned by pages",
+      "img/b.png: left by styles",
+      "  used by blog/a.html, owned by pages",
+    ]
+
+    write_lines("pages/blog/a.html", [`<base href="/img/"><img src="a.png">`])
+    expect lines_of("publish site pages pages") == ["replace blog/a.html", "remove img/b.png"]
+
+    write_file("site/promo.html", "<p>The offer has ended.</p>\n")
+    write_lines("site/blog/a.html", [
+      `<style>@font-face { src: url(../fonts/My\ Font.woff2) }</style>`,
+    ])
+    expect lines_of("withdraw site styles") == ["remove css/v1.css"]
+  })
+}
+
 fn expect_no_broken_refs() {
   files = site_files()
   for _, contents in files {
@@ -498,6 +558,23 @@ test "whatever fails, others can carry on, and no file or folder loses its owner
   with_busy_site(() => {
     _ = simulate(() => run_command(publish_command("pages", "p2")))
     expect_to_clear()
+  })
+}
+
+test "whatever fails, a page never lacks what it loads, whoever wrote it" with scenarios {
+  set_time_limit(120s)
+  with_styles(() => {
+    write_file("p/a.html", "<link rel=stylesheet href=z.css>")
+    write_file("p/z.css", "url(font)")
+    main_host().run_function(() => io.sync_tree("."))
+    _ = simulate(() => run_command("publish site pages p"))
+    expect read_file("site/a.html") is none or read_file("site/z.css") is not none
+
+    // Someone copies the page that has arrived, and then everyone withdraws.
+    copied = read_file("site/a.html") else return
+    write_file("site/copy.html", copied)
+    for builder in ["styles", "pages"] { _ = lines_of("withdraw site {builder}") }
+    expect site_files().keys() == ["copy.html", "font", "z.css"]
   })
 }
 
