@@ -7,13 +7,19 @@ import server/scenarios { main_host, read_file, run_command, write_file }
 import ./machine {
   all_files, cut_power, lines_of, publish_command, run_and_kill, site_tree, write_build,
 }
-import ./model { Files, Model, clash, closure, refs_in }
+import ./model { Files, Model, clash, closure, loading, refs_in }
 
 // The paths are few, so that builders often meet. "dd" begins like the folder "d", but isn't in it.
-const paths: List<Text> = ["a", "b", "d", "dd", "d/x", "d/e", "d/e/y", "d/e/z", "f/g/h"]
+const pages: List<Text> = ["p.html", "s.css", "d/t.css", "f/q.html"]
+const paths: List<Text> = ["a", "b", "d", "dd", "d/x", "d/e", "d/e/y", "d/e/z", "f/g/h"] + pages
 const builders: List<Text> = ["pages", "scripts", "styles"]
 
 fn one_in(n: Int) -> Bool { Sim.below(n) == 0 }
+
+fn random_loads(path: Str, targets: [Text]) -> Text {
+  if not pages.has(path) { return "" }
+  List.filled_by(Sim.below(4), _ => " {loading(sim.one_of(targets))}").join("")
+}
 
 // Outputs often match the site or the builder's last ones, and references mostly lead somewhere, or
 // few would get through.
@@ -34,7 +40,8 @@ fn random_outputs(site: Files, last: Files) -> Files {
     } else {
       targets = if one_in(20) { paths } else { names + site.keys() }
       refs = List.filled_by(Sim.below(3), _ => " {sim.one_of(targets)}")
-      outputs[path] = "{Sim.below(2)}{refs.join("")}"
+      loads = random_loads(path, if one_in(5) { paths } else { targets })
+      outputs[path] = "{Sim.below(2)}{refs.join("")}{loads}"
     }
   }
 
@@ -94,7 +101,7 @@ fn expect_same_trace(expected: Model) {
   expect result.exit_code == if asked.all(path => expected.knows(path)) { 0 } else { 1 }
 }
 
-data Publication { builder: Text, outputs: Files, command: Text }
+data Publication { builder: Text, outputs: Files, command: Text, allows_missing: Bool = false }
 
 // Writes a random build. It's synced, but the site isn't.
 fn random_publication(site: Model, build: Str) -> Publication {
@@ -111,11 +118,14 @@ fn random_publication(site: Model, build: Str) -> Publication {
     io.sync_all(["builds/{build}.refs", "builds", "."])
   })
 
-  Publication { builder, outputs, command: publish_command(builder, "builds/{build}") }
+  allows_missing = one_in(2)
+  option = if allows_missing { " --allow-missing" } else { "" }
+  command = publish_command(builder, "builds/{build}") + option
+  Publication { builder, outputs, command, allows_missing }
 }
 
 fn publish_to_both(edit expected: Model, publication: Publication) {
-  Publication { builder, outputs, command } = publication
+  Publication { builder, outputs, command, allows_missing } = publication
   before = copy expected
   files = all_files()
   preview = run_command("{command} --dry-run")
@@ -123,13 +133,14 @@ fn publish_to_both(edit expected: Model, publication: Publication) {
 
   result = run_command(command)
   expect result == preview
-  expect result.exit_code == if expected.publish(builder, outputs) { 0 } else { 1 }
+  expect result.exit_code == if expected.publish(builder, outputs, allows_missing) { 0 } else { 1 }
   if result.exit_code == 1 { expect all_files() == files }
 
   steps = result.stdout.lines().map(line => "{line}")
   expect steps.sorted() == changes(before.tree.files, expected.tree.files)
-  expect_safe_order(steps, before.as_published(), expected.as_published())
+  expect_safe_order(steps, before.live(), expected.live())
   if result.exit_code != 0 { return }
+  expect result.stderr.lines().size == before.missing_loads(outputs).size
   expect_reasons_for_leftovers()
 
   // People only write between runs here, so whatever a crash has left is cleared, and not rescued.
@@ -152,6 +163,7 @@ data Unsynced {
   start: Model,
   goals: List<Model> = [],
   ledgers: Map<Text, Model>,
+  allowed_missing: Set<(Text, Text)> = Set(),
   unseen: Model? = none,  // for the interim ledger of a run that went on to save its final one
 }
 
@@ -167,11 +179,14 @@ fn expect_working_site(now: Model, unsynced: Unsynced) {
   expect now.tree.links == unsynced.start.tree.links
 
   at_start = unsynced.start.tree.files
-  for path, contents in now.as_published() {
+  for path, contents in now.live() {
     for ref in refs_in(contents) {
       was_broken = at_start.get(path) == now.tree.files[path] and not at_start.has(ref)
-      is_circle = versions.any(version => closure(version.as_published(), [ref]).has(path))
-      expect now.tree.files.has(ref) or was_broken or is_circle
+      is_circle = versions.any(version => closure(version.live(), [ref]).has(path))
+      expect now.tree.files.has(ref)
+        or was_broken
+        or is_circle
+        or unsynced.allowed_missing.has((path, ref))
     }
   }
 }
@@ -180,8 +195,12 @@ fn expect_working_site(now: Model, unsynced: Unsynced) {
 // was saved, and has to work out the rest.
 fn crash_in_both(edit expected: Model, edit unsynced: Unsynced, publication: Publication) {
   var goal = copy expected
-  is_accepted = goal.publish(publication.builder, publication.outputs)
-  if is_accepted { unsynced.goals.push(goal) }
+  is_accepted = goal.publish(publication.builder, publication.outputs, publication.allows_missing)
+  if is_accepted {
+    unsynced.goals.push(goal)
+    unsynced.allowed_missing.add_all(expected.missing_loads(publication.outputs))
+  }
+
   kill_partway(publication.command)
 
   ledger = saved_ledger()
@@ -236,8 +255,13 @@ fn crash_repeatedly(edit expected: Model, build: Str) {
 
 // What a person writes may happen to be what a builder has published there, or will.
 fn change_by_hand(edit expected: Model) {
-  choice = Sim.below(10)
-  path = sim.one_of(if choice < 5 { paths } else { expected.tree.paths() + ["a"] })
+  choice = Sim.below(13)
+  path = sim.one_of(match choice {
+    0..5 => paths
+    10.. => pages
+    else => expected.tree.paths() + ["a"]
+  })
+
   place = system.any_path("site/{path}")
   match choice {
     0 => if expected.make_folder_by_hand(path) {
@@ -250,8 +274,8 @@ fn change_by_hand(edit expected: Model) {
         file_details.make_symlink(target, place)
       })
     }
-    2..=4 => {
-      contents = sim.one_of(["hand", "0", "1"])
+    2..=4 | 10.. => {
+      contents = sim.one_of(["hand", "0", "1"]) + random_loads(path, expected.tree.paths() + paths)
       if expected.write_by_hand(path, contents) { write_file("site/{path}", contents) }
     }
     else => if expected.delete_by_hand(path) {

@@ -5,7 +5,7 @@ import sim
 import server/scenarios {
   HostProcess, main_host, read_file, run_command, start_command, write_file,
 }
-import ./model { Files, Tree, refs_in }
+import ./model { Files, Tree, declared_in }
 
 // Runs a command that has to succeed, and returns the lines that it printed.
 pub fn lines_of(command: Str) -> List<Text> {
@@ -16,11 +16,10 @@ pub fn lines_of(command: Str) -> List<Text> {
 
 pub fn all_files() -> Map<Text, List<u8>> { main_host().edit_disk(disk => copy disk.files) }
 
-// Writes a build and its references. The words after a file's first are the paths that it refers
-// to.
+// Writes a build and its declared references, which are the plain words after a file's first.
 pub fn write_build(name: Str, files: [(Str, Str)]) {
   for (path, contents) in files { write_file("{name}/{path}", contents) }
-  refs = Map.of(files, ((path, contents)) => ("{path}", refs_in(contents)))
+  refs = Map.of(files, ((path, contents)) => ("{path}", declared_in(contents)))
   write_file("{name}.refs", json.encode(refs))
 }
 

@@ -1,6 +1,7 @@
 // A slow, plain model of a site, written from the rules and sharing no code with the program.
 
-// A file's contents are words, and those after the first are the paths that it refers to.
+// A file's contents are words, and those after the first are the paths that it refers to. A plain
+// word is declared. A page or a stylesheet may also have words that load a path.
 pub type Files = Map<Text, Text>
 
 type Refs = Map<Text, List<Text>>
@@ -25,8 +26,21 @@ pub type Model {
 
 pub fn Model.new() -> Model { Model {} }
 
+// This word loads the path, whether it's read as HTML or as CSS.
+pub fn loading(path: Str) -> Text { "<img/src=/{path}>url(/{path})" }
+
+fn loaded_by(word: Str) -> Text? { "{(try word.strip_prefix("<img/src=/")).cut('>').0}" }
+
 pub fn refs_in(contents: Str) -> List<Text> {
-  contents.split(' ').list()[1..].map(word => "{word}")
+  contents.split(' ').list()[1..].map(word => loaded_by(word) else "{word}")
+}
+
+pub fn loads_in(contents: Str) -> List<Text> {
+  contents.words().filter_map(word => loaded_by(word))
+}
+
+pub fn declared_in(contents: Str) -> List<Text> {
+  refs_in(contents.words().filter(word => loaded_by(word) is none).join(" "))
 }
 
 // Returns these paths, and all that they lead to.
@@ -63,9 +77,19 @@ fn Model.declared(self) -> Files {
   })
 }
 
-// The files in the site as they were published, which is where their references come from.
-pub fn Model.as_published(self) -> Files {
-  @settled().declared().filter((path, _) => @tree.files.has(path))
+// Like `declared`, with what each file in the site loads now, whoever wrote it.
+fn Model.counted(self) -> Files {
+  var files = @declared()
+  for path, contents in @tree.files {
+    for ref in loads_in(contents) { files.get_or_insert(path, "unpublished").add(" {ref}") }
+  }
+
+  files
+}
+
+// The files in the site, with the references that count for them.
+pub fn Model.live(self) -> Files {
+  @settled().counted().filter((path, _) => @tree.files.has(path))
 }
 
 // The references that would outlast this builder's word on a file.
@@ -137,9 +161,9 @@ pub fn Model.persons_paths(self) -> Set<Text> {
 }
 
 fn Model.users(self, path: Str) -> List<Text> {
-  declared = @declared()
-  declared.keys().filter(user => {
-    refs_in(declared[user]).has(path) and (@tree.files.has(user) or not @owners(user).is_empty())
+  counted = @counted()
+  counted.keys().filter(user => {
+    refs_in(counted[user]).has(path) and (@tree.files.has(user) or not @owners(user).is_empty())
   })
 }
 
@@ -204,8 +228,21 @@ fn Model.collides(self, builder: Str, path: Str, contents: Str) -> Bool {
     and @users(path).any(user => @owners(user) != [builder])
 }
 
+// Each output, with each path that it loads and that's in neither the site nor the build.
+pub fn Model.missing_loads(self, outputs: Files) -> Set<(Text, Text)> {
+  var missing = Set<(Text, Text)>()
+  for path, contents in outputs {
+    for ref in loads_in(contents) {
+      if not outputs.has(ref) and not @tree.files.has(ref) { missing.add((path, ref)) }
+    }
+  }
+
+  missing
+}
+
 // Returns false, and changes nothing, if the publication has to be refused.
-pub fn Model.publish(edit self, builder: Str, outputs: Files) -> Bool {
+pub fn Model.publish(edit self, builder: Str, outputs: Files, allows_missing: Bool) -> Bool {
+  if not allows_missing and not @missing_loads(outputs).is_empty() { return false }
   var next = @settled()
   if not next.publish_settled(builder, outputs) { return false }
   self = next
@@ -223,7 +260,7 @@ fn Model.publish_settled(edit self, builder: Str, outputs: Files) -> Bool {
   next.persons_first.retain(path => not outputs.has(path))
   for path, contents in outputs {
     if @collides(builder, path, contents) { return false }
-    if refs_in(contents).any(ref => not outputs.has(ref) and not @tree.files.has(ref)) {
+    if declared_in(contents).any(ref => not outputs.has(ref) and not @tree.files.has(ref)) {
       return false
     }
 
@@ -233,17 +270,18 @@ fn Model.publish_settled(edit self, builder: Str, outputs: Files) -> Bool {
     next.published[path] = contents
   }
 
-  held = next.published.keys()
+  held = next.counted()
+    .keys()
     .filter(path => { not next.owners(path).is_empty() or next.is_persons(path) })
 
-  present = next.declared().filter((path, _) => held.has(path) or next.tree.files.has(path))
+  present = next.counted().filter((path, _) => held.has(path) or next.tree.files.has(path))
   needed = closure(present, held)
   next.tree.files.retain((path, _) => @is_persons(path) or needed.has(path))
   next.published.retain((path, _) => present.has(path) and needed.has(path))
   next.extra_refs.retain((path, _) => present.has(path) and needed.has(path))
 
   // A file that's in an output's way goes first, and so does everything that leads to it.
-  on_disk = @as_published()
+  on_disk = @live()
   for path, _ in @tree.files {
     if not next.tree.files.has(path) { continue }
     if closure(on_disk, [path])
@@ -276,7 +314,6 @@ fn Model.remark(self, path: Str) -> Text {
 // What `owners` prints, for these paths or for the whole site.
 pub fn Model.trace(self, asked: [Text]) -> List<Text> {
   if @is_unfinished() { return @settled().trace(asked) }
-  declared = @declared()
   shown = if asked.is_empty() {
     @published.keys()
   } else {
@@ -288,13 +325,9 @@ pub fn Model.trace(self, asked: [Text]) -> List<Text> {
   var lines = List<Text>()
   for path in shown.sorted() {
     lines.push("{path}: {@holders(path)}{@remark(path)}")
-    for user in @published.keys().sorted() {
-      if not refs_in(declared[user]).has(path) { continue }
-      if @tree.files.has(user) {
-        lines.push("  used by {user}, {@holders(user)}")
-      } else if not @owners(user).is_empty() {
-        lines.push("  used by {user}, {@holders(user)}{@remark(user)}")
-      }
+    for user in @users(path).sorted() {
+      remark = if @tree.files.has(user) { "" } else { @remark(user) }
+      lines.push("  used by {user}, {@holders(user)}{remark}")
     }
   }
 
