@@ -205,8 +205,9 @@ fn keepers(state: State, after: Ledger, changing: Set<SitePath>) -> Set<SitePath
   var first_users = Map<SitePath, SitePath>()
   for user, refs in state.loads().refs {
     if changing.has(user) or after.is_leftover(user) { continue }
+    recorded = Set.of(after.refs_of(user))
     for ref in refs {
-      if after.is_leftover(ref) and not after.refs_of(user).has(ref) {
+      if after.is_leftover(ref) and not recorded.has(ref) {
         _ = first_users.get_or_insert(ref, user)
       }
     }

@@ -55,6 +55,17 @@ expect_text err "by styles, didn't finish"
 expect_exit 0 publish site styles styles
 expect_text site/css/a.css three
 
+# An address may spell a name that isn't UTF-8, or one that's too long to be a name. A pipe that's
+# named like a page isn't opened.
+mkdir blog
+mkfifo site/pipe.html
+printf '<img src="caf%%E9%%0Aremove x"><embed src=pipe.html><embed src=%0300d.css>' 0 > blog/a.html
+expect_exit 0 publish site blog blog --allow-missing
+test "$(grep -c 'refers to' err) $(wc -l < err)" = "2 2"
+expect_exit 0 owners site
+expect_text out 'used by a.html, owned by blog'
+test ! -s err
+
 # Whatever a person left in an older version's staging folder is rescued as it is.
 mkdir -p site/.sitepub/staging/0/notes
 echo mine > site/.sitepub/staging/0/notes/today
