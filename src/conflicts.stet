@@ -145,13 +145,17 @@ pub fn in_refs(state: State, submission: Submission) -> List<Conflict> {
   conflicts
 }
 
-// Leaves out those that are declared too, since no option lets them through.
-pub fn missing_found_refs(state: State, submission: Submission) -> List<Missing> {
-  claim result.is_empty() == every _, output in submission.outputs {
+pub spec fn are_found_refs_there(state: State, submission: Submission) -> Bool {
+  every _, output in submission.outputs {
     output.found.dead_ends.is_empty() and every ref in output.found.paths {
       submission.outputs.has(ref) or is_file(state, ref) or output.declared.has(ref)
     }
   }
+}
+
+// Leaves out those that are declared too, since no option lets them through.
+pub fn missing_found_refs(state: State, submission: Submission) -> List<Missing> {
+  claim result.is_empty() == are_found_refs_there(state, submission)
 
   var missing = List<Missing>()
   for path, output in submission.outputs {
@@ -169,6 +173,8 @@ pub fn missing_found_refs(state: State, submission: Submission) -> List<Missing>
 }
 
 pub fn in_found_refs(state: State, submission: Submission) -> List<Conflict> {
+  claim result.is_empty() == (submission.allows_missing or are_found_refs_there(state, submission))
+
   if submission.allows_missing { return [] }
   missing_found_refs(state, submission).map(missing => :missing_found_ref(missing))
 }

@@ -4,6 +4,7 @@ import ./conflicts { Refused }
 import ./layout
 import ./ledger { Builder, Digest, Ledger, Record, Unfinished }
 import ./paths { SitePath, folders_above }
+import ./ref_graph { RefGraph }
 import ./rules {
   binds, is_same_file, is_file, spares_users, is_folder_in_the_way, is_free_for, is_in_the_way,
   is_only_ours, is_persons, is_unreferenced, keeps_declared, keeps_others, keeps_record,
@@ -126,9 +127,35 @@ fn records_after(state: State, submission: Submission) -> Map<SitePath, Record> 
 }
 
 fn outputs_to_write(state: State, submission: Submission) -> List<SitePath> {
+  claim every path in result { submission.outputs.has(path) }
+  claim every path, output in submission.outputs {
+    result.has(path) == (state.disk.at(path) != :file(output.digest))
+  }
+
   submission.outputs.keys().filter(path => {
     state.disk.at(path) != :file(submission.outputs[path].digest)
   })
+}
+
+// Returns the references that count once these files have been written.
+fn graph_after(state: State, after: Ledger, writes: [SitePath]) -> RefGraph {
+  claim every user, record in after.files {
+    result.refs.has(user) and every ref in record.refs { result.refs_of(user).has(ref) }
+  }
+
+  claim every user, refs in state.loads().refs {
+    writes.has(user)
+      or result.refs.has(user) and every ref in refs { result.refs_of(user).has(ref) }
+  }
+
+  claim every user: SitePath {
+    every ref in result.refs_of(user) {
+      after.files.get(user) is some(record) and record.refs.has(ref)
+        or state.loads().refs.get(user) is some(refs) and refs.has(ref) and not writes.has(user)
+    }
+  }
+
+  after.graph(Set.of(after.files.keys())).joined(state.loads().without(Set.of(writes)))
 }
 
 // Returns the leftovers that no builder's file and no person's leads to, even through other
@@ -153,38 +180,32 @@ fn unneeded(state: State, after: Ledger, writes: [SitePath]) -> Set<SitePath> {
       or any user, using in after.files { not result.has(user) and using.refs.has(path) }
   }
 
-  loads = state.loads().without(Set.of(writes))
-  held = after.files.keys().filter(path => {
-    not after.files[path].owners.is_empty() or not state.is_as_published(path)
-  }) + loads.refs.keys().filter(path => not after.files.has(path))
-
-  needed = graph.reachable(held, path => after.refs_of(path) + loads.refs_of(path))
-  prove every path in needed {
-    every ref in after.refs_of(path) { needed.has(ref) }
+  files = graph_after(state, after, writes)
+  held =
+    files.refs.keys().filter(path => not (after.is_leftover(path) and state.is_as_published(path)))
+  needed = files.reached_from(held)
+  prove every path, _ in files.refs {
+    needed.has(path) or after.is_leftover(path) and state.is_as_published(path)
   }
 
-  prove every path in needed {
-    every ref in loads.refs_of(path) { needed.has(ref) }
-  }
-
-  prove every path, record in after.files { after.refs_of(path) == record.refs }
-  spec order = needed.keys()
-  prove every at, path in order {
-    held.has(path) or any earlier in 0..at {
-      after.refs_of(order[earlier]).has(path) or loads.refs_of(order[earlier]).has(path)
+  prove every user, using in after.files {
+    if needed.has(user) {
+      every ref in using.refs { needed.has(ref) }
     }
   }
 
-  prove every path in needed {
-    held.has(path) or any user in needed {
-      after.refs_of(user).has(path) or loads.refs_of(user).has(path)
+  prove every user, refs in state.loads().refs {
+    if needed.has(user) and not writes.has(user) {
+      every ref in refs { needed.has(ref) }
     }
   }
 
   prove every path in needed {
     held.has(path)
       or (any user, using in after.files { needed.has(user) and using.refs.has(path) })
-      or any user, refs in loads.refs { needed.has(user) and refs.has(path) }
+      or any user, refs in state.loads().refs {
+        needed.has(user) and not writes.has(user) and refs.has(path)
+      }
   }
 
   Set.of(after.files.keys()).difference(needed)
@@ -344,17 +365,21 @@ pub fn decide(state: State, submission: Submission) -> Plan {
 
   claim if succeeds {
     every _, output in submission.outputs {
-      every ref in output.refs() {
-        not result.removals.has(ref)
-          and (result.writes.has(ref)
-            or is_file(state, ref)
-            or submission.allows_missing and not output.declared.has(ref))
-      }
+      every ref in output.refs() { not result.removals.has(ref) }
+    }
+  }
+
+  claim if succeeds {
+    every _, output in submission.outputs {
+      every ref in output.declared { result.writes.has(ref) or is_file(state, ref) }
     }
   }
 
   claim if succeeds and not submission.allows_missing {
-    every _, output in submission.outputs { output.found.dead_ends.is_empty() }
+    every _, output in submission.outputs {
+      output.found.dead_ends.is_empty()
+        and every ref in output.found.paths { result.writes.has(ref) or is_file(state, ref) }
+    }
   }
 
   // What the builder has left out is no longer its own.
@@ -430,6 +455,10 @@ pub fn decide(state: State, submission: Submission) -> Plan {
   writes = outputs_to_write(state, submission)
   removals = unneeded(state, after, writes)
   spec everything = after
+  prove every path in removals {
+    is_only_ours(state, submission.builder, path) and not submission.outputs.has(path)
+  }
+
   prove every path, record in after.files {
     if record.owners.is_empty() and not is_persons(state, path) { state.is_as_published(path) }
   }
@@ -444,6 +473,15 @@ pub fn decide(state: State, submission: Submission) -> Plan {
       or is_persons(state, path)
       or stays_loaded(state, writes, removals, path)
       or any _, using in after.files { using.refs.has(path) }
+  }
+
+  prove every path in removals { is_unreferenced(after, path) }
+  prove every path, output in submission.outputs {
+    records_output(after.files.get(path), submission.builder, output)
+  }
+
+  prove every _, output in submission.outputs {
+    every ref in output.refs() { not removals.has(ref) }
   }
 
   obstacles = layout.obstacles(state, submission)
@@ -471,6 +509,13 @@ pub fn decide(state: State, submission: Submission) -> Plan {
     + conflicts.in_found_refs(state, submission)
   if not found.is_empty() { fail Refused { conflicts: found } }
 
+  prove every path, _ in submission.outputs { writes.has(path) or is_file(state, path) }
+  prove every _, output in submission.outputs {
+    every ref in output.declared { writes.has(ref) or is_file(state, ref) }
+  }
+
+  prove submission.allows_missing or conflicts.are_found_refs_there(state, submission)
+  prove every obstacle in obstacles { obstacle.is_folder or removals.has(obstacle.path) }
   occupied = occupied_folders(state, writes, removals)
   new_folders = occupied.filter(folder => state.disk.at(folder) is not :folder)
   prove every path in new_folders { state.disk.entries.get(path) is not some(:folder) }

@@ -1,4 +1,5 @@
 // Which files refer to which, whoever has said so.
+import graph
 import ./paths { SitePath }
 
 pub data RefGraph { refs: Map<SitePath, List<SitePath>> = Map() }
@@ -23,6 +24,26 @@ pub fn RefGraph.joined(self, other: RefGraph) -> RefGraph {
   var both = copy @refs
   for path, refs in other.refs { both[path] = @refs_of(path) + refs }
   RefGraph { refs: both }
+}
+
+// Returns these paths, and all that they lead to.
+pub fn RefGraph.reached_from(self, starts: [SitePath]) -> Set<SitePath> {
+  claim every path in starts { result.has(path) }
+  claim every path in result {
+    every ref in @refs_of(path) { result.has(ref) }
+  }
+
+  claim every path in result {
+    starts.has(path) or any user in result { @refs_of(user).has(path) }
+  }
+
+  reached = graph.reachable(starts, path => @refs_of(path))
+  spec order = reached.keys()
+  prove every at, path in order {
+    starts.has(path) or any earlier in 0..at { @refs_of(order[earlier]).has(path) }
+  }
+
+  reached
 }
 
 // Returns, for each path that any of these files refers to, those of them that do.

@@ -1,5 +1,5 @@
-// The words that the claims use. They share only `folders_above` with the planner, and that has
-// claims of its own.
+// The words that the claims use. They share only `folders_above` and `Output.refs` with the
+// planner, and those have claims of their own.
 import ./ledger { Builder, Digest, Ledger, Record }
 import ./paths { SitePath, folders_above }
 import ./state { State }
@@ -25,6 +25,7 @@ pub spec fn stays_loaded(
   removals: Set<SitePath>,
   path: SitePath,
 ) -> Bool {
+  opaque
   any user, refs in state.disk.pages.loads.refs {
     refs.has(path) and not writes.has(user) and not removals.has(user)
   }

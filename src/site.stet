@@ -58,7 +58,9 @@ fn Site.read_state(
 
 pub fn Site.state_to_publish(self, submission: Submission) -> State {
   claim if succeeds {
-    result.disk.pages.is_whole or not plan.needs_search(result, submission)
+    result.disk.pages.is_whole
+      or (plan.needs_search(result, submission) returns _
+        and not plan.needs_search(result, submission))
   }
 
   saved = @read_ledger()

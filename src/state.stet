@@ -22,6 +22,10 @@ pub fn State.other_owners(self, path: SitePath, builder: Builder) -> List<Builde
 pub fn State.loads(self) -> read RefGraph { @disk.pages.loads }
 
 pub fn State.refs_of(self, path: SitePath) -> List<SitePath> {
+  claim every ref: SitePath {
+    result.has(ref) == (@ledger.refs_of(path).has(ref) or @disk.pages.loads.refs_of(path).has(ref))
+  }
+
   @ledger.refs_of(path) + @loads().refs_of(path)
 }
 

@@ -8,7 +8,13 @@ import ./references { References }
 
 pub data Output { digest: Digest, declared: List<SitePath> = [], found: References = References {} }
 
-pub fn Output.refs(self) -> List<SitePath> { @declared + @found.paths }
+pub fn Output.refs(self) -> List<SitePath> {
+  claim every ref: SitePath {
+    result.has(ref) == (@declared.has(ref) or @found.paths.has(ref))
+  }
+
+  @declared + @found.paths
+}
 
 // `outputs` is complete, so the builder gives up any file of its own that isn't there.
 pub data Submission {
