@@ -1,7 +1,7 @@
 # Notes
 
 ## Open questions
-- Should a publication also go on past a folder that holds published files and can't be listed, or past a leftover or a file of its own that can't be read? It still stops with code 2, since it can't tell what's there or whose it is. Only the search for references warns and goes on.
+- Should a publication also go on past a leftover or a file of its own that can't be read, or a folder that can't be listed and holds one, or holds a published or declared file that it refers to? It still stops with code 2, since it can't tell what's there or whose it is.
 
 ## Rules that must always hold
 1. No other builder's publication removes or changes my files.
@@ -35,7 +35,7 @@
 - A file stops being a builder's once that builder leaves it out, so whichever publication ends a leftover's last reference clears it.
 - A leftover that's in use can be shared by anyone. It can be changed only by the builder who left it, or by the one builder whose files use it.
 - A builder that takes over a leftover, by publishing the same contents, owns it and may then change it, even while another builder's page uses it. That's how a file is handed over.
-- Every page and stylesheet in the site protects what it refers to when a command looks, though it isn't published by being read. If one can't be read, or a folder can't, there's a warning, and only the references in the ledger count for it.
+- Every page and stylesheet in the site protects what it refers to when a command looks, though it isn't published by being read. If one can't be read, or a folder can't, there's a warning, and only the references in the ledger count for it. Other builders' files in such a folder are taken to be there.
 - An address is read as a browser reads it, so spaces around it and line breaks in it are dropped, and `\` is `/`. Its path is then read as a web server would, so `a//b` and `a%2Fb` are `a/b`. One that names a folder, or a place in `.sitepub`, is missing.
 - A page's base applies to all of its addresses, even those above it, unless the `<base>` is inside a template or an SVG. Other addresses count inside those, and inside `<noscript>`.
 - An output's reference to a file that isn't there is refused, even if the output hasn't changed. `--allow-missing` makes that a warning, unless the reference is also declared, and it still counts. So if two builders' new files refer to each other, one has to publish first with that option, or without declaring the reference.

@@ -329,8 +329,8 @@ test "a page waits for what it loads by way of others' files, whoever wrote them
   })
 }
 
-fn make_unreadable(path: Str) {
-  main_host().run_function(() => file_details.chmod(system.any_path("site/{path}"), 0))
+fn make_unreadable(path: Str, mode: Int = 0) {
+  main_host().run_function(() => file_details.chmod(system.any_path("site/{path}"), mode))
 }
 
 test "what can't be searched is named, and the references that are known still count"
@@ -360,6 +360,33 @@ test "what can't be searched is named, and the references that are known still c
       expect (result.exit_code, result.stdout) == (0, stdout)
       expect result.stderr.lines().map(line => "{line}").sorted() == warnings
     }
+  })
+}
+
+test "so is a folder of another builder's pages, unless the publication needs it" with scenarios {
+  with_styles(() => {
+    write_file("p/blog/2027/a.html", "<img src=/font>")
+    _ = lines_of("publish site pages p")
+    make_unreadable("blog", mode: each(0, 0o111, 0o444))
+    stderr = "sitepub: warning: can't read site/blog: access is denied\n"
+    expect run_command("withdraw site styles")
+      == CommandResult { stdout: "remove v1.css\n", stderr }
+    expect run_command("owners site") == CommandResult {
+      stdout: "blog/2027/a.html: owned by pages\nfont: left by styles\n"
+        + "  used by blog/2027/a.html, owned by pages\n",
+      stderr,
+    }
+
+    write_file("inside/blog/b", "b")
+    write_file("user/b.html", "<embed src=blog/2027/a.html>")
+    for command in ["withdraw site pages", "publish site x inside", "publish site x user"] {
+      expect run_command(command)
+        == CommandResult { exit_code: 2, stderr: "sitepub: site/blog: access is denied\n" }
+    }
+
+    main_host().run_function(() => file_details.chmod("site/blog", 0o755))
+    expect lines_of("withdraw site pages") == ["remove blog/2027/a.html", "remove font"]
+    expect site_tree().paths().is_empty()
   })
 }
 

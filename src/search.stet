@@ -10,8 +10,13 @@ import ./submission { Submission }
 // The pages and stylesheets that have been looked at.
 pub data Pages {
   loads: RefGraph = RefGraph {},
-  unreadable: Set<SitePath> = Set(),
-  is_whole: Bool = false,  // whether the whole site was searched
+  unreadable: Set<SitePath> = Set(),  // with the folders that couldn't be listed
+  is_whole: Bool = false,             // whether the whole site was searched
+}
+
+// Names a page or a folder that can't be read, once.
+pub fn Pages.give_up_on(edit self, path: SitePath, failure: io.Error) {
+  if @unreadable.add(path) { warn_unreadable(failure) }
 }
 
 // Does nothing unless there's a page or a stylesheet at this path that hasn't been tried yet.
@@ -19,8 +24,7 @@ pub fn Pages.read(edit self, site: io.Folder, path: SitePath) {
   if references.format_of(path) is none or @loads.refs.has(path) or @unreadable.has(path) { return }
   contents = site.read(path) catch e {
     if e.reason is not :missing | :not_folder | :is_folder | :link | :not_file | :invalid {
-      warn_unreadable(e)
-      @unreadable.add(path)
+      @give_up_on(path, e)
     }
 
     return
@@ -55,7 +59,7 @@ pub fn Pages.search(edit self, site: io.Folder) {
 
   listing = site.walk(
     enter: name => name != state_folder,
-    on_failure: (_, failure) => warn_unreadable(failure),
+    on_failure: (name, failure) => @give_up_on(SitePath.of(name) else fail failure, failure),
   )
 
   for entry in listing {

@@ -48,10 +48,12 @@ fn Site.read_state(
   saved: Ledger,
   others: Set<SitePath>,
   take to_read: Set<SitePath>,
+  take pages: Pages = Pages {},
 ) -> State {
   if saved.unfinished is some(unfinished) { to_read.extend(unfinished.incoming.keys()) }
   files = Set.of(saved.files.keys()).union(to_read).union(others)
-  var disk = survey.look(@folder, files, saved.folders, to_read)
+  bystanders = files.difference(to_read).difference(others)
+  var disk = survey.look(@folder, files, saved.folders, to_read, bystanders, pages)
   permissions.hide_probe(@folder, edit disk)
   State.settled(saved, disk)
 }
@@ -77,7 +79,8 @@ pub fn Site.state_to_publish(self, submission: Submission) -> State {
     found.extend(output.found.paths.filter(path => not submission.outputs.has(path)))
   }
 
-  var state = @read_state(saved, declared, to_read)
+  published = found.filter(path => saved.files.has(path))
+  var state = @read_state(saved, declared.union(published), to_read)
   state.disk.look_for(@folder, found)
   state.disk.pages.follow(@folder, state.ledger, submission)
   if not plan.needs_search(state, submission) { return state }
@@ -94,9 +97,8 @@ pub fn Site.state_to_trace(self, asked: Set<SitePath>) -> State {
   var pages = Pages {}
   pages.search(@folder)
   to_read = saved.files.keys().filter(path => asked.is_empty() or is_among(path, asked))
-  var state = @read_state(saved, asked, Set.of(to_read).difference(pages.unreadable))
-  state.disk.pages = pages
-  state
+  readable = to_read.filter(path => not is_among(path, pages.unreadable))
+  @read_state(saved, asked, Set.of(readable), pages)
 }
 
 // Files move in and out by way of the staging folder, and a move lasts once both ends are synced.

@@ -18,24 +18,44 @@ pub fn Survey.at(self, path: SitePath) -> Found { @entries.get(path) else :nothi
 
 pub fn Survey.has_file(self, path: SitePath) -> Bool { @at(path) is :file(_) }
 
+fn Survey.add_unread_file(edit self, path: SitePath) {
+  for folder in folders_above(path) { _ = @entries.get_or_insert(folder, :folder) }
+  _ = @entries.get_or_insert(path, :file(none))
+}
+
 // Lists the `folders`, each folder on the way to those or to the `files`, and the whole of any
 // folder that's where one of the `files` should be. The rest of the site isn't entered, since it
 // may be huge or unreadable. Only the files in `to_read` are read.
+//
+// The `bystanders` are those of the files that the command has no business with. A folder that
+// holds no others needn't be readable, and they're then taken to be there.
 pub fn look(
   site: io.Folder,
   files: Set<SitePath>,
   folders: Set<SitePath>,
   to_read: Set<SitePath>,
+  bystanders: Set<SitePath> = Set(),
+  take pages: Pages = Pages {},
 ) -> Survey {
-  var to_list = copy folders
+  var to_list = copy folders, unlisted = Set<SitePath>()
   for path in files.keys() + folders.keys() { to_list.extend(folders_above(path)) }
 
-  listing = site.walk(enter: name => {
-    folder = SitePath.of(name) else return false
-    to_list.has(folder) or is_among(folder, files)
-  })
+  listing = site.walk(
+    enter: name => {
+      folder = SitePath.of(name) else return false
+      to_list.has(folder) or is_among(folder, files)
+    },
+    on_failure: (name, failure) => {
+      folder = SitePath.of(name) else fail failure
+      needed = files.difference(bystanders)
+      is_needed = is_among(folder, needed) or needed.any(path => folders_above(path).has(folder))
+      if is_needed or failure.reason is not :denied { fail failure }
+      pages.give_up_on(folder, failure)
+      unlisted.add(folder)
+    },
+  )
 
-  var survey = Survey {}
+  var survey = Survey { pages }
   for entry in listing {
     path = SitePath.of(entry.name) else continue  // This is the publisher's own folder.
     survey.entries[path] = match entry.stat.kind {
@@ -44,6 +64,10 @@ pub fn look(
       :file => :file(none)
       else => :special
     }
+  }
+
+  if not unlisted.is_empty() {
+    for path in bystanders.filter(path => is_among(path, unlisted)) { survey.add_unread_file(path) }
   }
 
   survey
@@ -63,8 +87,6 @@ fn is_file_at(site: io.Folder, path: SitePath) -> Bool {
 // Adds those of these files that are there and weren't seen, without listing their folders.
 pub fn Survey.look_for(edit self, site: io.Folder, files: Set<SitePath>) {
   for path in files {
-    if @entries.has(path) or not is_file_at(site, path) { continue }
-    for folder in folders_above(path) { _ = @entries.get_or_insert(folder, :folder) }
-    @entries[path] = :file(none)
+    if not @entries.has(path) and is_file_at(site, path) { @add_unread_file(path) }
   }
 }
