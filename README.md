@@ -1,10 +1,10 @@
 # sitepub
 
-Lets independent builders publish into one site folder without deleting each other's work. Each builder writes into a folder of its own, and then submits all of it, with the paths that its files refer to. sitepub shares identical files, refuses collisions, installs assets before the pages that use them, and removes a leftover once nothing refers to it.
+Lets independent builders publish into one site folder without deleting each other's work. Each builder writes into a folder of its own, and then submits all of it. sitepub finds what its pages and stylesheets refer to, shares identical files, refuses collisions, installs assets before the pages that use them, and removes a leftover once nothing refers to it.
 
 Build it with `stet build -o tmp/sitepub`, and put that on your PATH.
 
-    sitepub publish SITE BUILDER BUILD [--refs FILE] [--dry-run]
+    sitepub publish SITE BUILDER BUILD [--refs FILE] [--allow-missing] [--dry-run]
     sitepub withdraw SITE BUILDER [--dry-run]
     sitepub owners SITE [PATH...]
 
@@ -13,20 +13,18 @@ Build it with `stet build -o tmp/sitepub`, and put that on your PATH.
 mkdir -p site styles/css pages
 echo 'p {}' > styles/css/v1.css
 echo '<link rel=stylesheet href=css/v1.css>' > pages/index.html
-echo '{"index.html": ["css/v1.css"]}' > pages.json
 sitepub publish site styles styles                 # add css/v1.css
-sitepub publish site pages pages --refs pages.json # add index.html
+sitepub publish site pages pages                   # add index.html
 
 # The stylesheet gets a new name. The old one stays, since a page uses it.
 mv styles/css/v1.css styles/css/v2.css
 sitepub publish site styles styles                 # add css/v2.css
 sitepub owners site css/v1.css                     # css/v1.css: left by styles
                                                    #   used by index.html, owned by pages
-sed -i s/v1/v2/ pages/index.html pages.json
-sitepub publish site pages pages --refs pages.json # replace index.html
+sed -i s/v1/v2/ pages/index.html
+sitepub publish site pages pages                   # replace index.html
                                                    # remove css/v1.css
 ```
-`--refs` takes a JSON object, or `-` for standard input. Each key is a file in the build, and its value lists the files that it needs, as paths from the top of the site. Pass it every time, since sitepub doesn't parse your files, and protects only what's declared.
 
 | Exit code | Meaning |
 |-|-|
@@ -37,6 +35,24 @@ sitepub publish site pages pages --refs pages.json # replace index.html
 | 101, 141 | Its output couldn't be written, or its pipe was closed. A publication prints last, so it's done all the same. 101 is also the code of a bug, which says so |
 
 sitepub keeps its ledger in `SITE/.sitepub`, so tell your web server not to serve that. Its lock is an flock on SITE, so `flock -s site rsync …` copies the site between publications. NOTES.md has the finer rules.
+
+## References
+Files named `.html`, `.htm` or `.css`, in any case, are read as UTF-8, as a browser would read them. Bad bytes or markup are no error. These count:
+- In HTML: `src` of script, img, source, video, audio, track and embed; each address in `srcset` of img and source; `poster` of video; `href` of a link whose `rel` includes stylesheet, icon, apple-touch-icon, preload, modulepreload or manifest; and the CSS in style elements and attributes.
+- In CSS: `url(…)` and `@import`.
+
+An address loses its `?query` and `#fragment`, and `%20` and the like are decoded. A leading `/` is SITE's top, and others start from the file's folder, or from the page's first `<base href>`. One that has a scheme or begins with `//` is ignored, and so are all of a page's if its base does.
+
+If an output refers to something that isn't a regular file in the site or the build, the publication is refused. `--allow-missing` makes that a warning, and the file is protected once it arrives.
+
+**People's pages count too.** Every page and stylesheet in the site protects what it refers to, whether it was added by hand, edited by hand or published by an older version. So sitepub reads them all for `owners`, and before it removes a file or changes another builder's leftover. It warns of a page or a folder that it can't read, and goes on with the references in the ledger. Other publications don't search the site, even while a person's page keeps a leftover. The ledger notes such a page, and an older sitepub takes a ledger with that note for a damaged one, so upgrade all builders together.
+
+**Anything else still needs `--refs`,** which adds to what's found. It takes a JSON object, or `-` for standard input. Each key is a file in the build, and its value lists the files that it needs, as paths from the top of the site. Pass it every time. A declared file has to be there, even with `--allow-missing`. The limits of what's found are:
+- Scripts aren't read, so their imports and whatever they fetch aren't found. Nor are linked downloads and other `<a href>`, frames, a manifest's icons, an SVG's `href`, or plain strings in `image-set(…)`.
+- An address with a scheme isn't found even if it names your own site, and `/` is taken for SITE's top even if SITE is served below that. A server's rewrites and index pages aren't known, and links in the site aren't followed.
+- A page in another encoding is still read as UTF-8. Each is held in memory while it's read.
+- A person's page protects what it refers to when the command looks. One that's saved later in that run may be too late.
+- An older version's page that's deleted by hand keeps only its declared references, until it's published again.
 
 ## Rescued edits
 If you save a file just as it's replaced or removed, it's put back. If the run dies in that instant, the next publication or withdrawal that isn't refused moves your file, link or folder to `SITE/.sitepub/rescued/N/PATH`, and says so on standard error. N is the lowest free number. sitepub never changes what's there, and it isn't part of the site. Every command that succeeds names that folder until you've emptied it, numbered folders and all.
@@ -49,17 +65,18 @@ A new file gets the group, mode and ACL that it would have if you had made it in
 For that, sitepub may have to make an empty folder there and move it to `.sitepub`, with its setgid bit. If this user or this disk doesn't allow that, the file gets what `.sitepub` passes on, and a warning on standard error names its folder. That happens, for one, if you aren't in a setgid folder's group and its default ACL denies the owner `x`. The ACLs that it knows are POSIX's and, untried, NFSv4's. It doesn't look at others, such as SMB's, and doesn't warn of them.
 
 ## How sure it is
-The proofs are about what sitepub decides, given the ledger and what it saw on the disk. They stop there. Reading the disk and the ledger, and the file operations inside each step, are only tested.
+The proofs are about what sitepub decides, given the ledger and what it saw on the disk. They stop there. Reading the disk and the ledger, finding references, and the file operations inside each step, are only tested.
 
 **Proved of every publication that's accepted** (src/plan.stet):
 - It doesn't replace or remove a file that another builder owns, that the ledger doesn't know or marks as a person's, or that has changed since it was published. A person's file is marked when a builder shares it, and keeps the mark while it stays.
 - Other builders' files stay in the ledger with their owners, contents and references. A builder that shares a file, takes it over or is left as its only owner can't cancel a reference that another declared for it.
 - No other builder and no person has different contents at an output's path. No other builder's file, and no person's file, link or folder, is where the other kind is needed. A person's folder is never removed, nor recorded as the publisher's.
-- The builder stops owning what it has left out. Each output is written unless it's there already, and each reference that it declares leads to a file that's there afterwards.
-- It removes no file that one of its outputs, or any file that stays in the ledger, refers to. It keeps no unedited leftover that nothing in the ledger refers to. It changes a leftover only if this builder left it, or if no file but this builder's uses it, counting those that are waiting to be restored.
+- The builder stops owning what it has left out. Each output is written unless it's there already, and is recorded with its declared and found references. Each of those leads to a file that's there afterwards, except for a found one with `--allow-missing`.
+- It removes no file that one of its outputs, or any file that stays in the ledger, refers to, or that a page or stylesheet which stays was seen to load. It keeps no unedited leftover that none of those refers to. It changes a leftover only if this builder left it, or if no file but this builder's uses it, counting the pages that were read and the files that are waiting to be restored.
 
 **Proved of the steps** (src/schedule.stet, src/publisher.stet):
 - Nothing is written in a dry run or after a refusal.
+- No file is removed unless the search of the site has run. That the search reads every page is only tested.
 - If both are written, an asset is installed before a page that refers to it. It's removed only after such a page has been removed or replaced. Files that refer to each other in a circle may come in either order, if all of them are added, all replaced or all removed. In any other circle, the one exception is that a new page may come before an asset's new contents. This relies on the check of circles below.
 - The staging folder is only emptied after the rescue has run, and once the steps have begun, not until the final ledger is saved. The journal that the next rescue needs is saved before the first step.
 - The rescue deletes a file only when its check has just found the publisher's own contents there (src/rescue.stet). That check, what the journal says, and moving the rest to safety are only tested.
@@ -73,6 +90,7 @@ The proofs are about what sitepub decides, given the ledger and what it saw on t
 
 **Only tested:**
 - That fair publications are accepted, and that running one again finishes it.
+- Which references are found and where they lead, the warnings about them, and that a small publication doesn't search. The reading of HTML and CSS wasn't compared with a real browser's.
 - That a builder can take back a reference of its own.
 - That leftovers which only refer to each other go, and that emptied folders do.
 - The order of folders, and the order of two files that are linked only through a third that doesn't change.
@@ -80,4 +98,4 @@ The proofs are about what sitepub decides, given the ledger and what it saw on t
 - All that `owners` prints.
 - New files' permissions, the warnings, and that nothing stray stays. The tests of a user who isn't in a folder's group use the simulated disk alone.
 
-Random histories compare the site, the printed steps, dry runs and `owners` with a plain model. They have nested folders, people's files, folders and links, and kills and power cuts, even during recovery. A few fixed publications also get a disk fault, a kill or a power cut at each file operation, and one gets a second command, or a person's file, folder or link. A person's last-instant write is followed by each such failure, and so is its rescue. Other histories have builders who disagree about a file's references. The scripts in test/ use real processes and a large site, and one, which needs Python 3, compares new files with hand-made ones under random groups, ACLs and umasks.
+Random histories compare the site, the printed steps, dry runs and `owners` with a plain model. They have nested folders, found and missing references, people's pages, files, folders and links, and kills and power cuts, even during recovery. A few fixed publications also get a disk fault, a kill or a power cut at each file operation, and one gets a second command, or a person's file, folder or link. A person's last-instant write is followed by each such failure, and so is its rescue. Other histories have builders who disagree about a file's references. The scripts in test/ use real processes and sites of up to 50,000 pages, and one, which needs Python 3, compares new files with hand-made ones under random groups, ACLs and umasks.
