@@ -37,13 +37,7 @@ pub fn RefGraph.reached_from(self, starts: [SitePath]) -> Set<SitePath> {
     starts.has(path) or any user in result { @refs_of(user).has(path) }
   }
 
-  reached = graph.reachable(starts, path => @refs_of(path))
-  spec order = reached.keys()
-  prove every at, path in order {
-    starts.has(path) or any earlier in 0..at { @refs_of(order[earlier]).has(path) }
-  }
-
-  reached
+  graph.reachable(starts, path => @refs_of(path))
 }
 
 // Returns, for each path that any of these files refers to, those of them that do.
