@@ -37,6 +37,11 @@ pub fn obstacles(state: State, submission: Submission) -> List<Obstacle> {
     + folders_in_the_way(on_disk.filter(path => state.disk.at(path) is :folder), submission)
 }
 
+// Returns those of these files that are in an output's way.
+pub fn in_the_way(files: [SitePath], submission: Submission) -> Set<SitePath> {
+  Set.of(files_in_the_way(files, submission).map(obstacle => obstacle.path))
+}
+
 fn files_in_the_way(files: [SitePath], submission: Submission) -> List<Obstacle> {
   claim every path in files {
     if is_in_the_way(path, submission) {

@@ -22,6 +22,11 @@ pub data Record {
   is_by_hand: Bool = false,
 }
 
+// A leftover's grace period. It stays that long, even if nothing refers to it.
+pub data Hold { until: Moment }
+
+pub type Holds = Map<SitePath, Hold>
+
 // A publication that has begun. Each incoming record counts once its contents are in the site.
 pub data Unfinished { builder: Builder, incoming: Map<SitePath, Record> }
 
@@ -33,6 +38,8 @@ pub data Ledger {
   // Pages that were last seen to load a leftover. They protect nothing by being listed, but reading
   // them first usually shows that nothing can go, which saves a search of the whole site.
   keepers: Set<SitePath> = Set(),
+  // A hold that has run out is listed until the next publication, which mustn't give it again.
+  holds: Holds = Map(),
 }
 
 pub Ledger is Json {

@@ -1,8 +1,9 @@
 // Decides what a publication changes, without touching the disk.
 import graph
 import ./conflicts { Refused }
+import ./holds
 import ./layout
-import ./ledger { Builder, Digest, Ledger, Record, Unfinished }
+import ./ledger { Builder, Digest, Hold, Ledger, Record, Unfinished }
 import ./paths { SitePath, folders_above }
 import ./ref_graph { RefGraph }
 import ./rules {
@@ -18,6 +19,8 @@ pub data Plan {
   writes: List<SitePath>,
   // The files that nobody owns or needs any longer.
   removals: Set<SitePath>,
+  // The files that get a hold in place of being removed, sorted.
+  held: List<SitePath>,
   // Both of these are sorted, so a folder comes before those inside it.
   new_folders: List<SitePath>,
   emptied_folders: List<SitePath>,
@@ -158,36 +161,31 @@ fn graph_after(state: State, after: Ledger, writes: [SitePath]) -> RefGraph {
   after.graph(Set.of(after.files.keys())).joined(state.loads().without(Set.of(writes)))
 }
 
-// Returns the leftovers that no builder's file and no person's leads to, even through other
-// leftovers. Those that only refer to each other go together.
-fn unneeded(state: State, after: Ledger, writes: [SitePath]) -> Set<SitePath> {
-  claim every path in result {
-    after.files.get(path) is some(record)
-      and record.owners.is_empty()
-      and state.is_as_published(path)
-  }
-
+// Returns those of the candidates that no other file leads to, even through candidates. Those that
+// only refer to each other go together.
+fn unneeded(
+  state: State,
+  after: Ledger,
+  writes: [SitePath],
+  candidates: Set<SitePath>,
+) -> Set<SitePath> {
+  claim every path in result { candidates.has(path) and after.files.has(path) }
   claim every path, record in after.files {
     result.has(path) or every ref in record.refs { not result.has(ref) }
   }
 
   claim every path in result { not stays_loaded(state, writes, result, path) }
-  claim every path, record in after.files {
+  claim every path, _ in after.files {
     result.has(path)
-      or not record.owners.is_empty()
-      or not state.is_as_published(path)
+      or not candidates.has(path)
       or stays_loaded(state, writes, result, path)
       or any user, using in after.files { not result.has(user) and using.refs.has(path) }
   }
 
   files = graph_after(state, after, writes)
-  held =
-    files.refs.keys().filter(path => not (after.is_leftover(path) and state.is_as_published(path)))
-  needed = files.reached_from(held)
-  prove every path, _ in files.refs {
-    needed.has(path) or after.is_leftover(path) and state.is_as_published(path)
-  }
-
+  staying = files.refs.keys().filter(path => not candidates.has(path))
+  needed = files.reached_from(staying)
+  prove every path, _ in files.refs { needed.has(path) or candidates.has(path) }
   prove every user, using in after.files {
     if needed.has(user) {
       every ref in using.refs { needed.has(ref) }
@@ -201,7 +199,7 @@ fn unneeded(state: State, after: Ledger, writes: [SitePath]) -> Set<SitePath> {
   }
 
   prove every path in needed {
-    held.has(path)
+    staying.has(path)
       or (any user, using in after.files { needed.has(user) and using.refs.has(path) })
       or any user, refs in state.loads().refs {
         needed.has(user) and not writes.has(user) and refs.has(path)
@@ -211,13 +209,28 @@ fn unneeded(state: State, after: Ledger, writes: [SitePath]) -> Set<SitePath> {
   Set.of(after.files.keys()).difference(needed)
 }
 
+// Returns every record and every hold, before any file is removed or gets a new hold.
+fn ledger_after(state: State, submission: Submission) -> Ledger {
+  Ledger { files: records_after(state, submission), holds: holds.lasting(state, submission) }
+}
+
+// Returns the leftovers that would go if there were no grace: those that no builder's file, no
+// person's and no held one leads to.
+fn due_to_go(state: State, after: Ledger, writes: [SitePath]) -> Set<SitePath> {
+  leftovers = after.files.keys().filter(path => {
+    after.is_leftover(path) and state.is_as_published(path) and not after.holds.has(path)
+  })
+
+  unneeded(state, after, writes, Set.of(leftovers))
+}
+
 // Whether a page that hasn't been read could stand in this publication's way. More pages can only
 // save a file from going, or stop another builder's leftover from being changed.
 pub fn needs_search(state: State, submission: Submission) -> Bool {
   writes = outputs_to_write(state, submission)
   writes.any(path => {
     state.ledger.files.get(path)?.left_by is some(left_by) and left_by != submission.builder
-  }) or not unneeded(state, Ledger { files: records_after(state, submission) }, writes).is_empty()
+  }) or not due_to_go(state, ledger_after(state, submission), writes).is_empty()
 }
 
 // Returns, for each leftover that only a page's contents show to be in use, one such page. It's not
@@ -387,12 +400,13 @@ pub fn decide(state: State, submission: Submission) -> Plan {
     every path, record in result.ledger.files { releases(state, submission, path, record) }
   }
 
-  // A leftover does go once nothing refers to it, and isn't changed under someone else's page.
+  // A leftover does go once nothing refers to it, unless it's held, and isn't changed under someone
+  // else's page.
   claim if succeeds {
     every path, record in result.ledger.files {
       if is_unreferenced(result.ledger, path)
           and not stays_loaded(state, result.writes, result.removals, path) {
-        not record.owners.is_empty() or is_persons(state, path)
+        not record.owners.is_empty() or is_persons(state, path) or result.ledger.holds.has(path)
       }
     }
   }
@@ -451,9 +465,17 @@ pub fn decide(state: State, submission: Submission) -> Plan {
     }
   }
 
-  var after = Ledger { files: records_after(state, submission) }
+  var after = ledger_after(state, submission)
   writes = outputs_to_write(state, submission)
-  removals = unneeded(state, after, writes)
+  due = due_to_go(state, after, writes)
+  held = holds.granted(state, submission, due)
+  for path in held {
+    after.holds[path] = Hold { until: submission.end_of_grace(state.disk.time) }
+  }
+
+  // A file that has just been held keeps what it refers to, even a page.
+  unheld = due.filter(path => not after.holds.has(path))
+  removals = if unheld.size == due.size { due } else { unneeded(state, after, writes, unheld) }
   spec everything = after
   prove every path in removals {
     is_only_ours(state, submission.builder, path) and not submission.outputs.has(path)
@@ -471,6 +493,7 @@ pub fn decide(state: State, submission: Submission) -> Plan {
   prove every path, record in after.files {
     not record.owners.is_empty()
       or is_persons(state, path)
+      or after.holds.has(path)
       or stays_loaded(state, writes, removals, path)
       or any _, using in after.files { using.refs.has(path) }
   }
@@ -524,6 +547,7 @@ pub fn decide(state: State, submission: Submission) -> Plan {
   Plan {
     writes,
     removals,
+    held,
     new_folders: new_folders.keys().sorted(),
     emptied_folders: own_folders.difference(occupied).keys().sorted(),
     early: early_files.union(Set.of(obstacles.map(obstacle => obstacle.path))),

@@ -16,11 +16,26 @@ pub fn Output.refs(self) -> List<SitePath> {
   @declared + @found.paths
 }
 
+// How many seconds a file is held for, in place of being removed.
+pub type Grace = Int where 0 <= it <= 31_536_000
+
 // `outputs` is complete, so the builder gives up any file of its own that isn't there.
 pub data Submission {
   builder: Builder,
   outputs: Map<SitePath, Output> = Map(),
   allows_missing: Bool = false,  // whether a found reference may lead to no file
+  grace: Grace = 0,
+}
+
+// Returns all that the outputs refer to.
+pub fn Submission.refs(self) -> Set<SitePath> {
+  var refs = Set<SitePath>()
+  for _, output in @outputs { refs.extend(output.refs()) }
+  refs
+}
+
+pub fn Submission.end_of_grace(self, start: Moment) -> Moment {
+  start + Duration.from_seconds(@grace)
 }
 
 pub data Invalid { message: Text }

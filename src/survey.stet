@@ -12,7 +12,11 @@ pub type Found =
   | file(Digest?)  // The digest is none if there was no need to read the file.
   | special        // a link, a pipe or a device
 
-pub data Survey { entries: Map<SitePath, Found> = Map(), pages: Pages = Pages {} }
+pub data Survey {
+  entries: Map<SitePath, Found> = Map(),
+  pages: Pages = Pages {},
+  time: Moment = Moment.epoch(),  // when it was taken, so after any wait for the lock
+}
 
 pub fn Survey.at(self, path: SitePath) -> Found { @entries.get(path) else :nothing }
 
@@ -55,7 +59,7 @@ pub fn look(
     },
   )
 
-  var survey = Survey { pages }
+  var survey = Survey { pages, time: Clock.now() }
   for entry in listing {
     path = SitePath.of(entry.name) else continue  // This is the publisher's own folder.
     survey.entries[path] = match entry.stat.kind {
