@@ -3,7 +3,7 @@ import io
 import json
 import sim
 import server/scenarios {
-  HostProcess, main_host, read_file, run_command, start_command, write_file,
+  HostProcess, main_host, move_clock, read_file, run_command, start_command, write_file,
 }
 import ./model { Files, Tree, declared_in }
 
@@ -47,6 +47,9 @@ pub fn site_tree() -> Tree {
 
 // What a visitor can fetch.
 pub fn site_files() -> Files { site_tree().files }
+
+// Sets the machine's clock, which then runs on.
+pub fn set_clock(to: Moment) { move_clock(to - main_host().run_function(() => Clock.now())) }
 
 // Kills a command just before this one of its file operations, unless it has ended by then.
 pub fn run_and_kill(command: Str, at: Int) -> ignorable Bool {

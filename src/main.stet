@@ -6,11 +6,10 @@ import ./conflicts { Refused }
 import ./ledger { Builder }
 import ./messages { complain }
 import ./paths { SitePath }
-import ./publisher { Interrupted }
+import ./publisher { Interrupted, Outcome }
 import ./rescue
-import ./schedule { Step }
 import ./site { DamagedLedger }
-import ./submission { Invalid, Submission }
+import ./submission { Grace, Invalid, Submission }
 import ./trace
 
 // Lets several builders publish into one folder.
@@ -25,16 +24,21 @@ type Command =
 data PublishOptions {
   refs: cli.FileOrDash?,  // JSON that lists more paths that each file refers to
   allow_missing: Bool,    // only warn if a page or a stylesheet loads a file that isn't there
+  grace: Grace = 0,       // hold old assets for this long, in place of removing them
   dry_run: Bool,          // say what would change, and change nothing
 }
 
 data WithdrawOptions {
-  dry_run: Bool,  // say what would change, and change nothing
+  grace: Grace = 0,  // hold old assets for this long, in place of removing them
+  dry_run: Bool,     // say what would change, and change nothing
 }
 
 Command is cli.Cli
-WithdrawOptions is cli.Cli { dry_run as "-n --dry-run" }
-PublishOptions is cli.Cli { refs as "-r --refs FILE", dry_run as "-n --dry-run" }
+WithdrawOptions is cli.Cli { grace as "--grace SECONDS", dry_run as "-n --dry-run" }
+
+PublishOptions is cli.Cli {
+  refs as "-r --refs FILE", grace as "--grace SECONDS", dry_run as "-n --dry-run"
+}
 
 claim never uses files except [files.read, site.open_to_read, publisher.publish]
 
@@ -51,25 +55,27 @@ fn stop(exit_code: u8, message: Str) -> u8 {
   exit_code
 }
 
-fn print_steps(steps: [Step]) {
-  for step in steps {
+fn print_outcome(outcome: Outcome) {
+  for step in outcome.steps {
     match step.action {
       :add | :replace | :remove => print("{step.action.name} {step.path}")
       :make_folder | :remove_folder => {}
     }
   }
+
+  for path in outcome.held { print("hold {path}") }
 }
 
 fn submit(site_path: Path, submitted: Submission, build: read io.Folder?, dry_run: Bool) {
   claim if dry_run { publisher.publish never called }
 
-  steps = if dry_run {
+  outcome = if dry_run {
     publisher.preview(site_path, submitted)
   } else {
     publisher.publish(site_path, submitted, build)
   }
 
-  print_steps(steps)
+  print_outcome(outcome)
 }
 
 fn publish(site_path: Path, builder: Builder, build_path: Path, options: PublishOptions) {
@@ -80,6 +86,7 @@ fn publish(site_path: Path, builder: Builder, build_path: Path, options: Publish
   build = io.Folder.open_to_read(build_path)
   var submitted = submission.read(builder, build)
   submitted.allows_missing = options.allow_missing
+  submitted.grace = options.grace
   if options.refs is some(refs) {
     submitted.declare_refs(io.reader_or_stdin(refs.path()).read_all())
   }
@@ -104,8 +111,12 @@ fn run(command: Command) {
   match command {
     :publish(site_folder, builder, build, options) =>
       publish(site_folder.path(), builder, build.path(), options)
-    :withdraw(site_folder, builder, options) =>
-      submit(site_folder.path(), Submission { builder }, none, options.dry_run)
+    :withdraw(site_folder, builder, options) => submit(
+      site_folder.path(),
+      Submission { builder, grace: options.grace },
+      none,
+      options.dry_run,
+    )
     :owners(site_folder, asked) => print_owners(site_folder.path(), asked)
   }
 

@@ -2,14 +2,15 @@
 import file_details
 import sim
 import system
+import time
 import server/scenarios {
   CommandResult, HostProcess, check_concurrent, power_loss, main_host, read_file, read_file_bytes,
-  remove_file, run_command, write_file,
+  remove_file, run_command, start_command, write_file,
 }
 import ./history
 import ./machine {
   all_files, cut_power, kill_now, kill_when_changed, lines_of, publish_command, run_and_kill,
-  run_until_displaced, site_files, site_tree, write_build,
+  run_until_displaced, set_clock, site_files, site_tree, write_build,
 }
 import ./model { refs_in }
 
@@ -475,6 +476,140 @@ test "builders and a person share a site without declaring anything" with scenar
       `<style>@font-face { src: url(../fonts/My\ Font.woff2) }</style>`,
     ])
     expect lines_of("withdraw site styles") == ["remove css/v1.css"]
+  })
+}
+
+fn set_time(time_of_day: Str) {
+  set_clock(time.Timestamp.parse("2027-01-09T{time_of_day}Z").moment())
+}
+
+// It's noon. The style builder has left css/v1.css, and the page builder's p2 stops using it.
+fn with_old_stylesheet(scene: fn()) {
+  with_site([("site/robots.txt", "User-agent: *\n")], () => {
+    write_file("s1/css/v1.css", "p \{ color: red }\n")
+    write_file("s2/css/v2.css", "p \{ color: blue }\n")
+    write_file("p1/index.html", "<link rel=stylesheet href=css/v1.css>\n")
+    write_file("p1/sale.html", "<link rel=stylesheet href=css/v1.css>\nSale\n")
+    write_file("p2/index.html", "<link rel=stylesheet href=css/v2.css>\n")
+    expect lines_of("publish site styles s1") == ["add css/v1.css"]
+    expect lines_of("publish site pages p1") == ["add index.html", "add sale.html"]
+    expect lines_of("publish site styles s2 --grace 3600") == ["add css/v2.css"]
+    main_host().run_function(() => io.sync_tree("."))
+    set_time("12:00:00")
+    scene()
+  })
+}
+
+const with_grace = "publish site pages p2 --grace 3600"
+const pages_moved_on: List<Text> = ["replace index.html", "remove sale.html"]
+
+fn expect_held_until(time_of_day: Str) {
+  expect lines_of("owners site css/v1.css")[0]
+    == "css/v1.css: left by styles, held until 2027-01-09T{time_of_day}Z"
+}
+
+test "an old stylesheet is held until a page takes it back" with scenarios {
+  with_old_stylesheet(() => {
+    expect lines_of(with_grace) == pages_moved_on + ["hold css/v1.css"]
+    expect lines_of("publish site styles s2").is_empty()
+    expect lines_of("publish site pages p1") == ["add sale.html", "replace index.html"]
+    expect lines_of("publish site pages p2 --grace 0") == pages_moved_on + ["remove css/v1.css"]
+  })
+}
+
+test "or until its hold runs out by the clock, which owners shows" with scenarios {
+  with_old_stylesheet(() => {
+    _ = lines_of(with_grace)
+    for time_of_day in ["12:59:59", "01:00:00"] {
+      set_time(time_of_day)
+      expect lines_of("withdraw site blog --grace 5").is_empty()
+      expect_held_until("13:00:00")
+    }
+
+    set_time("13:00:01")
+    expect lines_of("owners site css/v1.css") == ["css/v1.css: left by styles"]
+    expect lines_of("{with_grace} --dry-run") == ["remove css/v1.css"]
+    expect lines_of(with_grace) == ["remove css/v1.css"]
+  })
+}
+
+test "a withdrawal holds too, unless it's a dry run, and a hold ends only its file's own line"
+    with scenarios {
+  with_styles(() => {
+    set_time("12:00:00.7")
+    before = all_files()
+    expect lines_of("withdraw site styles --grace 31536000 -n") == ["hold font", "hold v1.css"]
+    expect all_files() == before
+    expect lines_of("withdraw site styles --grace 31536000") == ["hold font", "hold v1.css"]
+    write_file("site/font", "edited")
+    expect lines_of("owners site") == [
+      "font: left by styles, but edited by hand, held until 2028-01-09T12:00:00Z",
+      "  used by v1.css, left by styles",
+      "v1.css: left by styles, held until 2028-01-09T12:00:00Z",
+    ]
+  })
+}
+
+test "a grace is a whole number of seconds, up to a year" with scenarios {
+  with_old_stylesheet(() => {
+    before = all_files()
+    for command in ["publish site pages p2", "withdraw site pages"] {
+      for seconds in [
+        "1h",
+        "-1",
+        "31536001",
+        "1.5",
+        "1e3",
+        "0x10",
+        "' 1'",
+        "''",
+        "",
+        "9".repeat(30),
+      ] {
+        result = run_command("{command} --grace {seconds}")
+        expect (result.exit_code, result.stdout) == (2, "") and result.stderr.contains("grace")
+      }
+    }
+
+    expect all_files() == before
+  })
+}
+
+test "a file that a person's page keeps isn't held until that page lets go" with scenarios {
+  with_styles(() => {
+    write_file("site/a/promo.html", "<img src=/font>")
+    expect lines_of("withdraw site styles --grace 60") == ["hold v1.css"]
+    remove_file("site/v1.css")
+    remove_file("site/a/promo.html")
+    expect lines_of("withdraw site blog --grace 60") == ["hold font"]
+  })
+}
+
+test "a hold doesn't make other publications search the site" with scenarios {
+  with_styles(() => {
+    write_file("site/unreadable.html", "")
+    make_unreadable("unreadable.html")
+    expect searches("withdraw site styles --grace 60", "hold font\nhold v1.css\n")
+    expect not searches("withdraw site blog {each("", "--grace 60")}", "")
+  })
+}
+
+test "a publication that can't read a held file stops" with scenarios {
+  with_styles(() => {
+    _ = lines_of("withdraw site styles --grace 60")
+    make_unreadable("font")
+    expect_failure("withdraw site blog", 2, "site/font: access is denied")
+  })
+}
+
+test "waiting for the lock takes nothing from a hold" with scenarios {
+  with_old_stylesheet(() => {
+    var lock: io.Lock? = main_host().run_function(() => io.lock("site/"))
+    process = start_command(with_grace)
+    sim.sleep(10s)
+    _ = lock.take()
+    expect process.wait_for_exit(1s) == 0
+    expect_held_until("13:00:10")
   })
 }
 
@@ -1163,6 +1298,15 @@ test "two commands at once act as if one ran after the other" (
 ) with scenarios {
   set_time_limit(120s)
   with_busy_site(() => check_concurrent(first.command, second.command))
+}
+
+// The ledger has a hold's end to the microsecond, so only what the commands print is compared.
+test "so do they if one holds a file that the other would clear" with scenarios {
+  set_time_limit(120s)
+  with_old_stylesheet(() => {
+    other = each("withdraw site styles", "withdraw site pages --grace 60", "owners site")
+    check_concurrent(with_grace, other, reads: ["withdraw site styles --dry-run"])
+  })
 }
 
 test "a disk that can't swap files is published to all the same" with scenarios {

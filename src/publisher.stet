@@ -3,6 +3,7 @@ import io
 import ./conflicts
 import ./journal { Journal }
 import ./messages { complain }
+import ./paths { SitePath }
 import ./plan { Plan }
 import ./rules { is_only_ours, is_unreferenced, stays_loaded }
 import ./schedule { Step, can_be_ordered, is_complete, is_safe_order }
@@ -13,22 +14,25 @@ import ./submission { Submission }
 // A failure that came after the site had begun to change.
 pub data Interrupted { cause: io.Error }
 
+// The steps that a publication took, in order, and the files that it held.
+pub data Outcome { steps: List<Step>, held: List<SitePath> }
+
 fn warn_of_missing(state: State, submission: Submission) {
   for missing in conflicts.missing_found_refs(state, submission) {
     complain("warning: {missing.text()}")
   }
 }
 
-// Returns the steps that `publish` would take.
-pub fn preview(site_path: Path, submission: Submission) -> List<Step> {
+// Returns what `publish` would do.
+pub fn preview(site_path: Path, submission: Submission) -> Outcome {
   state = site.open_to_read(site_path).state_to_publish(submission)
   decided = plan.decide(state, submission)
   warn_of_missing(state, submission)
-  schedule.waves(state, decided).flat_map(wave => wave)
+  Outcome { steps: schedule.waves(state, decided).flat_map(wave => wave), held: decided.held }
 }
 
-// Returns the steps that it took. `build` is none only if there are no outputs.
-pub fn publish(site_path: Path, submission: Submission, build: read io.Folder?) -> List<Step> {
+// `build` is none only if there are no outputs.
+pub fn publish(site_path: Path, submission: Submission, build: read io.Folder?) -> Outcome {
   // Every file that's replaced or removed is nobody else's, and no removed one is still referred
   // to.
   claim before Site.apply(_, found, _, wave) {
@@ -62,7 +66,7 @@ pub fn publish(site_path: Path, submission: Submission, build: read io.Folder?) 
   state = target.state_to_publish(submission)
   decided = plan.decide(state, submission)
   warn_of_missing(state, submission)
-  carry_out(target, state, submission, build, decided)
+  Outcome { steps: carry_out(target, state, submission, build, decided), held: decided.held }
 }
 
 fn carry_out(

@@ -1,4 +1,5 @@
 // Says who owns a path, and what still uses it.
+import time
 import ./ledger { Record }
 import ./paths { SitePath, is_among }
 import ./state { State }
@@ -22,6 +23,12 @@ fn status(state: State, path: SitePath) -> Text {
   holders(record) + remark
 }
 
+fn hold_remark(state: State, path: SitePath) -> Text {
+  hold = state.ledger.holds.get(path) else return ""
+  if state.disk.time >= hold.until { return "" }
+  ", held until {time.Timestamp.of(hold.until).format_fixed(0)}"
+}
+
 // A user's contents may not have been read, so this only tells whether it's there.
 fn user_status(state: State, user: SitePath) -> Text {
   if state.disk.has_file(user) and state.ledger.files.get(user) is some(record) {
@@ -43,7 +50,7 @@ pub fn report(state: State, asked: Set<SitePath>) -> List<Text> {
   users = state.users()
   var lines = List<Text>()
   for path in shown.keys().sorted() {
-    lines.push("{path}: {status(state, path)}")
+    lines.push("{path}: {status(state, path)}{hold_remark(state, path)}")
     for user in Set.of(users.get(path) else []).keys().sorted() {
       lines.push("  used by {user}, {user_status(state, user)}")
     }
