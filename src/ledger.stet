@@ -23,7 +23,12 @@ pub data Record {
 }
 
 // A leftover's grace period. It stays that long, even if nothing refers to it.
-pub data Hold { until: Moment }
+pub data Hold {
+  until: Moment,
+  // A builder who was interrupted while giving or cancelling it. The file may have been in use
+  // since, so that builder's next publication may give it a full hold.
+  unfinished_by: Builder? = none,
+}
 
 pub type Holds = Map<SitePath, Hold>
 
@@ -55,6 +60,11 @@ pub fn Ledger.refs_of(self, path: SitePath) -> List<SitePath> {
 
 pub fn Ledger.is_leftover(self, path: SitePath) -> Bool {
   @files.get(path) is some(record) and record.owners.is_empty()
+}
+
+// Only a leftover's hold counts. After a crash, one may be listed for a file that has an owner.
+pub fn Ledger.hold_on(self, path: SitePath) -> Hold? {
+  if @is_leftover(path) { @holds.get(path) } else { none }
 }
 
 // Returns the references of those of its files that are wanted.

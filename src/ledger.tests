@@ -13,3 +13,7 @@ test "a ledger from before references were inherited still reads" {
   saved = `{"files": {"a": {"digest": "00", "owners": ["x"], "refs": ["b"], "is_by_hand": false}}}`
   expect decode(saved.bytes).files["a"] == Record { digest: "00", owners: ["x"], refs: ["b"] }
 }
+
+test "a ledger with nothing held is saved as it was before there were holds" {
+  expect not Ledger {}.encode().contains("holds")
+}

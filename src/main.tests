@@ -613,6 +613,67 @@ test "waiting for the lock takes nothing from a hold" with scenarios {
   })
 }
 
+test "whatever fails, the old stylesheet is held once its page is replaced" with scenarios {
+  set_time_limit(120s)
+  with_old_stylesheet(() => {
+    _ = simulate(() => run_command(with_grace))
+    power_loss()
+    for command in ["publish site styles s2", with_grace, "withdraw site blog"] {
+      _ = lines_of(command)
+      expect read_file("site/css/v1.css") is not none
+    }
+
+    set_time("14:00:00")
+    expect lines_of(with_grace) == ["remove css/v1.css"]
+  })
+}
+
+test "only an interrupted builder gives its hold afresh, and never a shorter one" with scenarios {
+  with_old_stylesheet(() => {
+    kill_when_changed(with_grace, "sale.html")
+    set_time("12:30:00")
+    expect lines_of("publish site styles s2 --grace 7200").is_empty()
+    expect_held_until("13:00:00")
+
+    (grace, until) = each((0, "13:00:00"), (60, "13:00:00"), (3600, "13:30:00"))
+    printed = lines_of("publish site pages p2 --grace {grace}")
+    expect printed.join("") == if grace == 0 { "" } else { "hold css/v1.css" }
+    expect lines_of("publish site pages p2 --grace 7200").is_empty()
+    expect_held_until(until)
+  })
+}
+
+test "a publication that's finished hours later still gives a full hold" with scenarios {
+  with_old_stylesheet(() => {
+    write_file("p2/new.png", "1")
+    kill_when_changed(with_grace, "new.png")
+    set_time("15:00:00")
+    if each(false, true) { expect lines_of("publish site styles s2").is_empty() }
+    expect lines_of(with_grace) == pages_moved_on + ["hold css/v1.css"]
+    expect_held_until("16:00:00")
+  })
+}
+
+test "so does one that follows an interrupted return to the old stylesheet" with scenarios {
+  with_old_stylesheet(() => {
+    _ = lines_of(with_grace)
+    kill_when_changed("publish site pages p1", "index.html")
+    set_time("12:59:00")
+    expect lines_of(with_grace) == pages_moved_on + ["hold css/v1.css"]
+    expect_held_until("13:59:00")
+  })
+}
+
+test "a held file that arrived in an interrupted publication has no hold" with scenarios {
+  with_old_stylesheet(() => {
+    _ = lines_of(with_grace)
+    write_file("s1/new.png", "1")
+    kill_when_changed("publish site blog s1", "new.png")
+    expect run_command("owners site css/v1.css").stdout == "css/v1.css: owned by blog\n"
+    expect lines_of("withdraw site blog") == ["remove css/v1.css", "remove new.png"]
+  })
+}
+
 fn expect_no_broken_refs() {
   files = site_files()
   for _, contents in files {

@@ -3,7 +3,7 @@ import graph
 import ./conflicts { Refused }
 import ./holds
 import ./layout
-import ./ledger { Builder, Digest, Hold, Ledger, Record, Unfinished }
+import ./ledger { Builder, Digest, Ledger, Record, Unfinished }
 import ./paths { SitePath, folders_above }
 import ./ref_graph { RefGraph }
 import ./rules {
@@ -216,9 +216,11 @@ fn ledger_after(state: State, submission: Submission) -> Ledger {
 
 // Returns the leftovers that would go if there were no grace: those that no builder's file, no
 // person's and no held one leads to.
-fn due_to_go(state: State, after: Ledger, writes: [SitePath]) -> Set<SitePath> {
+fn due_to_go(state: State, builder: Builder, after: Ledger, writes: [SitePath]) -> Set<SitePath> {
   leftovers = after.files.keys().filter(path => {
-    after.is_leftover(path) and state.is_as_published(path) and not after.holds.has(path)
+    after.is_leftover(path)
+      and state.is_as_published(path)
+      and not (after.holds.has(path) and holds.is_final(state, builder, path))
   })
 
   unneeded(state, after, writes, Set.of(leftovers))
@@ -230,7 +232,7 @@ pub fn needs_search(state: State, submission: Submission) -> Bool {
   writes = outputs_to_write(state, submission)
   writes.any(path => {
     state.ledger.files.get(path)?.left_by is some(left_by) and left_by != submission.builder
-  }) or not due_to_go(state, ledger_after(state, submission), writes).is_empty()
+  }) or not due_to_go(state, submission.builder, ledger_after(state, submission), writes).is_empty()
 }
 
 // Returns, for each leftover that only a page's contents show to be in use, one such page. It's not
@@ -467,11 +469,9 @@ pub fn decide(state: State, submission: Submission) -> Plan {
 
   var after = ledger_after(state, submission)
   writes = outputs_to_write(state, submission)
-  due = due_to_go(state, after, writes)
+  due = due_to_go(state, submission.builder, after, writes)
   held = holds.granted(state, submission, due)
-  for path in held {
-    after.holds[path] = Hold { until: submission.end_of_grace(state.disk.time) }
-  }
+  after.holds = holds.extended(after.holds, held, submission.end_of_grace(state.disk.time))
 
   // A file that has just been held keeps what it refers to, even a page.
   unheld = due.filter(path => not after.holds.has(path))
@@ -575,6 +575,7 @@ pub fn Plan.interim_ledger(self, before: Ledger, submission: Submission) -> Ledg
   Ledger {
     ..before,
     folders: before.folders.union(@ledger.folders),
+    holds: holds.interim(before.holds, @ledger.holds, @held, submission),
     unfinished: Unfinished { builder: submission.builder, incoming },
   }
 }

@@ -24,7 +24,7 @@ fn status(state: State, path: SitePath) -> Text {
 }
 
 fn hold_remark(state: State, path: SitePath) -> Text {
-  hold = state.ledger.holds.get(path) else return ""
+  hold = state.ledger.hold_on(path) else return ""
   if state.disk.time >= hold.until { return "" }
   ", held until {time.Timestamp.of(hold.until).format_fixed(0)}"
 }
