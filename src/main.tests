@@ -613,6 +613,16 @@ test "waiting for the lock takes nothing from a hold" with scenarios {
   })
 }
 
+test "nor does a slow publication" with scenarios {
+  with_old_stylesheet(() => {
+    process = start_command(with_grace)
+    while read_file("site/index.html") != read_file("p2/index.html") { sim.sleep(10us) }
+    set_time("12:10:00")
+    expect process.wait_for_exit(1s) == 0
+    expect_held_until("13:10:00")
+  })
+}
+
 test "whatever fails, the old stylesheet is held once its page is replaced" with scenarios {
   set_time_limit(120s)
   with_old_stylesheet(() => {

@@ -34,6 +34,19 @@ pub spec fn Plan.goes_early(self, path: SitePath) -> Bool {
   @removals.has(path) and @early.has(path)
 }
 
+// This is the plan's ledger, though its new holds may end later.
+pub spec fn Plan.ends_with(self, saved: Ledger) -> Bool {
+  identical(saved, Ledger { ..@ledger, holds: saved.holds }) and every path: SitePath {
+    if @held.has(path) {
+      saved.holds.get(path) is some(hold)
+        and hold.unfinished_by is none
+        and (if @ledger.holds.get(path) is some(planned) { planned.until <= hold.until })
+    } else {
+      saved.holds.get(path) == @ledger.holds.get(path)
+    }
+  }
+}
+
 // Returns the references that this builder has no say in, if it publishes these contents here. One
 // builder can't cancel what another has said that a file needs, so they last as long as it does.
 fn inherited_refs(
@@ -578,4 +591,12 @@ pub fn Plan.interim_ledger(self, before: Ledger, submission: Submission) -> Ledg
     holds: holds.interim(before.holds, @ledger.holds, @held, submission),
     unfinished: Unfinished { builder: submission.builder, incoming },
   }
+}
+
+// Returns the ledger to save after the last step. The new holds run from then, since a page may
+// only just have been replaced.
+pub fn Plan.final_ledger(self, submission: Submission, now: Moment) -> Ledger {
+  claim @ends_with(result)
+
+  Ledger { ..@ledger, holds: holds.extended(@ledger.holds, @held, submission.end_of_grace(now)) }
 }

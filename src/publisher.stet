@@ -106,7 +106,7 @@ fn carry_out(
   }
 
   claim if succeeds {
-    last Site.save_ledger(_, saved) returned _ and identical(saved, decided.ledger)
+    last Site.save_ledger(_, saved) returned _ and decided.ends_with(saved)
   }
 
   // The staging folder is only emptied once a person's edits are out of it. No step can move one in
@@ -114,7 +114,7 @@ fn carry_out(
   claim before Site.clear_staging(_) {
     Site.rescue_edits returned _
       and (Site.apply never called
-        or (last Site.save_ledger(_, saved) returned _ and identical(saved, decided.ledger)))
+        or (last Site.save_ledger(_, saved) returned _ and decided.ends_with(saved)))
   }
 
   claim before Site.stage(_, _, _, _, _) {
@@ -147,7 +147,7 @@ fn carry_out(
       target.apply(state, submission, wave)
     }
 
-    target.save_ledger(decided.ledger)
+    target.save_ledger(decided.final_ledger(submission, Clock.now()))
     target.clear_staging()
   } catch cause {
     fail Interrupted { cause }
