@@ -5,7 +5,7 @@ import sim
 import system
 import server/scenarios { main_host, read_file, run_command, write_file }
 import ./machine {
-  all_files, cut_power, lines_of, publish_command, run_and_kill, site_tree, write_build,
+  all_files, cut_power, lines_of, publish_command, run_and_kill, set_clock, site_tree, write_build,
 }
 import ./model { Files, Model, clash, closure, loading, refs_in }
 
@@ -83,17 +83,21 @@ fn changes(before: Files, after: Files) -> List<Text> {
   steps.sorted()
 }
 
-// A leftover that a publication has kept is shown with something that uses it.
+// A leftover that a publication has kept is shown with its hold, or with something that uses it.
 fn expect_reasons_for_leftovers() {
   lines = lines_of("owners site")
   for at, line in lines {
     if line.contains(": left by ") and not line.ends_with(", but edited by hand") {
-      expect (lines.get(at + 1) else "").starts_with("  used by ")
+      expect line.contains(", held until ") or (lines.get(at + 1) else "").starts_with("  used by ")
     }
   }
 }
 
+// The machine's clock runs on during each command, but the model's doesn't.
+fn reset_clock(expected: Model) { set_clock(Moment.from_seconds(expected.now)) }
+
 fn expect_same_trace(expected: Model) {
+  reset_clock(expected)
   asked = List.filled_by(Sim.below(3), _ => sim.one_of(paths))
   result = run_command("owners site {asked.join(" ")}")
   expect result.stdout.lines().map(line => "{line}") == expected.trace(asked)
@@ -101,14 +105,24 @@ fn expect_same_trace(expected: Model) {
   expect result.exit_code == if asked.all(path => expected.knows(path)) { 0 } else { 1 }
 }
 
-data Publication { builder: Text, outputs: Files, command: Text, allows_missing: Bool = false }
+data Publication {
+  builder: Text,
+  outputs: Files,
+  command: Text,
+  allows_missing: Bool = false,
+  grace: Int,
+}
 
 // Writes a random build. It's synced, but the site isn't.
 fn random_publication(site: Model, build: Str) -> Publication {
   builder = sim.one_of(builders)
   outputs = random_outputs(site.tree.files, site.outputs.get(builder) else Files())
+
+  // Time passes in whole minutes, so no hold runs out during a command.
+  grace = if one_in(2) { 0 } else { sim.one_of([0, 30, 90, 270]) }
+  grace_option = if grace == 0 and one_in(2) { "" } else { " --grace {grace}" }
   if outputs.is_empty() and one_in(2) {
-    return Publication { builder, outputs, command: "withdraw site {builder}" }
+    return Publication { builder, outputs, command: "withdraw site {builder}{grace_option}", grace }
   }
 
   write_build("builds/{build}", outputs.map((path, contents) => (path[..], contents[..])))
@@ -120,26 +134,30 @@ fn random_publication(site: Model, build: Str) -> Publication {
 
   allows_missing = one_in(2)
   option = if allows_missing { " --allow-missing" } else { "" }
-  command = publish_command(builder, "builds/{build}") + option
-  Publication { builder, outputs, command, allows_missing }
+  command = publish_command(builder, "builds/{build}") + option + grace_option
+  Publication { builder, outputs, command, allows_missing, grace }
 }
 
 fn publish_to_both(edit expected: Model, publication: Publication) {
-  Publication { builder, outputs, command, allows_missing } = publication
+  Publication { builder, outputs, command, allows_missing, grace } = publication
   before = copy expected
   files = all_files()
+  reset_clock(expected)
   preview = run_command("{command} --dry-run")
   expect all_files() == files and site_tree() == before.tree
 
   result = run_command(command)
   expect result == preview
-  expect result.exit_code == if expected.publish(builder, outputs, allows_missing) { 0 } else { 1 }
+  expect result.exit_code
+    == if expected.publish(builder, outputs, allows_missing, grace) { 0 } else { 1 }
   if result.exit_code == 1 { expect all_files() == files }
 
-  steps = result.stdout.lines().map(line => "{line}")
+  lines = result.stdout.lines().map(line => "{line}")
+  steps = lines.filter(line => not line.starts_with("hold "))
   expect steps.sorted() == changes(before.tree.files, expected.tree.files)
   expect_safe_order(steps, before.live(), expected.live())
   if result.exit_code != 0 { return }
+  expect lines == steps + expected.just_held.map(path => "hold {path}")
   expect result.stderr.lines().size == before.missing_loads(outputs).size
   expect_reasons_for_leftovers()
 
@@ -152,7 +170,8 @@ fn saved_ledger() -> Text { read_file("site/.sitepub/ledger.json") else "" }
 // Kills a publication at about any point after it has read the site.
 fn kill_partway(command: Str) {
   operations_before = sim.file_operations()
-  steps = run_command("{command} --dry-run").stdout.lines().size
+  steps =
+    run_command("{command} --dry-run").stdout.lines().count(line => not line.starts_with("hold "))
   reading = sim.file_operations() - operations_before
   run_and_kill(command, at: reading + Sim.below(100 + 40 * steps))
 }
@@ -195,12 +214,15 @@ fn expect_working_site(now: Model, unsynced: Unsynced) {
 // was saved, and has to work out the rest.
 fn crash_in_both(edit expected: Model, edit unsynced: Unsynced, publication: Publication) {
   var goal = copy expected
-  is_accepted = goal.publish(publication.builder, publication.outputs, publication.allows_missing)
+  is_accepted = goal.publish(
+    publication.builder, publication.outputs, publication.allows_missing, publication.grace,
+  )
   if is_accepted {
     unsynced.goals.push(goal)
     unsynced.allowed_missing.add_all(expected.missing_loads(publication.outputs))
   }
 
+  reset_clock(expected)
   kill_partway(publication.command)
 
   ledger = saved_ledger()
@@ -289,6 +311,7 @@ pub fn play(has_crashes: Bool) {
   main_host().run_function(() => io.sync_tree("."))
   var expected = Model.new()
   for turn in 0..40 {
+    if one_in(3) { expected.wait(60) }
     if one_in(3) {
       change_by_hand(edit expected)
     } else if has_crashes and one_in(2) {

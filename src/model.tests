@@ -20,11 +20,17 @@ pub type Model {
   last_owners: Map<Text, Text> = Map(),
   publishers_folders: Set<Text> = Set(),
   unfinished: Intent? = none,
-  extra_refs: Refs = Map(),  // from another version of a file that was edited by hand
-  inherited: Refs = Map(),   // from a file's other builders
+  extra_refs: Refs = Map(),   // from another version of a file that was edited by hand
+  inherited: Refs = Map(),    // from a file's other builders
+  pub readonly now: Int = 0,  // in seconds since the start of 1970, and less than a day
+  held_until: Map<Text, Int> = Map(),
+  interrupted_by: Map<Text, Text> = Map(),  // the builder who may give a file's hold afresh
+  pub readonly just_held: List<Text> = [],
 }
 
 pub fn Model.new() -> Model { Model {} }
+
+pub fn Model.wait(edit self, seconds: Int) { @now += seconds }
 
 // This word loads the path, whether it's read as HTML or as CSS.
 pub fn loading(path: Str) -> Text { "<img/src=/{path}>url(/{path})" }
@@ -118,6 +124,7 @@ fn Model.settled(self) -> Model {
     there = @tree.files.get(path) else continue
     if there == contents {
       next.inherit(path, intent.inherited[path])
+      next.held_until.swap_remove(path)
       next.outputs.get_or_insert(intent.builder, Files())[path] = contents
       next.published[path] = contents
       next.persons_first.swap_remove(path)
@@ -138,8 +145,18 @@ fn Model.settled(self) -> Model {
 // How far it got is up to the caller, who says so by `with_tree`.
 pub fn Model.begun(self, builder: Str, finished: Model) -> Model {
   outputs = finished.outputs[builder]
+  var next = @settled()
+  for path in finished.just_held.filter(path => next.owners(path).is_empty()) {
+    next.held_until[path] = finished.held_until[path]
+    next.interrupted_by[path] = builder
+  }
+
+  for path in outputs.values().flat_map(contents => refs_in(contents)) {
+    next.interrupted_by[path] = builder
+  }
+
   Model {
-    ..@settled(),
+    ..next,
     publishers_folders: @publishers_folders.union(finished.publishers_folders),
     unfinished: Intent {
       builder,
@@ -241,15 +258,54 @@ pub fn Model.missing_loads(self, outputs: Files) -> Set<(Text, Text)> {
 }
 
 // Returns false, and changes nothing, if the publication has to be refused.
-pub fn Model.publish(edit self, builder: Str, outputs: Files, allows_missing: Bool) -> Bool {
+pub fn Model.publish(
+  edit self,
+  builder: Str,
+  outputs: Files,
+  allows_missing: Bool,
+  grace: Int,
+) -> Bool {
   if not allows_missing and not @missing_loads(outputs).is_empty() { return false }
   var next = @settled()
-  if not next.publish_settled(builder, outputs) { return false }
+  if not next.publish_settled(builder, outputs, grace) { return false }
   self = next
   true
 }
 
-fn Model.publish_settled(edit self, builder: Str, outputs: Files) -> Bool {
+// The files that stay if these do, and the builders' and the people's.
+fn Model.needed_with(self, held: [Text]) -> Set<Text> {
+  counted = @counted()
+  staying = counted.keys().filter(path => not @owners(path).is_empty() or @is_persons(path)) + held
+  present = counted.filter((path, _) => staying.has(path) or @tree.files.has(path))
+  closure(present, staying).filter(path => present.has(path))
+}
+
+// Ends the holds that this publication ends, and gives those that it gives.
+fn Model.update_holds(edit self, builder: Str, outputs: Files, grace: Int) {
+  had_holds = @held_until.keys().filter(path => @interrupted_by.get(path) != builder)
+  @held_until.retain((path, until) => {
+    @now < until and @tree.files.has(path) and not outputs.any((output, contents) => {
+      output == path or refs_in(contents).has(path) or clash(output, path)
+    })
+  })
+
+  needed = @needed_with(had_holds.filter(path => @held_until.has(path)))
+  @just_held = @tree.files.keys().sorted().filter(path => {
+    grace > 0
+      and not needed.has(path)
+      and not @is_persons(path)
+      and not path.ends_with(".html")
+      and not outputs.any((output, _) => clash(output, path))
+      and not had_holds.has(path)
+  })
+
+  @interrupted_by.retain((path, other) => other != builder and @held_until.has(path))
+  for path in @just_held {
+    @held_until[path] = max(@held_until.get(path) else 0, @now + grace)
+  }
+}
+
+fn Model.publish_settled(edit self, builder: Str, outputs: Files, grace: Int) -> Bool {
   var next = copy self
   next.outputs[builder] = outputs
   for path in @outputs.get(builder)?.keys() else [] {
@@ -270,15 +326,11 @@ fn Model.publish_settled(edit self, builder: Str, outputs: Files) -> Bool {
     next.published[path] = contents
   }
 
-  held = next.counted()
-    .keys()
-    .filter(path => { not next.owners(path).is_empty() or next.is_persons(path) })
-
-  present = next.counted().filter((path, _) => held.has(path) or next.tree.files.has(path))
-  needed = closure(present, held)
+  next.update_holds(builder, outputs, grace)
+  needed = next.needed_with(next.held_until.keys())
   next.tree.files.retain((path, _) => @is_persons(path) or needed.has(path))
-  next.published.retain((path, _) => present.has(path) and needed.has(path))
-  next.extra_refs.retain((path, _) => present.has(path) and needed.has(path))
+  next.published.retain((path, _) => needed.has(path))
+  next.extra_refs.retain((path, _) => needed.has(path))
 
   // A file that's in an output's way goes first, and so does everything that leads to it.
   on_disk = @live()
@@ -311,6 +363,13 @@ fn Model.remark(self, path: Str) -> Text {
   if @persons_first.has(path) and not @owners(path).is_empty() { ", and added by hand" } else { "" }
 }
 
+fn Model.hold_remark(self, path: Str) -> Text {
+  until = @held_until.get(path) else return ""
+  if until <= @now { return "" }
+  parts = [until / 3600, until / 60 % 60, until % 60].map(part => part.zero_pad(2))
+  ", held until 1970-01-01T{parts.join(":")}Z"
+}
+
 // What `owners` prints, for these paths or for the whole site.
 pub fn Model.trace(self, asked: [Text]) -> List<Text> {
   if @is_unfinished() { return @settled().trace(asked) }
@@ -324,7 +383,7 @@ pub fn Model.trace(self, asked: [Text]) -> List<Text> {
 
   var lines = List<Text>()
   for path in shown.sorted() {
-    lines.push("{path}: {@holders(path)}{@remark(path)}")
+    lines.push("{path}: {@holders(path)}{@remark(path)}{@hold_remark(path)}")
     for user in @users(path).sorted() {
       remark = if @tree.files.has(user) { "" } else { @remark(user) }
       lines.push("  used by {user}, {@holders(user)}{remark}")
