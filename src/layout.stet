@@ -39,6 +39,10 @@ pub fn obstacles(state: State, submission: Submission) -> List<Obstacle> {
 
 // Returns those of these files that are in an output's way.
 pub fn in_the_way(files: [SitePath], submission: Submission) -> Set<SitePath> {
+  claim every path: SitePath {
+    result.has(path) == (files.has(path) and is_in_the_way(path, submission))
+  }
+
   Set.of(files_in_the_way(files, submission).map(obstacle => obstacle.path))
 }
 
@@ -47,6 +51,10 @@ fn files_in_the_way(files: [SitePath], submission: Submission) -> List<Obstacle>
     if is_in_the_way(path, submission) {
       any obstacle in result { obstacle.path == path and not obstacle.is_folder }
     }
+  }
+
+  claim every obstacle in result {
+    files.has(obstacle.path) and is_in_the_way(obstacle.path, submission)
   }
 
   needed_by = needed_folders(submission)
@@ -75,6 +83,10 @@ fn needed_folders(submission: Submission) -> Map<SitePath, SitePath> {
     every folder in folders_above(output) { result.has(folder) }
   }
 
+  claim every folder, output in result {
+    submission.outputs.has(output) and folders_above(output).has(folder)
+  }
+
   var needed_by = Map<SitePath, SitePath>()
   for output, _ in submission.outputs {
     for folder in folders_above(output) { _ = needed_by.get_or_insert(folder, output) }
@@ -86,6 +98,10 @@ fn needed_folders(submission: Submission) -> Map<SitePath, SitePath> {
 fn output_above(submission: Submission, path: SitePath) -> SitePath? {
   claim if result is none {
     every folder in folders_above(path) { not submission.outputs.has(folder) }
+  }
+
+  claim if result is some(output) {
+    folders_above(path).has(output) and submission.outputs.has(output)
   }
 
   folders_above(path).filter(above => submission.outputs.has(above)).first()

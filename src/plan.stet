@@ -1,15 +1,15 @@
 // Decides what a publication changes, without touching the disk.
 import graph
 import ./conflicts { Refused }
-import ./holds
+import ./holds { gets_hold }
 import ./layout
-import ./ledger { Builder, Digest, Ledger, Record, Unfinished }
+import ./ledger { Builder, Digest, Holds, Ledger, Record, Unfinished }
 import ./paths { SitePath, folders_above }
 import ./ref_graph { RefGraph }
 import ./rules {
   binds, is_same_file, is_file, spares_users, is_folder_in_the_way, is_free_for, is_in_the_way,
   is_only_ours, is_persons, is_unreferenced, keeps_declared, keeps_others, keeps_record,
-  marks_persons, records_output, releases, stays_loaded,
+  marks_persons, records_output, releases, stays_loaded, stays_held, are_holds_after,
 }
 import ./state { State }
 import ./submission { Output, Submission }
@@ -124,6 +124,11 @@ fn records_after(state: State, submission: Submission) -> Map<SitePath, Record> 
   }
 
   claim every path, record in result { releases(state, submission, path, record) }
+  claim every path, before in state.ledger.files {
+    if before.owners.is_empty() and is_file(state, path) and not submission.outputs.has(path) {
+      result.get(path) is some(record) and record.owners.is_empty()
+    }
+  }
 
   var files = Map<SitePath, Record>()
   for path, before in state.ledger.files {
@@ -182,7 +187,9 @@ fn unneeded(
   writes: [SitePath],
   candidates: Set<SitePath>,
 ) -> Set<SitePath> {
-  claim every path in result { candidates.has(path) and after.files.has(path) }
+  proved require every path in candidates { after.files.has(path) }
+
+  claim every path in result { candidates.has(path) }
   claim every path, record in after.files {
     result.has(path) or every ref in record.refs { not result.has(ref) }
   }
@@ -219,24 +226,130 @@ fn unneeded(
       }
   }
 
-  Set.of(after.files.keys()).difference(needed)
-}
+  going = candidates.difference(needed)
+  prove every user, _ in state.loads().refs {
+    writes.has(user) or going.has(user) or needed.has(user)
+  }
 
-// Returns every record and every hold, before any file is removed or gets a new hold.
-fn ledger_after(state: State, submission: Submission) -> Ledger {
-  Ledger { files: records_after(state, submission), holds: holds.lasting(state, submission) }
+  prove every path in needed { not going.has(path) }
+  prove every path in candidates { not staying.has(path) }
+  going
 }
 
 // Returns the leftovers that would go if there were no grace: those that no builder's file, no
 // person's and no held one leads to.
-fn due_to_go(state: State, builder: Builder, after: Ledger, writes: [SitePath]) -> Set<SitePath> {
+fn due_to_go(
+  state: State,
+  submission: Submission,
+  after: Ledger,
+  writes: [SitePath],
+) -> Set<SitePath> {
+  claim every path in result {
+    after.files.get(path) is some(record)
+      and record.owners.is_empty()
+      and state.is_as_published(path)
+  }
+
+  claim every path, record in after.files {
+    result.has(path) or every ref in record.refs { not result.has(ref) }
+  }
+
+  claim every path in result { not stays_loaded(state, writes, result, path) }
+  claim every path, record in after.files {
+    result.has(path)
+      or not record.owners.is_empty()
+      or not state.is_as_published(path)
+      or stays_held(state, submission, path)
+      or stays_loaded(state, writes, result, path)
+      or any user, using in after.files { not result.has(user) and using.refs.has(path) }
+  }
+
+  lasting = holds.lasting(state, submission)
   leftovers = after.files.keys().filter(path => {
     after.is_leftover(path)
       and state.is_as_published(path)
-      and not (after.holds.has(path) and holds.is_final(state, builder, path))
+      and not (lasting.has(path) and holds.is_final(state, submission.builder, path))
   })
 
   unneeded(state, after, writes, Set.of(leftovers))
+}
+
+// Returns those of the due files that still go. A file that has just been held keeps what it refers
+// to, even a page.
+fn unheld(
+  state: State,
+  after: Ledger,
+  writes: [SitePath],
+  due: Set<SitePath>,
+  held: Holds,
+) -> Set<SitePath> {
+  proved require every path in due { after.files.has(path) }
+  proved require every path in due { not stays_loaded(state, writes, due, path) }
+  proved require every path, record in after.files {
+    due.has(path) or every ref in record.refs { not due.has(ref) }
+  }
+
+  claim every path in result { due.has(path) and not held.has(path) }
+  claim every path, record in after.files {
+    result.has(path) or every ref in record.refs { not result.has(ref) }
+  }
+
+  claim every path in result { not stays_loaded(state, writes, result, path) }
+  claim every path in due {
+    result.has(path)
+      or held.has(path)
+      or stays_loaded(state, writes, result, path)
+      or any user, using in after.files { not result.has(user) and using.refs.has(path) }
+  }
+
+  if not due.any(path => held.has(path)) { return due }
+  unneeded(state, after, writes, due.filter(path => not held.has(path)))
+}
+
+// What becomes of the leftovers. `holds` has those that last, and a new one for each of `held`.
+data Clearing { removals: Set<SitePath>, held: List<SitePath>, holds: Holds }
+
+fn clearing(state: State, submission: Submission, after: Ledger, writes: [SitePath]) -> Clearing {
+  claim every path: SitePath {
+    if result.removals.has(path) or result.held.has(path) {
+      after.files.get(path) is some(record)
+        and record.owners.is_empty()
+        and state.is_as_published(path)
+    }
+  }
+
+  claim if due_to_go(state, submission, after, writes).is_empty() { result.removals.is_empty() }
+  claim every path, record in after.files {
+    result.removals.has(path) or every ref in record.refs { not result.removals.has(ref) }
+  }
+
+  claim every path in result.removals { not stays_loaded(state, writes, result.removals, path) }
+  claim every path, record in after.files {
+    result.removals.has(path)
+      or not record.owners.is_empty()
+      or not state.is_as_published(path)
+      or result.holds.has(path)
+      or stays_loaded(state, writes, result.removals, path)
+      or any user, using in after.files { not result.removals.has(user) and using.refs.has(path) }
+  }
+
+  claim every path in result.removals {
+    not result.holds.has(path) and not gets_hold(state, submission, path)
+  }
+
+  claim every path in result.held { gets_hold(state, submission, path) }
+  claim are_holds_after(state, submission, result.held, result.holds)
+
+  due = due_to_go(state, submission, after, writes)
+  held = holds.granted(state, submission, due)
+  end = submission.end_of_grace(state.disk.time)
+  all_holds = holds.extended(holds.lasting(state, submission), held, end)
+  removals = unheld(state, after, writes, due, all_holds)
+  prove every path: SitePath {
+    if stays_loaded(state, writes, due, path) { stays_loaded(state, writes, removals, path) }
+  }
+
+  Clearing { removals, held, holds: all_holds }
 }
 
 // Whether a page that hasn't been read could stand in this publication's way. More pages can only
@@ -245,7 +358,9 @@ pub fn needs_search(state: State, submission: Submission) -> Bool {
   writes = outputs_to_write(state, submission)
   writes.any(path => {
     state.ledger.files.get(path)?.left_by is some(left_by) and left_by != submission.builder
-  }) or not due_to_go(state, submission.builder, ledger_after(state, submission), writes).is_empty()
+  })
+    or not due_to_go(state, submission, Ledger { files: records_after(state, submission) }, writes)
+      .is_empty()
 }
 
 // Returns, for each leftover that only a page's contents show to be in use, one such page. It's not
@@ -432,6 +547,36 @@ pub fn decide(state: State, submission: Submission) -> Plan {
     }
   }
 
+  // A held file stays, and stays a leftover, so its hold still counts.
+  claim if succeeds {
+    every path, _ in state.ledger.holds {
+      if stays_held(state, submission, path) {
+        not result.removals.has(path)
+          and not result.writes.has(path)
+          and result.ledger.is_leftover(path)
+      }
+    }
+  }
+
+  // No file that's to get a hold is removed, and each that gets one was the publisher's to remove.
+  claim if succeeds {
+    every path in result.removals { not gets_hold(state, submission, path) }
+  }
+
+  claim if succeeds {
+    every path in result.held {
+      gets_hold(state, submission, path)
+        and is_only_ours(state, submission.builder, path)
+        and not submission.outputs.has(path)
+        and not result.removals.has(path)
+        and result.ledger.is_leftover(path)
+    }
+  }
+
+  claim if succeeds {
+    are_holds_after(state, submission, result.held, result.ledger.holds)
+  }
+
   // A collision is always refused.
   claim if succeeds {
     every path, record in state.ledger.files {
@@ -480,16 +625,34 @@ pub fn decide(state: State, submission: Submission) -> Plan {
     }
   }
 
-  var after = ledger_after(state, submission)
+  var after = Ledger { files: records_after(state, submission) }
   writes = outputs_to_write(state, submission)
-  due = due_to_go(state, submission.builder, after, writes)
-  held = holds.granted(state, submission, due)
-  after.holds = holds.extended(after.holds, held, submission.end_of_grace(state.disk.time))
-
-  // A file that has just been held keeps what it refers to, even a page.
-  unheld = due.filter(path => not after.holds.has(path))
-  removals = if unheld.size == due.size { due } else { unneeded(state, after, writes, unheld) }
+  cleared = clearing(state, submission, after, writes)
+  removals = cleared.removals
   spec everything = after
+  prove every path, record in after.files {
+    if record.owners.is_empty() and state.is_as_published(path) {
+      is_only_ours(state, submission.builder, path) and not submission.outputs.has(path)
+    }
+  }
+
+  prove every path in cleared.held {
+    is_only_ours(state, submission.builder, path) and not submission.outputs.has(path)
+  }
+
+  prove every path, _ in state.ledger.holds {
+    if stays_held(state, submission, path) {
+      state.ledger.is_leftover(path)
+        and is_file(state, path)
+        and not submission.outputs.has(path)
+        and cleared.holds.has(path)
+    }
+  }
+
+  prove every path, _ in state.ledger.holds {
+    if stays_held(state, submission, path) { after.is_leftover(path) }
+  }
+
   prove every path in removals {
     is_only_ours(state, submission.builder, path) and not submission.outputs.has(path)
   }
@@ -506,11 +669,18 @@ pub fn decide(state: State, submission: Submission) -> Plan {
   prove every path, record in after.files {
     not record.owners.is_empty()
       or is_persons(state, path)
-      or after.holds.has(path)
+      or cleared.holds.has(path)
       or stays_loaded(state, writes, removals, path)
       or any _, using in after.files { using.refs.has(path) }
   }
 
+  prove every path, _ in state.ledger.holds {
+    if stays_held(state, submission, path) {
+      not removals.has(path) and not writes.has(path) and after.is_leftover(path)
+    }
+  }
+
+  prove every path in cleared.held { not removals.has(path) and after.is_leftover(path) }
   prove every path in removals { is_unreferenced(after, path) }
   prove every path, output in submission.outputs {
     records_output(after.files.get(path), submission.builder, output)
@@ -556,11 +726,12 @@ pub fn decide(state: State, submission: Submission) -> Plan {
   new_folders = occupied.filter(folder => state.disk.at(folder) is not :folder)
   prove every path in new_folders { state.disk.entries.get(path) is not some(:folder) }
   after.folders = own_folders.intersection(occupied).union(new_folders)
+  after.holds = cleared.holds
   after.keepers = keepers(state, after, removals.union(Set.of(writes)))
   Plan {
     writes,
     removals,
-    held,
+    held: cleared.held,
     new_folders: new_folders.keys().sorted(),
     emptied_folders: own_folders.difference(occupied).keys().sorted(),
     early: early_files.union(Set.of(obstacles.map(obstacle => obstacle.path))),
@@ -581,6 +752,15 @@ pub fn Plan.interim_ledger(self, before: Ledger, submission: Submission) -> Ledg
     unfinished.incoming.get(path) == if is_new { @ledger.files.get(path) } else { none }
   }
 
+  claim every path: SitePath {
+    result.holds.get(path)?.until
+      == if @held.has(path) {
+        @ledger.holds.get(path)?.until
+      } else {
+        before.holds.get(path)?.until
+      }
+  }
+
   incoming = @ledger.files.filter((path, record) => {
     submission.outputs.has(path) and before.files.get(path) != record
   })
@@ -597,6 +777,9 @@ pub fn Plan.interim_ledger(self, before: Ledger, submission: Submission) -> Ledg
 // only just have been replaced.
 pub fn Plan.final_ledger(self, submission: Submission, now: Moment) -> Ledger {
   claim @ends_with(result)
+  claim every path in @held {
+    result.holds.get(path) is some(hold) and hold.until >= submission.end_of_grace(now)
+  }
 
   Ledger { ..@ledger, holds: holds.extended(@ledger.holds, @held, submission.end_of_grace(now)) }
 }

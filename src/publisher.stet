@@ -5,7 +5,7 @@ import ./journal { Journal }
 import ./messages { complain }
 import ./paths { SitePath }
 import ./plan { Plan }
-import ./rules { is_only_ours, is_unreferenced, stays_loaded }
+import ./rules { is_only_ours, is_unreferenced, stays_held, stays_loaded }
 import ./schedule { Step, can_be_ordered, is_complete, is_safe_order }
 import ./site { Site }
 import ./state { State }
@@ -55,6 +55,13 @@ pub fn publish(site_path: Path, submission: Submission, build: read io.Folder?) 
         found.disk.pages.is_whole
           and not stays_loaded(found, decided.writes, decided.removals, step.path)
       }
+    }
+  }
+
+  // No file is replaced or removed while it's held.
+  claim before Site.apply(_, found, _, wave) {
+    every step in wave {
+      if step.action is :replace | :remove { not stays_held(found, submission, step.path) }
     }
   }
 

@@ -1,7 +1,10 @@
 // What the next run makes of a publication that was interrupted. This is only for the prover.
 import ./paths { SitePath }
 import ./plan { Plan, decide }
-import ./rules { is_file, is_persons, keeps_declared, keeps_others, marks_persons, records_output }
+import ./rules {
+  hold_of, stays_held, is_file, is_persons, keeps_declared, keeps_others, marks_persons,
+  records_output,
+}
 import ./state { State }
 import ./submission { Submission }
 
@@ -63,6 +66,20 @@ pub proof fn a_crash_harms_nobody(before: State, submission: Submission, plan: P
           and after.disk.at(path) == :file(record.digest)) {
       after.ledger.files.get(path) is some(kept)
         and every ref in output.refs() { kept.refs.has(ref) }
+    }
+  }
+
+  // A hold that was to last does, and a leftover that was to get one has it.
+  claim every path, hold in before.ledger.holds {
+    if stays_held(before, submission, path) {
+      hold_of(after.ledger, path) is some(kept) and kept.until >= hold.until
+    }
+  }
+
+  claim every path in plan.held {
+    if before.ledger.is_leftover(path) {
+      hold_of(after.ledger, path) is some(hold)
+        and hold.until >= submission.end_of_grace(before.disk.time)
     }
   }
 

@@ -1,6 +1,6 @@
-// The words that the claims use. They share only `folders_above` and `Output.refs` with the
-// planner, and those have claims of their own.
-import ./ledger { Builder, Digest, Ledger, Record }
+// The words that the claims use. They share only `folders_above`, `Output.refs` and
+// `Submission.end_of_grace` with the planner, and those have claims of their own.
+import ./ledger { Builder, Digest, Hold, Holds, Ledger, Record }
 import ./paths { SitePath, folders_above }
 import ./state { State }
 import ./submission { Output, Submission }
@@ -181,4 +181,49 @@ pub spec fn releases(state: State, submission: Submission, path: SitePath, after
     and if after.owners.is_empty() {
       after.left_by == if before.owners.is_empty() { before.left_by } else { submission.builder }
     }
+}
+
+// The hold that this leftover has, even if it has run out.
+pub spec fn hold_of(ledger: Ledger, path: SitePath) -> Hold? {
+  if ledger.files.get(path) is some(record) and record.owners.is_empty() {
+    ledger.holds.get(path)
+  } else {
+    none
+  }
+}
+
+// The file has a hold that hasn't run out, and that this publication doesn't cancel or take away.
+pub spec fn stays_held(state: State, submission: Submission, path: SitePath) -> Bool {
+  opaque
+  hold_of(state.ledger, path) is some(hold)
+    and state.disk.time < hold.until
+    and is_file(state, path)
+    and not submission.outputs.has(path)
+    and not (any _, output in submission.outputs { output.refs().has(path) })
+    and not is_in_the_way(path, submission)
+}
+
+// The file has a hold, or had one that has just run out, so this builder can't give it another.
+pub spec fn has_had_hold(state: State, builder: Builder, path: SitePath) -> Bool {
+  hold_of(state.ledger, path) is some(hold) and hold.unfinished_by != builder
+}
+
+// Each file in `held` is held for the whole grace, and for longer only if it was already. Any other
+// hold that lasts ends when it did, and the rest are over.
+pub spec fn are_holds_after(
+  state: State,
+  submission: Submission,
+  held: [SitePath],
+  after: Holds,
+) -> Bool {
+  end = submission.end_of_grace(state.disk.time)
+  every path: SitePath {
+    lasting: Moment? = if stays_held(state, submission, path) {
+      state.ledger.holds.get(path)?.until
+    } else {
+      none
+    }
+
+    after.get(path)?.until == if held.has(path) { max(end, lasting else end) } else { lasting }
+  }
 }

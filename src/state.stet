@@ -95,6 +95,7 @@ pub spec fn is_settled(before: Record?, incoming: Record?, found: Found, after: 
 // since each of its steps left a working site. The survey must have read the incoming files.
 pub fn State.settled(saved: Ledger, take disk: Survey) -> State {
   claim identical(result.disk, old disk) and identical(result.ledger.folders, saved.folders)
+  claim identical(result.ledger.holds, saved.holds)
   claim if saved.unfinished is none { identical(result.ledger, saved) }
   claim if saved.unfinished is some(unfinished) {
     every path: SitePath {

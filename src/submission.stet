@@ -29,12 +29,19 @@ pub data Submission {
 
 // Returns all that the outputs refer to.
 pub fn Submission.refs(self) -> Set<SitePath> {
+  claim every ref: SitePath {
+    result.has(ref) == any _, output in @outputs { output.refs().has(ref) }
+  }
+
   var refs = Set<SitePath>()
   for _, output in @outputs { refs.extend(output.refs()) }
   refs
 }
 
 pub fn Submission.end_of_grace(self, start: Moment) -> Moment {
+  // A Moment ends about 18,000 years from now.
+  claim result.micros() == min(start.micros() + @grace * 1_000_000, 1 << 59)
+
   start + Duration.from_seconds(@grace)
 }
 
