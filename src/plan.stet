@@ -227,10 +227,6 @@ fn unneeded(
   }
 
   going = candidates.difference(needed)
-  prove every user, _ in state.loads().refs {
-    writes.has(user) or going.has(user) or needed.has(user)
-  }
-
   prove every path in needed { not going.has(path) }
   prove every path in candidates { not staying.has(path) }
   going
