@@ -4,8 +4,8 @@ Lets independent builders publish into one site folder without deleting each oth
 
 Build it with `stet build -o tmp/sitepub`, and put that on your PATH.
 
-    sitepub publish SITE BUILDER BUILD [--refs FILE] [--allow-missing] [--dry-run]
-    sitepub withdraw SITE BUILDER [--dry-run]
+    sitepub publish SITE BUILDER BUILD [--refs FILE] [--allow-missing] [--grace SECONDS] [--dry-run]
+    sitepub withdraw SITE BUILDER [--grace SECONDS] [--dry-run]
     sitepub owners SITE [PATH...]
 
 ## An example
@@ -45,7 +45,7 @@ An address loses its `?query` and `#fragment`, and `%20` and the like are decode
 
 If an output refers to something that isn't a regular file in the site or the build, the publication is refused. `--allow-missing` makes that a warning, and the file is protected once it arrives.
 
-**People's pages count too.** Every page and stylesheet in the site protects what it refers to, whether it was added by hand, edited by hand or published by an older version. So sitepub reads them all for `owners`, and before it removes a file or changes another builder's leftover. It warns of a page or a folder that it can't read, and goes on with the references in the ledger. Other publications don't search the site, even while a person's page keeps a leftover. The ledger notes such a page, and an older sitepub takes a ledger with that note for a damaged one, so upgrade all builders together.
+**People's pages count too.** Every page and stylesheet in the site protects what it refers to, whether it was added by hand, edited by hand or published by an older version. So sitepub reads them all for `owners`, and before it removes or holds a file or changes another builder's leftover. It warns of a page or a folder that it can't read, and goes on with the references in the ledger. Other publications don't search the site, even while a person's page keeps a leftover. The ledger notes such a page, and an older sitepub takes a ledger with that note for a damaged one, so upgrade all builders together.
 
 **Anything else still needs `--refs`,** which adds to what's found. It takes a JSON object, or `-` for standard input. Each key is a file in the build, and its value lists the files that it needs, as paths from the top of the site. Pass it every time. A declared file has to be there, even with `--allow-missing`. The limits of what's found are:
 - Scripts aren't read, so their imports and whatever they fetch aren't found. Nor are linked downloads and other `<a href>`, frames, a manifest's icons, an SVG's `href`, or plain strings in `image-set(…)`.
@@ -53,6 +53,20 @@ If an output refers to something that isn't a regular file in the site or the bu
 - A page in another encoding is still read as UTF-8. Each is held in memory while it's read.
 - A person's page protects what it refers to when the command looks. One that's saved later in that run may be too late.
 - An older version's page that's deleted by hand keeps only its declared references, until it's published again.
+
+## A grace period
+If a cache goes on serving a page after it's replaced, pass `--grace SECONDS`, from 0 to 31536000. Each file that the command would remove, whoever left it, is then held for that long by the system's clock. It prints `hold PATH` for each, sorted, after its other lines.
+```sh
+sitepub publish site pages pages --grace 3600   # replace index.html
+                                                # hold css/v1.css
+sitepub owners site css/v1.css                  # css/v1.css: left by styles, held until 2027-01-09T13:00:00Z
+```
+- A page (`.html` or `.htm`, in any case) gets no hold. A file that's in an output's way gets none, and loses one that it has.
+- A held file keeps what it refers to, even a page. If that's in an output's way, the publication is refused.
+- Nothing runs in the background. The first publication or withdrawal after a hold runs out treats the file as any leftover, and doesn't hold it again.
+- Publishing that path again, or an output that refers to it, cancels its hold. Nothing else lengthens or shortens one, except that a builder who was interrupted may give its holds afresh.
+
+An older sitepub takes a ledger with holds for a damaged one, so upgrade all builders before any uses `--grace`.
 
 ## Rescued edits
 If you save a file just as it's replaced or removed, it's put back. If the run dies in that instant, the next publication or withdrawal that isn't refused moves your file, link or folder to `SITE/.sitepub/rescued/N/PATH`, and says so on standard error. N is the lowest free number. sitepub never changes what's there, and it isn't part of the site. Every command that succeeds names that folder until you've emptied it, numbered folders and all.
@@ -72,7 +86,9 @@ The proofs are about what sitepub decides, given the ledger and what it saw on t
 - Other builders' files stay in the ledger with their owners, contents and references. A builder that shares a file, takes it over or is left as its only owner can't cancel a reference that another declared for it.
 - No other builder and no person has different contents at an output's path. No other builder's file, and no person's file, link or folder, is where the other kind is needed. A person's folder is never removed, nor recorded as the publisher's.
 - The builder stops owning what it has left out. Each output is written unless it's there already, and is recorded with its declared and found references. Each of those leads to a file that's there afterwards, except for a found one with `--allow-missing`.
-- It removes no file that one of its outputs, or any file that stays in the ledger, refers to, or that a page or stylesheet which stays was seen to load. It keeps no unedited leftover that none of those refers to. It changes a leftover only if this builder left it, or if no file but this builder's uses it, counting the pages that were read and the files that are waiting to be restored.
+- It removes no file that one of its outputs, or any file that stays in the ledger, refers to, or that a page or stylesheet which stays was seen to load. It keeps no unedited leftover that none of those refers to, unless it's held. It changes a leftover only if this builder left it, or if no file but this builder's uses it, counting the pages that were read and the files that are waiting to be restored.
+- A held file isn't removed or replaced, and keeps its hold, unless that has run out, the file has gone or is in an output's way, or an output has its path or refers to it. In those cases the hold ends. A hold that lasts is never shortened, and is only lengthened by a builder who was interrupted while giving or cancelling it.
+- With a grace, it only removes pages, files in an output's way, and files whose hold has just ended. It holds none of those, no file that's a builder's or a person's, and nothing without a grace. A new hold is for the whole grace. Telling a page by its name is only tested.
 
 **Proved of the steps** (src/schedule.stet, src/publisher.stet):
 - Nothing is written in a dry run or after a refusal.
@@ -84,6 +100,7 @@ The proofs are about what sitepub decides, given the ledger and what it saw on t
 
 **Proved of the run after a crash** (src/recovery.stet), whatever it finds on the disk, and even if the run that crashed was itself recovering:
 - Other builders keep their files and references. An output that arrived is its builder's, with its references. Any other published file keeps its owners and references.
+- A hold that was to last does, and a file that was already a leftover has the hold that it was to get.
 - A file that's neither an output nor as it was published counts as a person's. The publisher's folders stay its own, with those that it was making.
 
 **Checked on every call:** each file is hashed again as it's copied from the build, and each is compared with the ledger again just before it's replaced or removed. A library finds the circles of references, and its answer is checked before the site changes.
@@ -91,6 +108,7 @@ The proofs are about what sitepub decides, given the ledger and what it saw on t
 **Only tested:**
 - That fair publications are accepted, and that running one again finishes it.
 - Which references are found and where they lead, the warnings about them, and that a small publication doesn't search. The reading of HTML and CSS wasn't compared with a real browser's.
+- That a file that's still in use gets no hold, that a hold is counted from the last step, and the `hold` lines.
 - That a builder can take back a reference of its own.
 - That leftovers which only refer to each other go, and that emptied folders do.
 - The order of folders, and the order of two files that are linked only through a third that doesn't change.
@@ -98,4 +116,4 @@ The proofs are about what sitepub decides, given the ledger and what it saw on t
 - All that `owners` prints.
 - New files' permissions, the warnings, and that nothing stray stays. The tests of a user who isn't in a folder's group use the simulated disk alone.
 
-Random histories compare the site, the printed steps, dry runs and `owners` with a plain model. They have nested folders, found and missing references, people's pages, files, folders and links, and kills and power cuts, even during recovery. A few fixed publications also get a disk fault, a kill or a power cut at each file operation, and one gets a second command, or a person's file, folder or link. A person's last-instant write is followed by each such failure, and so is its rescue. Other histories have builders who disagree about a file's references. The scripts in test/ use real processes and sites of up to 50,000 pages, and one, which needs Python 3, compares new files with hand-made ones under random groups, ACLs and umasks.
+Random histories compare the site, the printed steps, dry runs and `owners` with a plain model. They have nested folders, found and missing references, holds, people's pages, files, folders and links, and kills and power cuts, even during recovery. A few fixed publications also get a disk fault, a kill or a power cut at each file operation, and one gets a second command, or a person's file, folder or link. A person's last-instant write is followed by each such failure, and so is its rescue. Other histories have builders who disagree about a file's references. The scripts in test/ use real processes and sites of up to 50,000 pages. One holds 20,000 files by the real clock, and one, which needs Python 3, compares new files with hand-made ones under random groups, ACLs and umasks.
