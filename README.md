@@ -87,8 +87,8 @@ The proofs are about what sitepub decides, given the ledger and what it saw on t
 - No other builder and no person has different contents at an output's path. No other builder's file, and no person's file, link or folder, is where the other kind is needed. A person's folder is never removed, nor recorded as the publisher's.
 - The builder stops owning what it has left out. Each output is written unless it's there already, and is recorded with its declared and found references. Each of those leads to a file that's there afterwards, except for a found one with `--allow-missing`.
 - It removes no file that one of its outputs, or any file that stays in the ledger, refers to, or that a page or stylesheet which stays was seen to load. It keeps no unedited leftover that none of those refers to, unless it's held. It changes a leftover only if this builder left it, or if no file but this builder's uses it, counting the pages that were read and the files that are waiting to be restored.
-- A held file isn't removed or replaced, and keeps its hold, unless that has run out, the file has gone or is in an output's way, or an output has its path or refers to it. In those cases the hold ends. A hold that lasts is never shortened, and is only lengthened by a builder who was interrupted while giving or cancelling it.
-- With a grace, it only removes pages, files in an output's way, and files whose hold has just ended. It holds none of those, no file that's a builder's or a person's, and nothing without a grace. A new hold is for the whole grace. Telling a page by its name is only tested.
+- A held file isn't removed or replaced, and keeps its hold, unless that has run out, the file has gone or is in an output's way, or an output has its path or refers to it. In those cases the hold ends. A hold that lasts is never shortened, and is only lengthened by the builder that the ledger marks as interrupted while giving or cancelling it. That marking is only tested.
+- With a grace, it only removes pages, files in an output's way, and files whose hold has just ended. It holds none of those, unless the ended hold has this builder's mark. It holds no file that's a builder's or a person's, and nothing without a grace. A new hold is for the whole grace. Telling a page by its name is only tested.
 
 **Proved of the steps** (src/schedule.stet, src/publisher.stet):
 - Nothing is written in a dry run or after a refusal.
