@@ -352,11 +352,10 @@ fn clearing(state: State, submission: Submission, after: Ledger, writes: [SitePa
 // save a file from going, or stop another builder's leftover from being changed.
 pub fn needs_search(state: State, submission: Submission) -> Bool {
   writes = outputs_to_write(state, submission)
+  after = Ledger { files: records_after(state, submission) }
   writes.any(path => {
     state.ledger.files.get(path)?.left_by is some(left_by) and left_by != submission.builder
-  })
-    or not due_to_go(state, submission, Ledger { files: records_after(state, submission) }, writes)
-      .is_empty()
+  }) or not due_to_go(state, submission, after, writes).is_empty()
 }
 
 // Returns, for each leftover that only a page's contents show to be in use, one such page. It's not
