@@ -79,40 +79,49 @@ A new file gets the group, mode and ACL that it would have if you had made it in
 For that, sitepub may have to make an empty folder there and move it to `.sitepub`, with its setgid bit. If this user or this disk doesn't allow that, the file gets what `.sitepub` passes on, and a warning on standard error names its folder. That happens, for one, if you aren't in a setgid folder's group and its default ACL denies the owner `x`. The ACLs that it knows are POSIX's and, untried, NFSv4's. It doesn't look at others, such as SMB's, and doesn't warn of them.
 
 ## How sure it is
-The proofs are about what sitepub decides, given the ledger and what it saw on the disk. They stop there. Reading the disk and the ledger, finding references, and the file operations inside each step, are only tested.
+The proofs are about what sitepub decides, given its ledger and what it saw on the disk. They stop there. Reading the command line, the build and the site, finding references, loading and saving the ledger, and the file operations themselves are only tested. So a reference that sitepub fails to find protects nothing. REVIEWS.md has such cases.
+
+Below, an *output* is a file in the build, and a *leftover* is a published file that no builder owns any longer.
 
 **Proved of every publication that's accepted** (src/plan.stet):
-- It doesn't replace or remove a file that another builder owns, that the ledger doesn't know or marks as a person's, or that has changed since it was published. A person's file is marked when a builder shares it, and keeps the mark while it stays.
-- Other builders' files stay in the ledger with their owners, contents and references. A builder that shares a file, takes it over or is left as its only owner can't cancel a reference that another declared for it.
-- No other builder and no person has different contents at an output's path. No other builder's file, and no person's file, link or folder, is where the other kind is needed. A person's folder is never removed, nor recorded as the publisher's.
-- The builder stops owning what it has left out. Each output is written unless it's there already, and is recorded with its declared and found references. Each of those leads to a file that's there afterwards, except for a found one with `--allow-missing`.
-- It removes no file that one of its outputs, or any file that stays in the ledger, refers to, or that a page or stylesheet which stays was seen to load. It keeps no unedited leftover that none of those refers to, unless it's held. It changes a leftover only if this builder left it, or if no file but this builder's uses it, counting the pages that were read and the files that are waiting to be restored.
-- A held file isn't removed or replaced, and keeps its hold, unless that has run out, the file has gone or is in an output's way, or an output has its path or refers to it. In those cases the hold ends. A hold that lasts is never shortened, and is only lengthened by the builder that the ledger marks as interrupted while giving or cancelling it. That marking is only tested.
-- With a grace, it only removes pages, files in an output's way, and files whose hold has just ended. It holds none of those, unless the ended hold has this builder's mark. It holds no file that's a builder's or a person's, and nothing without a grace. A new hold is for the whole grace. Telling a page by its name is only tested.
+- It never replaces or removes another builder's file, a person's file, or one that was edited since it was published. A person's file stays theirs even if a builder shares it.
+- Other builders keep their files, with the same contents and references. Sharing a file, taking it over or becoming its only owner doesn't let a builder cancel a reference that another declared for it.
+- It collides with nothing. No other builder or person has different contents at an output's path, or a file or link where it needs a folder, or a folder where it needs a file.
+- It only removes folders that the ledger lists as sitepub's, and never adds a person's folder to that list. The list goes by name, so if you delete such a folder and make it again, it's still sitepub's.
+- The builder stops owning what it has left out. Each output is written unless it's there already, and its declared and found references are recorded. Each of those leads to a file that's there afterwards, except for a found one with `--allow-missing`.
+- It removes no file that's still in use: one that an output or any other file that stays in the ledger refers to, or that a page or stylesheet which stays was seen to load. An unedited leftover that's neither in use nor held does go.
+- It only changes a leftover if this builder left it, or if nobody else's file uses it. That counts the pages that were read, and builders' files that were deleted by hand.
+
+**Proved of holds,** in those publications:
+- A held file isn't removed or replaced while its hold lasts. The hold ends just when it has run out, the file has gone or is in an output's way, or an output has its path or refers to it. Until then its end doesn't move.
+- With `--grace`, only pages, files in an output's way, and files whose hold has just ended are removed. None of those gets a hold.
+- Only leftovers get a hold, never a person's file, and none does without `--grace`. A new hold lasts at least the whole grace.
+- There's one exception. A builder that was interrupted while giving or cancelling a hold may give it afresh, though never shorter.
 
 **Proved of the steps** (src/schedule.stet, src/publisher.stet):
 - Nothing is written in a dry run or after a refusal.
-- No file is removed unless the search of the site has run. That the search reads every page is only tested.
-- If both are written, an asset is installed before a page that refers to it. It's removed only after such a page has been removed or replaced. Files that refer to each other in a circle may come in either order, if all of them are added, all replaced or all removed. In any other circle, the one exception is that a new page may come before an asset's new contents. This relies on the check of circles below.
-- The staging folder is only emptied after the rescue has run, and once the steps have begun, not until the final ledger is saved. The journal that the next rescue needs is saved before the first step.
-- The rescue deletes a file only when its check has just found the publisher's own contents there (src/rescue.stet). That check, what the journal says, and moving the rest to safety are only tested.
-- An interim ledger is saved before the first step, and the final one after the last. A publication only succeeds if it has taken every write and removal.
+- No file is removed unless the site has been searched for pages.
+- If an asset and a page that refers to it are both written, the asset comes first. An asset is removed only after such a page has been removed or replaced.
+- Files that refer to each other in a circle are the exception. If all are added, all replaced or all removed, they may come in any order. In any other circle, a new page may come before an asset's new contents, but never before a new asset.
+- Before the first step, sitepub saves what the next run would need to recover and to rescue your edits. It saves the final ledger after the last step, and only succeeds if it has made every write and removal.
+- The staging folder, where a crash can leave your edit, is only emptied after the rescue has run. Once the steps have begun, it isn't emptied until the final ledger is saved.
+- The rescue only deletes a file that its check has just taken for sitepub's own (src/rescue.stet). That the check is right, and that the rest is moved to safety, are only tested.
 
-**Proved of the run after a crash** (src/recovery.stet), whatever it finds on the disk, and even if the run that crashed was itself recovering:
+**Proved of the ledger that's recovered after a crash** (src/recovery.stet), whatever is on the disk, and even if the run that crashed was itself recovering:
 - Other builders keep their files and references. An output that arrived is its builder's, with its references. Any other published file keeps its owners and references.
-- A hold that was to last does, and a file that was already a leftover has the hold that it was to get.
-- A file that's neither an output nor as it was published counts as a person's. The publisher's folders stay its own, with those that it was making.
+- A hold that the run wasn't ending still lasts. A leftover that it was going to hold is held, from when the run began. A file that the builder was only now giving up is still that builder's, and isn't held.
+- A file that's neither an output nor as it was published counts as a person's. sitepub's folders stay its own, with those that it was making.
 
 **Checked on every call:** each file is hashed again as it's copied from the build, and each is compared with the ledger again just before it's replaced or removed. A library finds the circles of references, and its answer is checked before the site changes.
 
 **Only tested:**
-- That fair publications are accepted, and that running one again finishes it.
-- Which references are found and where they lead, the warnings about them, and that a small publication doesn't search. The reading of HTML and CSS wasn't compared with a real browser's.
-- That a file that's still in use gets no hold, that a hold is counted from the last step, and the `hold` lines.
+- That fair publications are accepted, and that running one again finishes it. REVIEWS.md has some that are refused.
+- Which references are found and where they lead, the warnings about them, that the search reads every page, and that a small publication doesn't search. The reading of HTML and CSS wasn't compared with a real browser's.
+- That a new hold is counted from the last step and is no longer than the grace, and that a file that's still in use gets none. Also telling a page by its name, knowing which builder was interrupted, and the `hold` lines.
 - That a builder can take back a reference of its own.
 - That leftovers which only refer to each other go, and that emptied folders do.
 - The order of folders, and the order of two files that are linked only through a third that doesn't change.
-- That the syncs make each wave and each ledger last, and the locking.
+- That the order of the steps and each saved ledger survive a power cut, and the locking.
 - All that `owners` prints.
 - New files' permissions, the warnings, and that nothing stray stays. The tests of a user who isn't in a folder's group use the simulated disk alone.
 
