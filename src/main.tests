@@ -1380,6 +1380,22 @@ test "so do they if one holds a file that the other would clear" with scenarios 
   })
 }
 
+test "a run that waited for the lock doesn't take down a page that's newer than its build"
+    with scenarios {
+  with_site([("p/a.html", "1")], () => {
+    var lock: io.Lock? = main_host().run_function(() => io.lock("site/"))
+    earlier = start_command("publish site pages p")
+    sim.sleep(1s)
+    write_file("p/b.html", "2")
+    later = start_command("publish site pages p")
+    sim.sleep(1s)
+    _ = lock.take()
+    expect (earlier.wait_for_exit(1m), later.wait_for_exit(1m)) == (2, 0)
+    expect earlier.stderr().contains("build changed")
+    expect site_files().keys() == ["a.html", "b.html"]
+  })
+}
+
 test "a disk that can't swap files is published to all the same" with scenarios {
   with_busy_site(() => {
     main_host().edit_disk(disk => disk.supports_swaps = false)
