@@ -1,9 +1,7 @@
 # Notes
 
 ## Open questions
-- Should a page come down even though a held file refers to it, as a script may through `--refs`? By rule 4 it stays, with no hold of its own, until that file goes.
-- Should a file get no hold, or lose one, if it refers to a file that's in an output's way? It isn't in the way itself, so by rules 4 and 10 the publication is refused. It goes through without `--grace`, once any hold has run out.
-- May a file be held again if it was still in use at the first publication after its hold ran out? It may, when a later command would remove it, since the page that used it may be cached.
+- Should a run stop if its `--refs` file changed while it waited for the lock? It doesn't, unless that file is in the build, and so it publishes the references that it read.
 
 ## Rules that must always hold
 1. No other builder's publication removes or changes my files.
@@ -17,10 +15,12 @@
 9. Whoever could read a file that I made by hand in a folder can read one that I publish there, and nobody else can, unless I'm warned.
 10. A held file isn't cleared away before its hold runs out or is cancelled or lost, whoever publishes meanwhile, and even after a crash.
 11. With no `--grace` and nothing held, every answer is as it was before there were holds.
+12. A run that waited for the lock never publishes an out-of-date build.
 
 ## Other rules
 - SITE has to exist, so that a typo doesn't start a second site. It's all on one file system, and one that tells upper case from lower. All builders run on one machine, since a lock on an NFS or SMB folder may not keep out others. Builders that run as different users need to be able to write each other's files and folders, as with a shared group and umask 002.
 - A build holds only regular files and folders, isn't inside the site or around it, and has no `.sitepub` at its top. Its empty folders are ignored, and an empty build is a withdrawal.
+- A build has changed if its name no longer leads to the same files with the same contents. One that's written again identically hasn't.
 - A replaced file keeps its own permissions, and an unchanged one isn't touched. If this user can't keep a replaced file's group, its permissions are narrowed, and its folder gets the same warning as for a new file. A dry run gives no such warnings.
 - To get a folder's group and default ACL, a publication may make an empty folder in it for an instant, named `.sitepub-` and 16 hex digits. After a crash, the next publication removes that, or names it if its user may not.
 - A publication waits for the lock for as long as it takes. It isn't all or nothing: a visitor may see some old files and some new, but each is whole.
@@ -50,7 +50,9 @@
 - Only folders that the publisher made are removed, once they're empty. It knows them by name, so it takes for its own a folder that a person makes again before the next publication, or makes where an interrupted one was about to.
 - After an interrupted publication, its builder owns both its old files and the new ones that arrived, until it publishes again or withdraws.
 - A hold starts once its publication has taken its last step, and `owners` leaves out the fraction of a second. Setting the clock moves its end nearer or further, but doesn't bring back one that a publication has seen run out.
-- A held file keeps what it refers to, like any file in the site. Only an output's own references cancel a hold, so the font of a held stylesheet keeps its hold when a page takes the stylesheet back. A person's page cancels none.
+- A held file keeps what it refers to, like any file in the site. So a page that it refers to stays until it goes, with no hold of its own. If it refers to a file that's in an output's way, the publication is refused, and goes through without `--grace` once any hold has run out.
+- A file that was still in use at the first publication after its hold ran out may be held again, when a later command would remove it.
+- Only an output's own references cancel a hold, so the font of a held stylesheet keeps its hold when a page takes the stylesheet back. A person's page cancels none.
 - A held file that's edited by hand keeps its hold, and stays after it as any edited file does. One that's deleted by hand loses it at the next publication.
 - An interrupted publication has already held the leftovers that it would have, from when it began, and has cancelled no hold but on an output that arrived. Its builder's next command may give a full new hold in place of one that it was giving or cancelling, but never a shorter one.
 - A damaged ledger stops every command. If it's deleted, all of the site's files count as added by hand.

@@ -30,11 +30,13 @@ sitepub publish site pages pages                   # replace index.html
 |-|-|
 | 0 | It's done, and what it wrote is on the disk |
 | 1 | It was refused, for the reasons that it lists, and nothing changed. For `owners`, a path isn't in the site |
-| 2 | The input was wrong, or a file couldn't be read or copied. The site's files didn't change |
+| 2 | The input was wrong, the build changed, or a file couldn't be read or copied. The site's files didn't change |
 | 3 | It stopped partway. Run the command again to finish, as you would after a kill or a power cut |
 | 101, 141 | Its output couldn't be written, or its pipe was closed. A publication prints last, so it's done all the same. 101 is also the code of a bug, which says so |
 
 sitepub keeps its ledger in `SITE/.sitepub`, so tell your web server not to serve that. Its lock is an flock on SITE, so `flock -s site rsync …` copies the site between publications. NOTES.md has the finer rules.
+
+A build is read before its run takes the lock. If a file has been added to it, removed or changed by the time the run has the lock, the run stops with code 2 and changes nothing, and so does a dry run. Between runs of one builder that name different folders, the last to get the lock wins, whichever began first.
 
 ## References
 Files named `.html`, `.htm` or `.css`, in any case, are read as UTF-8, as a browser would read them. Bad bytes or markup are no error. These count:

@@ -2,6 +2,7 @@
 import cli
 import io
 import printf
+import ./build_folder { Build, BuildChanged }
 import ./conflicts { Refused }
 import ./ledger { Builder }
 import ./messages { complain }
@@ -66,11 +67,11 @@ fn print_outcome(outcome: Outcome) {
   for path in outcome.held { print("hold {path}") }
 }
 
-fn submit(site_path: Path, submitted: Submission, build: read io.Folder?, dry_run: Bool) {
+fn submit(site_path: Path, submitted: Submission, build: read Build?, dry_run: Bool) {
   claim if dry_run { publisher.publish never called }
 
   outcome = if dry_run {
-    publisher.preview(site_path, submitted)
+    publisher.preview(site_path, submitted, build)
   } else {
     publisher.publish(site_path, submitted, build)
   }
@@ -83,7 +84,7 @@ fn publish(site_path: Path, builder: Builder, build_path: Path, options: Publish
     fail Invalid { message: "the build and the site must be separate folders" }
   }
 
-  build = io.Folder.open_to_read(build_path)
+  build = Build.open(build_path)
   var submitted = submission.read(builder, build)
   submitted.allows_missing = options.allow_missing
   submitted.grace = options.grace
@@ -136,6 +137,10 @@ fn main() -> u8 {
       }
       NotFound(e) => stop(exit_not_found, "not in the site: {e.paths.join(", ")}")
       Invalid(invalid) => stop(exit_not_started, invalid.message)
+      BuildChanged(build) => stop(
+        exit_not_started,
+        "{build.name}: the build changed after it was read, so nothing was done",
+      )
       DamagedLedger(damaged) => stop(exit_not_started, damaged.message)
       io.Error(e) => stop(exit_not_started, e.unquoted())
       Interrupted(e) =>

@@ -1,5 +1,6 @@
 // One publication, from taking the lock to saving the ledger.
 import io
+import ./build_folder { Build }
 import ./conflicts
 import ./journal { Journal }
 import ./messages { complain }
@@ -23,16 +24,30 @@ fn warn_of_missing(state: State, submission: Submission) {
   }
 }
 
+// Fails if the build is no longer what was submitted. After a wait its times aren't trusted, since
+// a write through a mapping may not move them, and a file server has a clock of its own.
+fn confirm_build(target: Site, submission: Submission, build: read Build?) -> Build? {
+  (try build).reopen(
+    name => submission.outputs.get(try SitePath.of(name))?.digest,
+    is_thorough: target.has_waited,
+  )
+}
+
 // Returns what `publish` would do.
-pub fn preview(site_path: Path, submission: Submission) -> Outcome {
-  state = site.open_to_read(site_path).state_to_publish(submission)
+pub fn preview(site_path: Path, submission: Submission, build: read Build?) -> Outcome {
+  claim before confirm_build(_, _, _) { site.open_to_read returned _ }
+  claim before plan.decide(_, _) { confirm_build returned _ }
+
+  target = site.open_to_read(site_path)
+  _ = confirm_build(target, submission, build)
+  state = target.state_to_publish(submission)
   decided = plan.decide(state, submission)
   warn_of_missing(state, submission)
   Outcome { steps: schedule.waves(state, decided).flat_map(wave => wave), held: decided.held }
 }
 
 // `build` is none only if there are no outputs.
-pub fn publish(site_path: Path, submission: Submission, build: read io.Folder?) -> Outcome {
+pub fn publish(site_path: Path, submission: Submission, build: read Build?) -> Outcome {
   // Every file that's replaced or removed is nobody else's, and no removed one is still referred
   // to.
   claim before Site.apply(_, found, _, wave) {
@@ -69,18 +84,23 @@ pub fn publish(site_path: Path, submission: Submission, build: read io.Folder?) 
   claim never uses files except [files.read, site.open_to_edit, carry_out]
   claim before carry_out(_, _, _, _, _) { plan.decide returned _ }
 
+  // Nothing is decided until the build has been checked again, under the lock.
+  claim before confirm_build(_, _, _) { site.open_to_edit returned _ }
+  claim before plan.decide(_, _) { confirm_build returned _ }
+
   target = site.open_to_edit(site_path)
+  source = confirm_build(target, submission, build)
   state = target.state_to_publish(submission)
   decided = plan.decide(state, submission)
   warn_of_missing(state, submission)
-  Outcome { steps: carry_out(target, state, submission, build, decided), held: decided.held }
+  Outcome { steps: carry_out(target, state, submission, source, decided), held: decided.held }
 }
 
 fn carry_out(
   target: Site,
   state: State,
   submission: Submission,
-  build: read io.Folder?,
+  build: read Build?,
   decided: Plan,
 ) -> List<Step> {
   proved require can_be_ordered(state, decided)

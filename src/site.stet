@@ -1,6 +1,7 @@
 // The site's folder. Every change to a file is made here, or by a module that this hands it to.
 import io
 import json
+import ./build_folder { Build }
 import ./contents
 import ./journal { Journal, draft_place, journal_file, removal_place, staging_folder }
 import ./ledger { Digest, Ledger }
@@ -18,21 +19,23 @@ const ledger_file = "{state_folder}/ledger.json"
 
 // A Site holds its lock for as long as it's open. The lock is on the folder itself, so taking it
 // creates nothing, and it ends with the process, however that ends.
-pub type Site { folder: io.Folder, lock: io.Lock }
+pub type Site { folder: io.Folder, lock: io.Lock, pub readonly has_waited: Bool }
 
 pub data DamagedLedger { message: Text }
 
-pub fn open_to_edit(path: Path) -> Site {
-  folder = io.Folder.open_to_edit(path)
-  lock = folder.lock()
-  Site { folder, lock }
+fn locked(take folder: io.Folder, shared: Bool) -> Site {
+  var has_waited = false
+  lock = folder.lock(wait: 0s, shared: shared) catch io.Error { reason: :busy, .. } {
+    has_waited = true
+    folder.lock(shared: shared)
+  }
+
+  Site { folder, lock, has_waited }
 }
 
-pub fn open_to_read(path: Path) -> Site {
-  folder = io.Folder.open_to_read(path)
-  lock = folder.lock(shared: true)
-  Site { folder, lock }
-}
+pub fn open_to_edit(path: Path) -> Site { locked(io.Folder.open_to_edit(path), shared: false) }
+
+pub fn open_to_read(path: Path) -> Site { locked(io.Folder.open_to_read(path), shared: true) }
 
 fn Site.read_ledger(self) -> Ledger {
   saved = @folder.read(ledger_file) catch io.Error { reason: :missing, .. } { return Ledger {} }
@@ -144,7 +147,7 @@ pub fn Site.clear_staging(self) {
 pub fn Site.stage(
   self,
   state: State,
-  build: read io.Folder?,
+  build: read Build?,
   submission: Submission,
   writes: [SitePath],
 ) {
@@ -154,8 +157,8 @@ pub fn Site.stage(
   for path in writes {
     source = build else panic("outputs come with their build")
     draft = drafter.create(@folder, state.disk, path, draft_place(submission, path))
-    copied = contents.stream(source, path, piece => draft.add(piece))
-    if copied != submission.outputs[path].digest { fail source.error(path, :changed) }
+    copied = contents.stream(source.folder, path, piece => draft.add(piece))
+    if copied != submission.outputs[path].digest { fail source.folder.error(path, :changed) }
     draft.close()
   }
 

@@ -1,6 +1,7 @@
 // What a builder hands in.
 import io
 import json
+import ./build_folder { Build }
 import ./contents
 import ./ledger { Builder, Digest }
 import ./paths { SitePath }
@@ -56,15 +57,14 @@ fn read_output(build: io.Folder, path: SitePath) -> Output {
 }
 
 // Takes every file in the builder's own folder as an output.
-pub fn read(builder: Builder, build: io.Folder) -> Submission {
+pub fn read(builder: Builder, build: Build) -> Submission {
   var outputs = Map<SitePath, Output>()
-  for entry in build.walk(enter: _ => true) {
-    if entry.stat.kind is :folder { continue }
-    name = build.name_of(entry.name)
-    if entry.stat.kind is not :file { fail Invalid { message: "{name} isn't a regular file" } }
-    path = SitePath.of(entry.name)
+  for file, stat in build.files {
+    name = build.folder.name_of(file)
+    if stat.kind is not :file { fail Invalid { message: "{name} isn't a regular file" } }
+    path = SitePath.of(file)
       else fail Invalid { message: "{name} has a name that the publisher keeps for itself" }
-    outputs[path] = read_output(build, path)
+    outputs[path] = read_output(build.folder, path)
   }
 
   Submission { builder, outputs }

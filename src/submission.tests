@@ -3,7 +3,7 @@ import system { FakeDisk }
 
 with Fs, Disk, FileInfo, FileControl = FakeDisk.new()
 
-fn read_build() -> Submission { read("styles", io.Folder.open_to_read("build")) }
+fn read_build() -> Submission { read("styles", Build.open("build")) }
 
 test "every file is an output, and an empty folder isn't" {
   Fs.files["build/css/a.css"] = copy "abc".bytes

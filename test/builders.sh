@@ -48,3 +48,17 @@ code=0
 flock site timeout 0.5 "$PROGRAM" withdraw site a || code=$?
 [ $code = 124 ]
 test -f site/a.html
+
+# A run stops if its build changes after it was read, even if the size and the time are kept. The
+# references are read after the build, and there are more spaces here than a pipe holds.
+touch -d @0 a.20/logo
+sleep 0.1
+code=0
+{
+  printf '%2000000s' ''
+  echo LOGO > a.20/logo
+  touch -d @0 a.20/logo
+  echo '{}'
+} | "$PROGRAM" publish site a a.20 --refs - 2> err || code=$?
+[ $code = 2 ]
+grep -q 'build changed' err
