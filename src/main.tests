@@ -479,6 +479,44 @@ test "builders and a person share a site without declaring anything" with scenar
   })
 }
 
+test "what follows an unclosed SVG, or a noscript with something unclosed in it, still counts"
+    with scenarios {
+  with_site([], () => {
+    write_lines("site/tags.html", [
+      `<body><noscript><img src=pixel.png><iframe src="https://example.com/ns.html"/></noscript>`,
+      `<img src="hero.png">`,
+    ])
+    write_lines("site/promo.html", [
+      `<a href="/"><svg><use href="#logo"/></a>`,
+      `<style>`,
+      `li { list-style: url("data:image/svg+xml,<svg xmlns='http://www.w3.org/2000/svg'/>") }`,
+      `body { background: url(back.png) }`,
+      `</style>`,
+    ])
+    logo = `<div><svg><use href="#logo"/></div>`
+    write_file("site/team.html", logo + `<script>s.startsWith("<!--")</script><img src=team.png>`)
+    write_file("site/stray.html", `<div><svg></span><style/></svg></div><img src=stray.png>`)
+    names = ["back", "hero", "old", "pixel", "stray", "team"]
+    for name in names { write_file("styles/{name}.png", name) }
+    expect lines_of("publish site styles styles") == names.map(name => "add {name}.png")
+    expect lines_of("withdraw site styles") == ["remove old.png"]
+
+    write_file("p1/index.html", logo + `<script>e.innerHTML = "<img src=" + u + ">"</script>`)
+    expect lines_of("publish site pages p1") == ["add index.html"]
+
+    write_lines("p2/index.html", [
+      `<body><noscript><style>.js { display: none }</noscript>`,
+      `<img src=gone.png>`,
+    ])
+    message = missing("index.html", "gone.png")
+    expect_failure(
+      "publish site pages p2",
+      1,
+      "{message}. To publish it anyway, pass --allow-missing",
+    )
+  })
+}
+
 fn set_time(time_of_day: Str) {
   set_clock(time.Timestamp.parse("2027-01-09T{time_of_day}Z").moment())
 }
