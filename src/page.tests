@@ -1,3 +1,5 @@
+import sim
+
 fn finds(source: Str, expected: [Text]) -> Bool { read(source).addresses == expected }
 
 test "each element that loads a file counts, however it's written" {
@@ -56,4 +58,113 @@ test "the first base that has an href is the page's" {
   expect read("{before}<img src=a><BASE href=b/><base href=x>")
     == Page { base: "b/", addresses: ["a"] }
   expect read("<base href><base href=x>").base == ""
+}
+
+// A page that's written from a random tree, so what a browser would load is known as it's written.
+type Sample { source: Text = "", loads: List<Text> = [] }
+
+// Each @ becomes a new address that counts.
+fn Sample.write(edit self, markup: Str) {
+  if markup.contains("@") { @loads.push("a{@loads.size}") }
+  @source.add(markup.replace("@", @loads.last() else ""))
+}
+
+// Each of these is misread if it's taken for SVG, and each of the next if it's taken for HTML.
+const only_html: List<Text> = [
+  `<script>"<!--"</script><img src=@>`,
+  `<script>"<img src=x>"</script>`,
+  `<style>a { b: "<g>" url(@) }</style>`,
+  `<textarea><img src=x></textarea>`,
+  `<![CDATA[><img src=@>]]>`,
+]
+
+const only_foreign: List<Text> = [
+  `<style/><g style="b: url(@)"/>`,
+  `<title/><script/><noscript><g style="b: url(@)"/>`,
+  `<![CDATA[><img src=x>]]>`,
+  `<style>a { b: url(<![CDATA[@]]>) }</style>`,
+]
+
+// What opens an element, the tag that ends it, and what's then left to close.
+const containers: List<(Text, Text, Text)> = [
+  ("<div>", "</div>", ""),
+  ("<SPAN>", "</Span >", ""),
+  ("<my-icon/>", "</my-icon>", ""),
+  ("<section><span><br>", "</section>", ""),
+  ("<ul><li>", "</li>", "</ul>"),
+  ("<ol><li><li>", "</ol>", ""),
+  ("<b><div>", "</b>", "</div>"),
+  ("<table><tr><td>", "</td>", "</table>"),
+  ("<table><td><th>", "</tr>", "</table>"),
+  ("<table><td>", "</table>", ""),
+  ("<template><div>", "</template>", ""),
+]
+
+// These can't hold just any others.
+const small_containers: List<(Text, Text)> = [
+  ("<a>", "</a>"),
+  ("<p>", "</p>"),
+  ("<button>", "</button>"),
+  ("<h1>", "</h2>"),
+]
+
+// Returns the end tag that it has left out.
+fn Sample.write_foreign(edit self, depth: Int, may_nest: Bool) -> ignorable Text {
+  (name, holder) = sim.one_of([("svg", "foreignObject"), ("svg", "desc"), ("math", "mtext")])
+  @write("<{name}>")
+  for _ in 0..Sim.below(4) {
+    match Sim.below(4) {
+      0 => @write(sim.one_of(["<g>", "<use/>", "</q>", "</article>", "</i>", "</body>"]))
+      1 if depth > 0 => {
+        @write("<{holder}>")
+        @write_html(depth - 1, may_nest)
+        @write("</{holder}>")
+      }
+      else => @write(sim.one_of(only_foreign))
+    }
+  }
+
+  "</{name}>"
+}
+
+// `may_nest` is false inside a noscript, which can't hold another.
+fn Sample.write_html(edit self, depth: Int, may_nest: Bool) {
+  for _ in 0..Sim.below(4) {
+    var rest = ""
+    match Sim.below(4) {
+      0 if depth > 0 => {
+        (start, end, after) = sim.one_of(containers)
+        @write(start)
+        @write_html(depth - 1, may_nest)
+        @write_foreign(depth - 1, may_nest)
+        @write(end)
+        rest = after
+      }
+      1 if depth > 0 and may_nest => {
+        @write("<noscript>")
+        @write_html(depth - 1, may_nest: false)
+        @write(sim.one_of(["", "<iframe/>", "<style>url(@)", "<!--", "<svg>", "<i x='", "<table>"]))
+        @write(sim.one_of(["</noscript>", "</NOSCRIPT\n>"]))
+      }
+      2 => {
+        (start, end) = sim.one_of(small_containers)
+        @write(start)
+        @write_foreign(0, may_nest)
+        @write(end)
+      }
+      else => {
+        end = @write_foreign(depth, may_nest)
+        @write(end)
+      }
+    }
+
+    @write(sim.one_of(only_html))
+    @write(rest)
+  }
+}
+
+test "a page loads the same, whichever end tags its author left to the browser" (_run: u64) {
+  var sample = Sample {}
+  sample.write_html(3, may_nest: true)
+  expect (sample.source, read(sample.source).addresses) == (sample.source, sample.loads)
 }
