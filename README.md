@@ -52,6 +52,8 @@ If an output refers to something that isn't a regular file in the site or the bu
 **Anything else still needs `--refs`,** which adds to what's found. It takes a JSON object, or `-` for standard input. Each key is a file in the build, and its value lists the files that it needs, as paths from the top of the site. Pass it every time. A declared file has to be there, even with `--allow-missing`. The limits of what's found are:
 - Scripts aren't read, so their imports and whatever they fetch aren't found. Nor are linked downloads and other `<a href>`, frames, a manifest's icons, an SVG's `href`, or plain strings in `image-set(…)`.
 - An address with a scheme isn't found even if it names your own site, and `/` is taken for SITE's top even if SITE is served below that. A server's rewrites and index pages aren't known, and links in the site aren't followed.
+- A `<noscript>` ends at the first `</noscript>`, even in a comment or an attribute, as it does with scripts on. Its contents are read as a page of their own, so what's left open in it, such as an `<iframe/>`, hides the rest of it.
+- An SVG or MathML that isn't closed ends with an element around it, as in a browser, so not at a stray end tag, `</form>` or `</body>`. Some of a browser's repairs of bad nesting aren't followed: those of tags that are in a table but outside its cells, of a form in a form or a template, of tags in a `<select>` or a frameset, and of formatting such as `<b>` that overlaps a table or several other elements. After those, an unclosed SVG may end in the wrong place, and references may be missed or imagined.
 - A page in another encoding is still read as UTF-8. Each is held in memory while it's read.
 - A person's page protects what it refers to when the command looks. One that's saved later in that run may be too late.
 - An older version's page that's deleted by hand keeps only its declared references, until it's published again.

@@ -1,6 +1,7 @@
 // Finds the addresses in HTML.
 import html { Tag }
 import scan
+import ./markup { Markup }
 import ./stylesheet
 
 const spaces = ascii_set(" \t\n\r\u{c}")
@@ -46,9 +47,9 @@ fn addresses_in_attribute(tag: Tag, attribute: Str, value: Str) -> List<Text> {
 }
 
 pub fn read(source: Str) -> Page {
-  var page = Page {}, open_templates = 0
+  var page = Page {}, tokens = Markup(source)
   var style: Text? = none  // what has been read of a style element, whose text may come in pieces
-  for token in html.tokenizer(source) {
+  while tokens.next() is some(token) {
     if token is :start(_) | :end(_) and style.take() is some(css) {
       page.addresses.append(stylesheet.addresses_in(css))
     }
@@ -61,15 +62,13 @@ pub fn read(source: Str) -> Page {
 
         match tag.name {
           "style" if not (tag.foreign and tag.is_self_closing) => style = ""
-          "template" if not tag.foreign => open_templates += 1
-          "base" if not tag.foreign and open_templates == 0 and page.base is none =>
+          "base" if not tag.foreign and not tokens.is_in_template() and page.base is none =>
             page.base = tag.get("href")
           else => {}
         }
       }
-      :end(name) => if name == "template" and open_templates > 0 { open_templates -= 1 }
       :text(text) => if edit style is some(css) { css.add(text) }
-      :comment(_) => {}
+      :end(_) | :comment(_) => {}
     }
   }
 

@@ -75,7 +75,7 @@ const only_html: List<Text> = [
   `<script>"<img src=x>"</script>`,
   `<style>a { b: "<g>" url(@) }</style>`,
   `<textarea><img src=x></textarea>`,
-  `<![CDATA[><img src=@>]]>`,
+  `<span><![CDATA[><img src=@>]]></span>`,
 ]
 
 const only_foreign: List<Text> = [
@@ -110,7 +110,7 @@ const small_containers: List<(Text, Text)> = [
 
 // Returns the end tag that it has left out.
 fn Sample.write_foreign(edit self, depth: Int, may_nest: Bool) -> ignorable Text {
-  (name, holder) = sim.one_of([("svg", "foreignObject"), ("svg", "desc"), ("math", "mtext")])
+  (name, holder) = sim.one_of([("svg", "foreignObject"), ("SVG", "desc"), ("Math", "mtext")])
   @write("<{name}>")
   for _ in 0..Sim.below(4) {
     match Sim.below(4) {
@@ -167,4 +167,56 @@ test "a page loads the same, whichever end tags its author left to the browser" 
   var sample = Sample {}
   sample.write_html(3, may_nest: true)
   expect (sample.source, read(sample.source).addresses) == (sample.source, sample.loads)
+}
+
+test "an SVG ends with an element that a browser still has open around it" {
+  (before, end) = each(
+    ("<dl><dt>a<dd>", "</dd>"),
+    ("<span><p>a<hr>", "</span>"),
+    ("<p><b>a</p>", "</b>"),
+    ("<b><div></b>", "</div>"),
+    ("<form><div></form>", "</div>"),
+    ("<table><caption>a<td>", "</tbody>"),
+    ("<table><td><svg><desc>", "</td>"),
+    ("", "<p>"),
+    ("", "</p>"),
+  )
+
+  expect finds("{before}<svg><g>{end}<script><!--</script><img src=a>", ["a"])
+}
+
+test "and not with any other" {
+  (before, end) = each(
+    ("<div>", "</span>"),
+    ("<span></span>", "</span>"),
+    ("<span><div>", "</span>"),
+    ("<p><span><p>", "</span>"),
+    ("<li>a<li>b</li>", "</li>"),
+    ("<li><ul>", "</li>"),
+    ("<h1>a<h2>b</h2>", "</h1>"),
+    ("<span><form>", "</span>"),
+    ("<a>a<a>b</a>", "</a>"),
+    ("<p><b>a</p></b>", "</b>"),
+    ("<table><td><b></table>", "</b>"),
+    ("<div><table><td>", "</div>"),
+    ("<div><svg><foreignObject>", "</div>"),
+    ("<noscript><div></noscript>", "</div>"),
+    ("<td>", "</td>"),
+    ("<img>", "</img>"),
+    ("<form>", "</form>"),
+    ("<html><body>", "</body></html>"),
+  )
+
+  expect finds("{before}<svg><g>{end}<style/></svg><img src=a>", ["a"])
+}
+
+test "a noscript neither leaves a template open nor closes one" {
+  expect read("<noscript><template></noscript><base href=a>").base == "a"
+  expect read("<template><noscript></template><base href=x></noscript><base href=x>").base is none
+}
+
+test "no order of tags stops a page from being read" (_run: u64) {
+  names = "a b p li ul dd div span table tr td template noscript svg desc math mi".split(' ').list()
+  tags = List.filled_by(200, _ => "{sim.one_of(["<", "<", "</"])}{sim.one_of(names)}>")
+  expect finds("{tags.join("")}<img src=a>", ["a"])
 }

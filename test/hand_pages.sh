@@ -47,3 +47,11 @@ timed publish site gallery gallery
 cp gallery/0.html site/copy.html
 timed withdraw site gallery
 [ "$(cat out)" = "remove 0.html" ]
+
+# However many elements a page leaves open, each tag takes about as long to read.
+awk 'BEGIN {
+  for (i = 0; i < 200000; i++) printf "<b><div><svg><desc>"
+  for (i = 0; i < 200000; i++) printf "</span><li></li><noscript></noscript>"
+  print "<img src=main.css>"
+}' > site/deep.html
+timeout 60 "$PROGRAM" owners site main.css | grep -q 'used by deep.html'
