@@ -391,6 +391,25 @@ test "so is a folder of another builder's pages, unless the publication needs it
   })
 }
 
+test "a person's file that was once shared stops nobody, and keeps what was declared for it"
+    with scenarios {
+  with_site([("site/visits.csv", "1"), ("old/visits.csv", "1"), ("old/data.json", "[]")], () => {
+    write_file("refs", `{"visits.csv": ["data.json"]}`)
+    expect lines_of("publish site old old --refs refs") == ["add data.json"]
+    expect lines_of("withdraw site old").is_empty()
+    if each(false, true) { make_unreadable("visits.csv") }
+
+    write_file("scripts/app.js", "1")
+    expect lines_of("publish site scripts scripts") == ["add app.js"]
+    expect lines_of("owners site") == [
+      "app.js: owned by scripts",
+      "data.json: left by old",
+      "  used by visits.csv, added by hand",
+      "visits.csv: added by hand",
+    ]
+  })
+}
+
 // The unreadable page is named whenever the whole site is searched.
 fn searches(command: Str, stdout: Str) -> Bool {
   result = run_command(command)
