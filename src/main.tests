@@ -410,6 +410,107 @@ test "a person's file that was once shared stops nobody, and keeps what was decl
   })
 }
 
+// How a builder came to share a person's file no longer.
+type Parting = withdrew | withdrew_and_another_was_killed | was_killed_and_file_was_edited
+
+type Trouble =
+  | unreadable
+  | being_written
+  | folder_unreadable
+  | folder_unlisted
+  | folder_unsearchable
+  | gone_from_unlisted_folder
+  | replaced_by_unreadable_folder
+
+fn kill_once_added(command: Str, path: Str) {
+  process = start_command(command)
+  while read_file(path) is none { sim.sleep(10us) }
+  kill_now(process)
+}
+
+// Takes a site that has a person's file in d/, and a build that may share it.
+fn part_and_trouble(site: Str, file: Str, build: Str, parting: Parting, trouble: Trouble) {
+  write_file("{site}/d/{file}", "mine")
+  _ = lines_of("publish {site} styles s")
+  if parting is :was_killed_and_file_was_edited {
+    kill_once_added("publish {site} old {build}", "{site}/new")
+    write_file("{site}/d/{file}", "edited")
+  } else {
+    _ = lines_of("publish {site} old {build}")
+    _ = lines_of("withdraw {site} old")
+  }
+
+  if parting is :withdrew_and_another_was_killed {
+    kill_once_added("publish {site} other unshared", "{site}/new")
+  }
+
+  main_host().run_function(() => {
+    folder = io.Folder.open_to_edit(system.any_path("{site}/d"))
+    if trouble is :gone_from_unlisted_folder | :replaced_by_unreadable_folder {
+      folder.remove(file)
+    }
+
+    match trouble {
+      :unreadable => file_details.set_metadata(folder, file, mode: 0)
+      :being_written => {}
+      :folder_unreadable => file_details.set_metadata(folder, mode: 0)
+      :folder_unlisted | :gone_from_unlisted_folder =>
+        file_details.set_metadata(folder, mode: 0o111)
+      :folder_unsearchable => file_details.set_metadata(folder, mode: 0o444)
+      :replaced_by_unreadable_folder => folder.make_folders(file, mode: 0)
+    }
+  })
+}
+
+// Meanwhile, a person appends to a file all the time, if one is given.
+fn run_while_appending(command: Str, path: Str?) -> (Int?, Text, Text) {
+  process = start_command(command)
+  while path is some(name) and process.exit_code() is none {
+    main_host().edit_disk(disk => disk.write_file(name, disk.files[name] + [u8('x')]))
+    sim.sleep(50us)
+  }
+
+  (process.wait_for_exit(1m), process.stdout(), process.stderr())
+}
+
+test "whatever befalls a person's file that's no longer shared, it's as if it never was"
+    with scenarios {
+  set_time_limit(120s)
+  with_site(
+    [("s/a.css", "1"), ("app/app.js", "1"), ("unshared/new", "1"), ("shared/new", "1")],
+    () => {
+      (file, parting, trouble) = (each("a.csv", "a.html"), each(Parting.all), each(Trouble.all))
+      write_file("shared/d/{file}", "mine")
+      write_file("loads/b.html", "<embed src=d/{file}>")
+      write_file("refs", "\{\"app.js\": [\"d/{file}\"]}")
+      part_and_trouble("site", file, "shared", parting, trouble)
+      part_and_trouble("twin", file, "unshared", parting, trouble)
+      for command in [
+        "owners site",
+        "owners site d/{file}",
+        "publish site pages loads -n",
+        "publish site pages loads -n --allow-missing",
+        "publish site pages app -n --refs refs",
+        "publish site pages shared -n",
+        "withdraw site styles -n",
+        "publish site scripts app",
+        "withdraw site styles",
+      ] {
+        [once, ever] = ["site", "twin"].map(site => {
+          appended: Text? = if trouble is :being_written { "{site}/d/{file}" } else { none }
+          (code, stdout, stderr) = run_while_appending(command.replace("site", site), appended)
+
+          // The ledger remembers the file, so owners lists it.
+          listed = stdout.lines().filter(line => not line.starts_with("d/")).join("\n")
+          (command, code, listed, stderr.replace("twin", "site"))
+        }) else panic("there are two sites")
+
+        expect once == ever
+      }
+    },
+  )
+}
+
 // The unreadable page is named whenever the whole site is searched.
 fn searches(command: Str, stdout: Str) -> Bool {
   result = run_command(command)
