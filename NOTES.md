@@ -2,6 +2,7 @@
 
 ## Open questions
 - Should a run stop if its `--refs` file changed while it waited for the lock? It doesn't, unless that file is in the build, and so it publishes the references that it read.
+- Should an unreadable file stop every builder if it's where an interrupted publication was about to write? It does, with code 2, though it may be a person's, against rule 13. It may as well be the builder's, which would lose its owner if it went unread.
 
 ## Rules that must always hold
 1. No other builder's publication removes or changes my files.
@@ -16,6 +17,7 @@
 10. A held file isn't cleared away before its hold runs out or is cancelled or lost, whoever publishes meanwhile, and even after a crash.
 11. With no `--grace` and nothing held, every answer is as it was before there were holds.
 12. A run that waited for the lock never publishes an out-of-date build.
+13. A file that I added by hand, and that no builder shares, never stops a publication that has nothing to do with it.
 
 ## Other rules
 - SITE has to exist, so that a typo doesn't start a second site. It's all on one file system, and one that tells upper case from lower. All builders run on one machine, since a lock on an NFS or SMB folder may not keep out others. Builders that run as different users need to be able to write each other's files and folders, as with a shared group and umask 002.
@@ -41,6 +43,7 @@
 - A builder that takes over a leftover, by publishing the same contents, owns it and may then change it, even while another builder's page uses it. That's how a file is handed over.
 - Every page and stylesheet in the site protects what it refers to when a command looks, though it isn't published by being read. If one can't be read, or a folder can't, there's a warning, and only the references in the ledger count for it. Other builders' files in such a folder are taken to be there.
 - A publication stops with code 2 if it can't read a leftover, held or not, or a file of its own, or can't list a folder that it needs.
+- A person's file that no builder shares any longer stops a command only where one that was never shared would. The references that it was shared with still count, even while its folder can't be entered. `owners` still lists it, and calls it edited only if it can read it.
 - An address is read as a browser reads it, so spaces around it and line breaks in it are dropped, and `\` is `/`. Its path is then read as a web server would, so `a//b` and `a%2Fb` are `a/b`. One that names a folder, or a place in `.sitepub`, is missing.
 - A page's base applies to all of its addresses, even those above it, unless the `<base>` is inside a template or an SVG. Other addresses count inside those, and inside `<noscript>`.
 - An output's reference to a file that isn't there is refused, even if the output hasn't changed. `--allow-missing` makes that a warning, unless the reference is also declared, and it still counts. So if two builders' new files refer to each other, one has to publish first with that option, or without declaring the reference.

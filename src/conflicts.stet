@@ -148,7 +148,9 @@ pub fn in_refs(state: State, submission: Submission) -> List<Conflict> {
 pub spec fn are_found_refs_there(state: State, submission: Submission) -> Bool {
   every _, output in submission.outputs {
     output.found.dead_ends.is_empty() and every ref in output.found.paths {
-      submission.outputs.has(ref) or is_file(state, ref) or output.declared.has(ref)
+      submission.outputs.has(ref)
+        or is_file(state, ref) and not state.disk.presumed.has(ref)
+        or output.declared.has(ref)
     }
   }
 }
@@ -161,7 +163,7 @@ pub fn missing_found_refs(state: State, submission: Submission) -> List<Missing>
   for path, output in submission.outputs {
     absent = output.found.paths.filter(ref => {
       not submission.outputs.has(ref)
-        and not state.disk.has_file(ref)
+        and (not state.disk.has_file(ref) or state.disk.presumed.has(ref))
         and not output.declared.has(ref)
     })
 

@@ -62,6 +62,12 @@ pub fn Ledger.is_leftover(self, path: SitePath) -> Bool {
   @files.get(path) is some(record) and record.owners.is_empty()
 }
 
+// Whether this is a person's file that no builder shares any longer. It's only listed for the sake
+// of its references, so its contents don't matter.
+pub fn Ledger.is_unshared(self, path: SitePath) -> Bool {
+  @files.get(path) is some(record) and record.owners.is_empty() and record.is_by_hand
+}
+
 // Only a leftover's hold counts. After a crash, one may be listed for a file that has an owner.
 pub fn Ledger.hold_on(self, path: SitePath) -> Hold? {
   if @is_leftover(path) { @holds.get(path) } else { none }

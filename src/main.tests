@@ -511,6 +511,31 @@ test "whatever befalls a person's file that's no longer shared, it's as if it ne
   )
 }
 
+test "an unshared file keeps its declared references while its folder is hidden" with scenarios {
+  with_site([("site/d/app.js", "1"), ("old/d/app.js", "1"), ("old/data.json", "[]")], () => {
+    write_file("refs", `{"d/app.js": ["data.json"]}`)
+    _ = lines_of("publish site old old --refs refs")
+    _ = lines_of("withdraw site old")
+    make_unreadable("d")
+    expect lines_of("withdraw site blog").is_empty()
+
+    make_unreadable("d", mode: 0o111)
+    expect lines_of("withdraw site blog").is_empty()
+    make_unreadable("d", mode: 0o755)
+    remove_file("site/d/app.js")
+    expect lines_of("withdraw site blog") == ["remove data.json"]
+  })
+}
+
+test "a file that's being written where a killed run was to put one is a person's" with scenarios {
+  with_site([("p/a.png", "1"), ("p/b.html", "<img src=a.png>"), ("app/app.js", "1")], () => {
+    kill_when_changed("publish site pages p", "a.png")
+    write_file("site/b.html", "mine")
+    expect run_while_appending("publish site scripts app", "site/b.html") == (0, "add app.js\n", "")
+    expect lines_of("owners site b.html") == ["b.html: added by hand, but edited by hand"]
+  })
+}
+
 // The unreadable page is named whenever the whole site is searched.
 fn searches(command: Str, stdout: Str) -> Bool {
   result = run_command(command)

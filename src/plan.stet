@@ -363,7 +363,7 @@ pub fn needs_search(state: State, submission: Submission) -> Bool {
 fn keepers(state: State, after: Ledger, changing: Set<SitePath>) -> Set<SitePath> {
   var first_users = Map<SitePath, SitePath>()
   for user, refs in state.loads().refs {
-    if changing.has(user) or after.is_leftover(user) { continue }
+    if changing.has(user) or after.is_leftover(user) and not after.is_unshared(user) { continue }
     recorded = Set.of(after.refs_of(user))
     for ref in refs {
       if after.is_leftover(ref) and not recorded.has(ref) {

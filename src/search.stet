@@ -45,9 +45,8 @@ pub fn Pages.follow(edit self, site: io.Folder, ledger: Ledger, submission: Subm
 
   while waiting.pop() is some((path, is_loaded)) {
     if submission.outputs.has(path) or not done.add((path, is_loaded)) { continue }
-    if is_loaded or not ledger.files.has(path) or references.format_of(path) is some(:css) {
-      @read(site, path)
-    }
+    is_persons = not ledger.files.has(path) or ledger.is_unshared(path)
+    if is_loaded or is_persons or references.format_of(path) is some(:css) { @read(site, path) }
 
     waiting.append(ledger.refs_of(path).map(ref => (ref, false)))
     waiting.append(@loads.refs_of(path).map(ref => (ref, true)))

@@ -45,18 +45,30 @@ fn Site.read_ledger(self) -> Ledger {
 }
 
 // Looks at every path that the ledger knows, and at `others`. It reads the files in `to_read`, and
-// those of an unfinished publication.
+// those of an unfinished publication. A person's file that's unshared, or that an unfinished
+// publication was only sharing, stops nothing unless it's in `others` or `to_read`.
 fn Site.read_state(
   self,
   saved: Ledger,
   others: Set<SitePath>,
-  take to_read: Set<SitePath>,
+  to_read: Set<SitePath>,
   take pages: Pages = Pages {},
 ) -> State {
-  if saved.unfinished is some(unfinished) { to_read.extend(unfinished.incoming.keys()) }
-  files = Set.of(saved.files.keys()).union(to_read).union(others)
-  bystanders = files.difference(to_read).difference(others)
-  var disk = survey.look(@folder, files, saved.folders, to_read, bystanders, pages)
+  incoming = saved.unfinished?.incoming else Map()
+  arriving = Set.of(incoming.keys()).filter(path => not incoming[path].is_by_hand)
+  needed = to_read.union(others).union(arriving)
+  builders = Set.of(saved.files.keys()).filter(path => not saved.is_unshared(path))
+  files = builders.union(needed)
+  var disk = survey.look(@folder, files, saved.folders, to_read, builders.difference(needed), pages)
+  disk.glance_at(@folder, Set.of(saved.files.keys() + incoming.keys()).difference(files))
+
+  // A file that changes as it's read is being written by hand, so it isn't as it was published.
+  for path, record in incoming {
+    disk.read(@folder, path) catch e {
+      if not record.is_by_hand and e.reason is not :changed { fail e }
+    }
+  }
+
   permissions.hide_probe(@folder, edit disk)
   State.settled(saved, disk)
 }
@@ -70,10 +82,12 @@ pub fn Site.state_to_publish(self, submission: Submission) -> State {
 
   saved = @read_ledger()
 
-  // A file that only other builders own can't be touched, so there's no need to read it.
+  // A file that's only other builders' or a person's can't be touched, so it needn't be read.
   var to_read = Set.of(submission.outputs.keys())
   for path, record in saved.files {
-    if record.owners.all(owner => owner == submission.builder) { to_read.add(path) }
+    if record.owners.all(owner => owner == submission.builder) and not saved.is_unshared(path) {
+      to_read.add(path)
+    }
   }
 
   var declared = Set<SitePath>(), found = Set<SitePath>()
@@ -82,14 +96,17 @@ pub fn Site.state_to_publish(self, submission: Submission) -> State {
     found.extend(output.found.paths.filter(path => not submission.outputs.has(path)))
   }
 
-  published = found.filter(path => saved.files.has(path))
+  published = found.filter(path => saved.files.has(path) and not saved.is_unshared(path))
   var state = @read_state(saved, declared.union(published), to_read)
   state.disk.look_for(@folder, found)
   state.disk.pages.follow(@folder, state.ledger, submission)
   if not plan.needs_search(state, submission) { return state }
 
   // A leftover can linger under a person's page for months, and mustn't slow every publication.
-  leftovers = state.ledger.files.keys().filter(path => state.ledger.is_leftover(path))
+  leftovers = state.ledger.files.keys().filter(path => {
+    state.ledger.is_leftover(path) and not state.ledger.is_unshared(path)
+  })
+
   for path in state.ledger.keepers.keys() + leftovers { state.disk.pages.read(@folder, path) }
   if plan.needs_search(state, submission) { state.disk.pages.search(@folder) }
   state
@@ -99,9 +116,17 @@ pub fn Site.state_to_trace(self, asked: Set<SitePath>) -> State {
   saved = @read_ledger()
   var pages = Pages {}
   pages.search(@folder)
-  to_read = saved.files.keys().filter(path => asked.is_empty() or is_among(path, asked))
-  readable = to_read.filter(path => not is_among(path, pages.unreadable))
-  @read_state(saved, asked, Set.of(readable), pages)
+  shown = saved.files.keys().filter(path => asked.is_empty() or is_among(path, asked))
+  to_read =
+    shown.filter(path => not saved.is_unshared(path) and not is_among(path, pages.unreadable))
+  var state = @read_state(saved, asked, Set.of(to_read), pages)
+
+  // An unshared file's contents only tell whether to call it edited.
+  for path in shown.filter(path => saved.is_unshared(path)) {
+    state.disk.read(@folder, path) catch _ {}
+  }
+
+  state
 }
 
 // Files move in and out by way of the staging folder, and a move lasts once both ends are synced.
@@ -115,7 +140,15 @@ fn Site.sync_moves(self, folders: [Text]) {
 // synced, since others may be unreadable.
 pub fn Site.sync_unfinished(self, state: State) {
   unfinished = state.ledger.unfinished else return
-  known = state.ledger.files.keys() + state.ledger.folders.keys() + unfinished.incoming.keys()
+  var known = state.ledger.folders.keys()
+  for path, record in state.ledger.files {
+    if not record.is_by_hand { known.push(path) }
+  }
+
+  for path, record in unfinished.incoming {
+    if not record.is_by_hand { known.push(path) }
+  }
+
   folders = Set.of(known.filter_map(path => parent(path))).keys().filter_map(path => {
     if state.disk.at(path) is :folder { "{path}" } else { none }
   })

@@ -14,6 +14,7 @@ pub type Found =
 
 pub data Survey {
   entries: Map<SitePath, Found> = Map(),
+  presumed: Set<SitePath> = Set(),  // people's files that are out of reach, and taken to be there
   pages: Pages = Pages {},
   time: Moment = Moment.epoch(),  // when it was taken, so after any wait for the lock
 }
@@ -22,9 +23,22 @@ pub fn Survey.at(self, path: SitePath) -> Found { @entries.get(path) else :nothi
 
 pub fn Survey.has_file(self, path: SitePath) -> Bool { @at(path) is :file(_) }
 
-fn Survey.add_unread_file(edit self, path: SitePath) {
+fn Survey.add(edit self, path: SitePath, found: Found) {
   for folder in folders_above(path) { _ = @entries.get_or_insert(folder, :folder) }
-  _ = @entries.get_or_insert(path, :file(none))
+  _ = @entries.get_or_insert(path, found)
+}
+
+fn unread(stat: io.Stat) -> Found {
+  match stat.kind {
+    :folder => :folder
+    :file => :file(none)
+    else => :special
+  }
+}
+
+// Does nothing unless there's a file at this path that hasn't been read yet.
+pub fn Survey.read(edit self, site: io.Folder, path: SitePath) {
+  if @at(path) is :file(none) { @entries[path] = :file(contents.digest(site, path)) }
 }
 
 // Lists the `folders`, each folder on the way to those or to the `files`, and the whole of any
@@ -62,16 +76,14 @@ pub fn look(
   var survey = Survey { pages, time: Clock.now() }
   for entry in listing {
     path = SitePath.of(entry.name) else continue  // This is the publisher's own folder.
-    survey.entries[path] = match entry.stat.kind {
-      :folder => :folder
-      :file if to_read.has(path) => :file(contents.digest(site, path))
-      :file => :file(none)
-      else => :special
-    }
+    survey.entries[path] = unread(entry.stat)
+    if to_read.has(path) { survey.read(site, path) }
   }
 
   if not unlisted.is_empty() {
-    for path in bystanders.filter(path => is_among(path, unlisted)) { survey.add_unread_file(path) }
+    for path in bystanders.filter(path => is_among(path, unlisted)) {
+      survey.add(path, :file(none))
+    }
   }
 
   survey
@@ -91,6 +103,26 @@ fn is_file_at(site: io.Folder, path: SitePath) -> Bool {
 // Adds those of these files that are there and weren't seen, without listing their folders.
 pub fn Survey.look_for(edit self, site: io.Folder, files: Set<SitePath>) {
   for path in files {
-    if not @entries.has(path) and is_file_at(site, path) { @add_unread_file(path) }
+    is_seen = @entries.has(path) and not @presumed.has(path)
+    if not is_seen and is_file_at(site, path) { @add(path, :file(none)) }
+  }
+}
+
+// Adds what's at the paths of these people's files, without listing their folders or reading them.
+// A command has no business with them, so this neither fails nor warns.
+pub fn Survey.glance_at(edit self, site: io.Folder, files: Set<SitePath>) {
+  claim succeeds
+
+  for path in files.filter(path => not @entries.has(path)) {
+    stat = site.stat(path) catch e {
+      if e.reason is not :link {
+        @add(path, :file(none))
+        @presumed.add(path)
+      }
+
+      continue
+    }
+
+    if stat is some(found) { @add(path, unread(found)) }
   }
 }

@@ -39,7 +39,7 @@ fn user_status(state: State, user: SitePath) -> Text {
 }
 
 // Describes the files that are at or below the asked paths, or else all that were published. The
-// survey must have read those that the ledger knows, or have warned that it can't.
+// survey must have read those that the ledger knows, if it could.
 pub fn report(state: State, asked: Set<SitePath>) -> List<Text> {
   var shown = Set.of(state.ledger.files.keys())
   if not asked.is_empty() {
