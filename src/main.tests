@@ -1394,6 +1394,19 @@ test "a damaged journal loses no edit" with scenarios {
   })
 }
 
+const journal_path = "site/.sitepub/staging/journal.json"
+
+test "nor does it take far more room than the site does" with scenarios {
+  with_site([], () => {
+    for page in 0..100 { write_file("p/{page}.html", "<img src=a.png>{page}") }
+    write_file("p/a.png", "a")
+    kill_when_changed("publish site pages p", "a.png")
+    write_file(journal_path, (read_file(journal_path) else "").first_bytes(100))
+    main_host().edit_disk(disk => disk.free_bytes = 100_000)
+    expect lines_of("withdraw site styles").is_empty()
+  })
+}
+
 const www_data = 33
 
 // Only the web server's group can enter site/private, and new files there get that group.
