@@ -1407,6 +1407,67 @@ test "nor does it take far more room than the site does" with scenarios {
   })
 }
 
+type Work = adding | replacing | removing
+type Damage = cut_journal | older_version
+
+// Leaves a site of this many pages as a crash might, with each page's file in the staging folder.
+fn crash_large_site(site: Str, pages: Int, work: Work, damage: Damage, are_edited: Bool) {
+  staging = "{site}/.sitepub/staging"
+  for page in 0..pages {
+    write_file("{site}.old/{page}", "old {page}")
+    write_file("{site}.new/{page}", "new {page}")
+  }
+
+  write_file("{site}/robots", "mine")
+  if work is not :adding { _ = lines_of("publish {site} pages {site}.old") }
+  process = start_command(
+    if work is :removing { "withdraw {site} pages" } else { "publish {site} pages {site}.new" }
+  )
+
+  while not (read_file("{site}/.sitepub/ledger.json") else "").contains("unfinished") {
+    sim.sleep(10us)
+  }
+
+  kill_now(process)
+  main_host().run_function(() => io.remove_tree(system.any_path(staging)))
+  if damage is :cut_journal { write_file("{staging}/journal.json", `{"slots": [`) }
+  for page in 0..pages {
+    (name, version) = match (work, damage) {
+      (:removing, :cut_journal) => ("removed-{page}", "old")
+      (:removing, :older_version) => if page == 0 { ("removed", "old") } else { break }
+      (_, :cut_journal) => ("draft-{page}", "new")
+      (_, :older_version) => ("{page}", "new")
+    }
+
+    if work is :removing { remove_file("{site}/{page}") }
+    write_file("{staging}/{name}", if are_edited { "mine" } else { "{version} {page}" })
+  }
+}
+
+test "whatever was interrupted, recovery grows in step with the site, and rescues just the edits"
+    with scenarios {
+  set_time_limit(120s)
+  with_site([], () => {
+    (work, damage, are_edited) = (each(Work.all), each(Damage.all), each(false, true))
+    operations = [20, 60].map(pages => {
+      site = "site{pages}"
+      main_host().edit_disk(disk => disk.free_bytes = 1_000_000_000)
+      crash_large_site(site, pages, work, damage, are_edited)
+      edits = all_files().count((_, contents) => contents == "mine".bytes)
+
+      main_host().edit_disk(disk => disk.free_bytes = 1000 * pages)
+      before = sim.file_operations()
+      result = run_command("withdraw {site} styles")
+      taken = sim.file_operations() - before
+      expect result.exit_code == 0 and result.stderr.is_empty() != are_edited
+      expect all_files().count((_, contents) => contents == "mine".bytes) == edits
+      taken
+    })
+
+    expect operations[1] <= 3 * operations[0]
+  })
+}
+
 const www_data = 33
 
 // Only the web server's group can enter site/private, and new files there get that group.
