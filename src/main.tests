@@ -1372,6 +1372,17 @@ test "whatever fails, an edit that an older version left is rescued" with scenar
   })
 }
 
+test "whatever fails, so are several at once" with scenarios {
+  set_time_limit(120s)
+  with_older_crash([("0", "mine 0"), ("1", "mine 1"), ("removed", "mine 2")], () => {
+    _ = simulate(() => run_command("withdraw site styles"))
+    expect run_command("withdraw site styles").exit_code == 0
+    power_loss()
+    rescued = all_files().filter((name, _) => name.starts_with("site/.sitepub/rescued/"))
+    for edit_number in 0..3 { expect rescued.values().has(copy "mine {edit_number}".bytes) }
+  })
+}
+
 test "it's rescued though its path can't be told, or it matches another page" with scenarios {
   with_older_crash([("removed", "c2")], () => {
     write_file("site/a", "edited")

@@ -9,43 +9,81 @@ import ./paths { SitePath, folders_above, state_folder }
 
 const rescued_folder = "{state_folder}/rescued"
 
+fn is_unreadable(failure: io.Error) -> Bool { failure.reason is :denied | :changed | :link }
+
+// Returns none unless this is a regular file that can be read.
+fn digest_at(site: io.Folder, place: Str) -> Digest? {
+  {
+    if site.stat(place)?.kind is not some(:file) { return none }
+    contents.digest(site, place)
+  } catch e {
+    if not is_unreadable(e) { fail e }
+    return none
+  }
+}
+
 // Whether this is a regular file with one of these contents, which nobody is writing. One that
 // can't be read may be anything.
 fn holds(site: io.Folder, place: Str, digests: [Digest]) -> Bool {
-  {
-    site.stat(place)?.kind is some(:file)
-      and digests.has(contents.digest(site, place))
-      and site.is_open_for_writing(place) != true
-  } catch e {
-    if e.reason is not :denied | :changed | :link { fail e }
+  digest = digest_at(site, place) else return false
+  (digests.has(digest) and site.is_open_for_writing(place) != true) catch e {
+    if not is_unreadable(e) { fail e }
     false
   }
 }
+
+// What the ledger says of all the entries of one kind that no journal lists.
+data Guess { path: SitePath = "unknown", digests: Set<Digest> = Set() }
 
 fn only_one(paths: [SitePath]) -> SitePath {
   if paths is [path] { path } else { "unknown" }
 }
 
-// Works out a slot from the ledger, for an entry that no journal lists. It's none for a draft.
-fn guess_slot(site: io.Folder, ledger: Ledger, entry: io.Entry) -> Slot? {
-  place = "{staging_folder}/{entry.name}"
+fn guess_removed(site: io.Folder, ledger: Ledger) -> Guess {
   incoming = ledger.unfinished?.incoming else Map()
-  if entry.name.starts_with("removed") {
-    gone = ledger.files.filter((path, record) => {
-      not holds(site, path, [record.digest, incoming.get(path)?.digest else record.digest])
-    })
+  gone = ledger.files.filter((path, record) => {
+    not holds(site, path, [record.digest, incoming.get(path)?.digest else record.digest])
+  })
 
-    return Slot { place, path: only_one(gone.keys()), digests: gone.map((_, it) => it.digest) }
-  }
+  Guess { path: only_one(gone.keys()), digests: Set.of(gone.map((_, record) => record.digest)) }
+}
 
-  // Files are only swapped in under an interim ledger.
-  if ledger.unfinished is none and entry.stat.kind is :file { return none }
+fn guess_swapped(ledger: Ledger) -> Guess {
+  incoming = ledger.unfinished?.incoming else Map()
   replaced = ledger.files.filter((path, record) => {
     incoming.get(path) is some(next) and next.digest != record.digest
   })
 
   digests = (replaced.values() + incoming.values()).map(record => record.digest)
-  Slot { place, path: only_one(replaced.keys()), digests }
+  Guess { path: only_one(replaced.keys()), digests: Set.of(digests) }
+}
+
+fn is_removal(entry: io.Entry) -> Bool { entry.name.starts_with("removed") }
+
+// Works out the slots of these entries from the ledger, and leaves out those that are only drafts.
+fn guess_slots(site: io.Folder, ledger: Ledger, entries: [io.Entry]) -> List<Slot> {
+  // The slots are saved, so each lists just the contents that it has, of all that it might.
+  claim if succeeds {
+    every slot in result { slot.digests.size <= 1 }
+  }
+
+  if entries.is_empty() { return [] }
+  removed = if entries.any(is_removal) { guess_removed(site, ledger) } else { Guess {} }
+  swapped = guess_swapped(ledger)
+  var slots = List<Slot>()
+  for entry in entries {
+    // Files are only swapped in under an interim ledger.
+    if not is_removal(entry) and ledger.unfinished is none and entry.stat.kind is :file { continue }
+    guess = if is_removal(entry) { removed } else { swapped }
+    var slot = Slot { place: "{staging_folder}/{entry.name}", path: guess.path, digests: [] }
+    if digest_at(site, slot.place) is some(digest) and guess.digests.has(digest) {
+      slot.digests.push(digest)
+    }
+
+    slots.push(slot)
+  }
+
+  slots
 }
 
 // Older versions kept no journal. They numbered their drafts, and had one place for all removals.
@@ -61,10 +99,10 @@ fn read_slots(site: io.Folder, ledger: Ledger) -> List<Slot> {
 
   listed = journal?.slots else []
   known = Set.of(listed.map(slot => slot.place) + [journal_file])
-  guessed = site.list(staging_folder)
+  unlisted = site.list(staging_folder)
     .filter(entry => journal is none or is_older_name(entry.name))
     .filter(entry => not known.has("{staging_folder}/{entry.name}"))
-    .filter_map(entry => guess_slot(site, ledger, entry))
+  guessed = guess_slots(site, ledger, unlisted)
 
   // The guesses are saved, so that an interrupted rescue can find its parcels.
   slots = listed + guessed
@@ -76,30 +114,45 @@ fn read_slots(site: io.Folder, ledger: Ledger) -> List<Slot> {
 // So however a rescue is interrupted, a number is never taken by empty folders.
 fn parcel_of(slot: Slot) -> Text { "{slot.place}.rescue" }
 
+fn packed_place(slot: Slot) -> Text { "{parcel_of(slot)}/{slot.path}" }
+
 fn parcel_folders(slot: Slot) -> List<Text> {
   parcel = parcel_of(slot)
   folders_above(slot.path).map(folder => "{parcel}/{folder}") + [parcel]
 }
 
-fn pack(site: io.Folder, slot: Slot) {
-  for folder in parcel_folders(slot) { site.make_folders(folder) }
-  site.rename_new(slot.place, "{parcel_of(slot)}/{slot.path}")
+// There may be as many parcels as pages, so each stage is synced once for them all.
+fn sync_parcels(site: io.Folder, slots: [Slot]) {
+  site.sync_all(slots.flat_map(parcel_folders) + [staging_folder])
 }
 
-fn deliver_if_packed(site: io.Folder, slot: Slot) {
-  if site.stat("{parcel_of(slot)}/{slot.path}") is none { return }
+fn pack(site: io.Folder, slots: [Slot]) {
+  if slots.is_empty() { return }
+  for folder in slots.flat_map(parcel_folders) { site.make_folders(folder, durable: false) }
+  sync_parcels(site, slots)
+  for slot in slots {
+    site.rename_new(slot.place, packed_place(slot), durable: false)
+  }
+}
 
-  // The run that packed it may have died before it synced.
-  site.sync_all(parcel_folders(slot))
+// Takes slots whose parcels are packed, perhaps by a run that died before it synced.
+fn deliver(site: io.Folder, slots: [Slot]) {
+  if slots.is_empty() { return }
+  sync_parcels(site, slots)
   site.make_folders(rescued_folder)
   taken = Set.of(site.list_names(rescued_folder))
-  var number = 1
-  while taken.has("{number}") { number += 1 }
+  var number = 0
+  for slot in slots {
+    number += 1
+    while taken.has("{number}") { number += 1 }
 
-  // This is said first, since no later run could say it.
-  target = "{rescued_folder}/{number}"
-  complain("rescuing what was written by hand, to {site.name_of("{target}/{slot.path}")}")
-  site.rename_new(parcel_of(slot), target)
+    // This is said first, since no later run could say it.
+    target = "{rescued_folder}/{number}"
+    complain("rescuing what was written by hand, to {site.name_of("{target}/{slot.path}")}")
+    site.rename_new(parcel_of(slot), target, durable: false)
+  }
+
+  for folder in [rescued_folder, staging_folder] { site.sync(folder) }
 }
 
 // Once this has returned, nothing in the staging folder is a person's, even after a power cut.
@@ -119,13 +172,10 @@ pub fn keep_edits(site: io.Folder, ledger: Ledger) {
     if holds(site, slot.place, slot.digests) { site.remove(slot.place, durable: false) }
   }
 
-  for slot in slots {
-    deliver_if_packed(site, slot)
-    if site.stat(slot.place) is not none {
-      pack(site, slot)
-      deliver_if_packed(site, slot)
-    }
-  }
+  deliver(site, slots.filter(slot => site.stat(packed_place(slot)) is not none))
+  stranded = slots.filter(slot => site.stat(slot.place) is not none)
+  pack(site, stranded)
+  deliver(site, stranded)
 }
 
 // Names the rescued folder if it holds anything. If it can't be listed, someone should look too.
