@@ -330,6 +330,25 @@ test "a page waits for what it loads by way of others' files, whoever wrote them
   })
 }
 
+test "so it does by way of a published page that was edited by hand" with scenarios {
+  with_site([("site/app.js", "fetch('data.json')\n"), ("a/app.js", "fetch('data.json')\n")], () => {
+    write_file("a/data.json", "[]\n")
+    write_file("a/frame.html", "<p>Soon\n")
+    write_file("a.refs", `{"app.js": ["data.json"]}`)
+    expect lines_of(publish_command("a", "a")) == ["add data.json", "add frame.html"]
+
+    write_file("site/frame.html", "<img src=z.png>\n")
+    write_file("b/z.png", "z\n")
+    write_file("b/index.html", "<iframe src=frame.html></iframe>\n")
+    write_file("b.refs", `{"index.html": ["frame.html"]}`)
+    expect lines_of(publish_command("b", "b")) == ["add z.png", "add index.html"]
+
+    expect lines_of("withdraw site a").is_empty()
+    expect lines_of("owners site data.json")
+      == ["data.json: left by a", "  used by app.js, added by hand"]
+  })
+}
+
 fn make_unreadable(path: Str, mode: Int = 0) {
   main_host().run_function(() => file_details.chmod(system.any_path("site/{path}"), mode))
 }
