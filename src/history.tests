@@ -50,6 +50,7 @@ fn random_outputs(site: Files, last: Files) -> Files {
 
 // Only in a circle of files that all take the same step may one arrive before one that it uses, or
 // go after it. In another circle, a new file may come before one that's replaced.
+// Outside a circle, a file also waits for those that it uses by way of others.
 fn expect_safe_order(steps: [Text], before: Files, after: Files) {
   for at, step in steps {
     (action, some(path)) = step.cut(' ') else panic("a step names its path")
@@ -60,6 +61,7 @@ fn expect_safe_order(steps: [Text], before: Files, after: Files) {
         expect not refs_in(before.get(other) else "").has(path)
           or closure(files, ["{path}"]).has(other)
       } else if later_action != "remove" {
+        expect not closure(after, ["{path}"]).has(other) or closure(after, ["{other}"]).has(path)
         if not refs_in(after[path]).has(other) { continue }
         expect action == later_action or action == "add"
         files = after.filter((file, _) => action != later_action or steps.has("{action} {file}"))

@@ -12,7 +12,7 @@ import ./machine {
   all_files, cut_power, kill_now, kill_when_changed, lines_of, publish_command, run_and_kill,
   run_until_displaced, set_clock, site_files, site_tree, write_build,
 }
-import ./model { refs_in }
+import ./model { loading, refs_in }
 
 // Starts a machine with an empty site, and these other files.
 fn with_site(files: [(Str, [u8])], scene: fn()) {
@@ -346,6 +346,65 @@ test "so it does by way of a published page that was edited by hand" with scenar
     expect lines_of("withdraw site a").is_empty()
     expect lines_of("owners site data.json")
       == ["data.json: left by a", "  used by app.js, added by hand"]
+  })
+}
+
+// How a file got into the site, and how it refers to the next one in a chain.
+type Origin =
+  | by_hand
+  | found
+  | declared
+  | edited
+  | edited_leftover
+  | declared_and_shared  // The chain's builder submits it too, and declares nothing for it.
+
+data Link { origin: Origin, is_page: Bool }
+type Chain = List<Link> where it.size <= 4
+
+// Puts a file in the site that refers to `next`, which has to be there if it's to be declared.
+fn add_link(path: Str, next: Str, origin: Origin) {
+  loads = "1 {loading(next)}"
+  if origin is :by_hand { return write_file("site/{path}", loads) }
+  contents = match origin {
+    :found => loads
+    :declared | :declared_and_shared => "1 {next}"
+    else => "1"
+  }
+
+  write_build("builds/{path}", [(path, contents)])
+  command = publish_command(path, "builds/{path}")
+  expect run_command("{command} --allow-missing").exit_code == 0
+  if origin is :edited | :edited_leftover { write_file("site/{path}", loads) }
+  if origin is :edited_leftover { _ = lines_of("withdraw site {path}") }
+  if origin is :declared_and_shared { write_file("p/{path}", contents) }
+}
+
+test "a page waits for all that it leads to, by any chain of files" (
+  chain: Chain,
+  is_declared: Bool,
+  is_target_a_page: Bool,
+  has_picture: Bool,
+) with scenarios {
+  set_time_limit(120s)
+  with_site([("s/other.html", "1")], () => {
+    _ = lines_of("publish site other s")
+    target = if is_target_a_page { "z.html" } else { "z.png" }
+    var next = "{target}"
+    for at, link in chain {
+      path = if link.is_page { "{at}.html" } else { "{at}.css" }
+      is_too_soon = at == 0 and link.origin is :declared | :declared_and_shared
+      add_link(path, next, if is_too_soon { :edited } else { link.origin })
+      next = path
+    }
+
+    ref = if is_declared { next } else { loading(next) }
+    write_build("p", [
+      ("a.html", if has_picture { "1 {ref} b.png" } else { "1 {ref}" }),
+      (target, if is_target_a_page { "1 other.html" } else { "1" }),
+    ])
+    if has_picture { write_file("p/b.png", "1") }
+    steps = lines_of(publish_command("pages", "p"))
+    expect steps.has("add {target}") and steps.last() == "add a.html"
   })
 }
 
