@@ -47,7 +47,7 @@ An address loses its `?query` and `#fragment`, and `%20` and the like are decode
 
 If an output refers to something that isn't a regular file in the site or the build, the publication is refused. `--allow-missing` makes that a warning, and the file is protected once it arrives.
 
-**People's pages count too.** Every page and stylesheet in the site protects what it refers to, whether it was added by hand, edited by hand or published by an older version. So sitepub reads them all for `owners`, and before it removes or holds a file or changes another builder's leftover. It warns of a page or a folder that it can't read, and goes on with the references in the ledger. Other publications don't search the site, even while a person's page keeps a leftover. The ledger notes such a page, and an older sitepub takes a ledger with that note for a damaged one, so upgrade all builders together.
+**People's pages count too.** Every page and stylesheet in the site protects what it refers to, whether it was added by hand, edited by hand or published by an older version. So sitepub reads them all for `owners`, and before it removes or holds a file or changes another builder's leftover. It warns of a page or a folder that it can't read, and goes on with the references in the ledger. Other publications don't search the site, even while a person's page keeps a leftover. They read the pages and stylesheets that their outputs lead to, so that an asset which an edited page loads still comes first. The ledger notes a page that keeps a leftover, and an older sitepub takes a ledger with that note for a damaged one, so upgrade all builders together.
 
 **Anything else still needs `--refs`,** which adds to what's found. It takes a JSON object, or `-` for standard input. Each key is a file in the build, and its value lists the files that it needs, as paths from the top of the site. Pass it every time. A declared file has to be there, even with `--allow-missing`. The limits of what's found are:
 - Scripts aren't read, so their imports and whatever they fetch aren't found. Nor are linked downloads and other `<a href>`, frames, a manifest's icons, an SVG's `href`, or plain strings in `image-set(…)`.

@@ -642,6 +642,36 @@ test "the site isn't searched again while the same page keeps a leftover" with s
   })
 }
 
+test "it waits though a file that was deleted by hand seems to lead there already" with scenarios {
+  with_site([], () => {
+    write_build("a", [("frame.html", "1 gone"), ("gone", "1 z.png"), ("z.png", "1")])
+    _ = lines_of(publish_command("a", "a"))
+    for path in ["gone", "z.png"] { remove_file("site/{path}") }
+    write_file("site/frame.html", "<img src=z.png>")
+    write_build("b", [("index.html", "1 frame.html"), ("z.png", "1")])
+    expect lines_of(publish_command("b", "b")) == ["add z.png", "add index.html"]
+  })
+}
+
+test "a declared page is read only if an edit to it could change the order" with scenarios {
+  with_site([("site/unreadable.html", "")], () => {
+    write_build("a", [("home.html", "1 far.html"), ("far.html", "1")])
+    _ = lines_of(publish_command("a", "a"))
+    for page in ["far.html", "unreadable.html"] { make_unreadable(page) }
+
+    write_build("b", [("news.html", "1 home.html")])
+    expect lines_of(publish_command("b", "b")) == ["add news.html"]
+    write_build("b", [("news.html", "2 home.html z.png"), ("z.png", "1")])
+    expect lines_of(publish_command("b", "b")) == ["add z.png", "replace news.html"]
+
+    write_build("b", [("news.html", "3 home.html"), ("z.png", "2")])
+    expect run_command(publish_command("b", "b")) == CommandResult {
+      stdout: "replace news.html\nreplace z.png\n",
+      stderr: "sitepub: warning: can't read site/far.html: access is denied\n",
+    }
+  })
+}
+
 fn write_lines(path: Str, lines: [Str]) { write_file(path, lines.join("\n") + "\n") }
 
 test "builders and a person share a site without declaring anything" with scenarios {

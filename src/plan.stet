@@ -49,7 +49,7 @@ pub spec fn Plan.ends_with(self, saved: Ledger) -> Bool {
 
 // Returns the references that this builder has no say in, if it publishes these contents here. One
 // builder can't cancel what another has said that a file needs, so they last as long as it does.
-fn inherited_refs(
+pub fn inherited_refs(
   state: State,
   builder: Builder,
   path: SitePath,
@@ -147,7 +147,7 @@ fn records_after(state: State, submission: Submission) -> Map<SitePath, Record> 
   files
 }
 
-fn outputs_to_write(state: State, submission: Submission) -> List<SitePath> {
+pub fn outputs_to_write(state: State, submission: Submission) -> List<SitePath> {
   claim every path in result { submission.outputs.has(path) }
   claim every path, output in submission.outputs {
     result.has(path) == (state.disk.at(path) != :file(output.digest))

@@ -19,9 +19,14 @@ pub fn Pages.give_up_on(edit self, path: SitePath, failure: io.Error) {
   if @unreadable.add(path) { warn_unreadable(failure) }
 }
 
+// Whether this is the path of a page or a stylesheet that hasn't been tried yet.
+pub fn Pages.is_unread(self, path: SitePath) -> Bool {
+  references.format_of(path) is not none and not @loads.refs.has(path) and not @unreadable.has(path)
+}
+
 // Does nothing unless there's a page or a stylesheet at this path that hasn't been tried yet.
 pub fn Pages.read(edit self, site: io.Folder, path: SitePath) {
-  if references.format_of(path) is none or @loads.refs.has(path) or @unreadable.has(path) { return }
+  if not @is_unread(path) { return }
   contents = site.read(path) catch e {
     if e.reason is not :missing | :not_folder | :is_folder | :link | :not_file | :invalid {
       @give_up_on(path, e)
@@ -34,8 +39,8 @@ pub fn Pages.read(edit self, site: io.Folder, path: SitePath) {
 }
 
 // Reads the files that the outputs lead to, since an output may need another by way of those. A
-// published page that's only declared isn't read, as the ledger's word will do for the order, and
-// declared links may lead to every page in the site.
+// published page that's only declared is left to `lookahead`, since declared links may lead to
+// every page in the site.
 pub fn Pages.follow(edit self, site: io.Folder, ledger: Ledger, submission: Submission) {
   var waiting = List<(SitePath, Bool)>(), done = Set<(SitePath, Bool)>()
   for _, output in submission.outputs {

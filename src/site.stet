@@ -5,6 +5,7 @@ import ./build_folder { Build }
 import ./contents
 import ./journal { Journal, draft_place, journal_file, removal_place, staging_folder }
 import ./ledger { Digest, Ledger }
+import ./lookahead
 import ./paths { SitePath, is_among, parent, state_folder }
 import ./permissions { Drafter }
 import ./plan
@@ -100,6 +101,7 @@ pub fn Site.state_to_publish(self, submission: Submission) -> State {
   var state = @read_state(saved, declared.union(published), to_read)
   state.disk.look_for(@folder, found)
   state.disk.pages.follow(@folder, state.ledger, submission)
+  lookahead.read_for_order(edit state, @folder, submission)
   if not plan.needs_search(state, submission) { return state }
 
   // A leftover can linger under a person's page for months, and mustn't slow every publication.

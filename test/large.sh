@@ -45,6 +45,17 @@ timed publish site pages pages --refs refs.json
 [ ! -s out ]
 timed owners site
 
+# The last page that a new one leads to has been edited to load a new picture.
+mkdir news
+touch news/a.html news/z.png
+echo '{"a.html": ["part1/1.html"]}' > news.json
+cp site/part0/0.html unedited
+echo '<img src=/z.png>' > site/part0/0.html
+timed publish site news news --refs news.json
+[ "$(xargs < out)" = "add z.png add a.html" ]
+cp unedited site/part0/0.html
+timed withdraw site news
+
 timed withdraw site styles
 timed withdraw site pages
 [ "$(ls -A site)" = .sitepub ]
