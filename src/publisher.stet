@@ -92,6 +92,10 @@ pub fn publish(site_path: Path, submission: Submission, build: read Build?) -> O
   source = confirm_build(target, submission, build)
   state = target.state_to_publish(submission)
   decided = plan.decide(state, submission)
+  prove every path in decided.writes {
+    if state.disk.has_file(path) { is_only_ours(state, submission.builder, path) }
+  }
+
   warn_of_missing(state, submission)
   Outcome { steps: carry_out(target, state, submission, source, decided), held: decided.held }
 }
