@@ -3,6 +3,7 @@
 ## Open questions
 - Should a run stop if its `--refs` file changed while it waited for the lock? It doesn't, unless that file is in the build, and so it publishes the references that it read.
 - Should an unreadable file stop every builder if it's where an interrupted publication was about to write? It does, with code 2, though it may be a person's, against rule 13. It may as well be the builder's, which would lose its owner if it went unread.
+- Should a published file that was edited by hand, and then given up, stop nobody either? It's still a leftover, so it stops every builder while it's unreadable or being written.
 
 ## Rules that must always hold
 1. No other builder's publication removes or changes my files.
@@ -48,7 +49,7 @@
 - A page's base applies to all of its addresses, even those above it, unless the `<base>` is inside a template or an SVG. Other addresses count inside those, and inside `<noscript>`.
 - An output's reference to a file that isn't there is refused, even if the output hasn't changed. `--allow-missing` makes that a warning, unless the reference is also declared, and it still counts. So if two builders' new files refer to each other, one has to publish first with that option, or without declaring the reference.
 - A reference has to lead to a regular file. Links in the site are never followed, replaced or removed.
-- The order of a publication counts what any page or stylesheet that its outputs lead to loads now, even one that was edited by hand. A published page that's only declared is read only if an edit to it could change the order, so only then is there a warning if it can't be.
+- The order of a publication counts what any page or stylesheet that its outputs lead to loads now, even one that was edited by hand. A published page that's only declared is read only if an edit to it could change the order, so only then is there a warning if it can't be. That may be every page that declared links lead to.
 - Files that refer to each other in a circle can't each come first. They come after all else that they use, and the new ones come before the replaced ones. Among the new ones, and among the replaced, assets still come first where they can. So a crash can leave a file without one that it uses only in a circle of files that are all new, or all obsolete.
 - A builder may turn its own file into a folder, or the reverse, but only once no file that's staying refers to what has to go. That may take two publications.
 - Only folders that the publisher made are removed, once they're empty. It knows them by name, so it takes for its own a folder that a person makes again before the next publication, or makes where an interrupted one was about to.

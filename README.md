@@ -104,6 +104,7 @@ Below, an *output* is a file in the build, and a *leftover* is a published file 
 
 **Proved of the steps** (src/schedule.stet, src/publisher.stet):
 - Nothing is written in a dry run or after a refusal.
+- A publication or a dry run decides nothing until it has taken the lock, and has then passed the check of its build. That the check notices every change is only tested.
 - No file is removed unless the site has been searched for pages.
 - If an asset and a page that refers to it are both written, the asset comes first. An asset is removed only after such a page has been removed or replaced.
 - Files that refer to each other in a circle are the exception. If all are added, all replaced or all removed, they may come in any order. In any other circle, a new page may come before an asset's new contents, but never before a new asset.
@@ -120,7 +121,10 @@ Below, an *output* is a file in the build, and a *leftover* is a published file 
 
 **Only tested:**
 - That fair publications are accepted, and that running one again finishes it. REVIEWS.md has some that are refused.
-- Which references are found and where they lead, the warnings about them, that the search reads every page, and that a small publication doesn't search. The reading of HTML and CSS wasn't compared with a real browser's.
+- Which references are found and where they lead, the warnings about them, that the search reads every page, and that a small publication doesn't search. Pages are drawn at random with their end tags left out, but the reading of HTML and CSS wasn't compared with a real browser's.
+- That each edited page which matters to the order is read, on random chains of files.
+- That a person's file which is no longer shared stops no more than one that never was.
+- That recovery without a good journal grows in step with the site. slow/recovery.sh, which is run by hand, tries 50,000 pages.
 - That a new hold is counted from the last step and is no longer than the grace, and that a file that's still in use gets none. Also telling a page by its name, knowing which builder was interrupted, and the `hold` lines.
 - That a builder can take back a reference of its own.
 - That leftovers which only refer to each other go, and that emptied folders do.

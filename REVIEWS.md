@@ -1,5 +1,7 @@
 # Reviews
 
+Each review tells of the program as it was then. Bugs 1 and 3 to 6 have since been fixed, and 2 and 7 are open. The owner has settled all fifteen questions as the program behaves.
+
 ## 2027-01-09, at bfc3990
 I read the code and its claims, and tried the built program on:
 - about 95 odd pieces of HTML and CSS, odd and very long names, links, pipes, ACLs, an emptied ledger, and a site inside a site
