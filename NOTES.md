@@ -1,29 +1,23 @@
 # Notes
 
-## Open questions
-- Should a run stop if its `--refs` file changed while it waited for the lock? It doesn't, unless that file is in the build, and so it publishes the references that it read.
-- Should an unreadable file stop every builder if it's where an interrupted publication was about to write? It does, with code 2, though it may be a person's, against rule 13. It may as well be the builder's, which would lose its owner if it went unread.
-- Should a published file that was edited by hand, and then given up, stop nobody either? It's still a leftover, so it stops every builder while it's unreadable or being written.
-
 ## Rules that must always hold
 1. No other builder's publication removes or changes my files.
-2. A file that I added or edited by hand is never removed or overwritten.
+2. What I added or edited by hand is never destroyed. It stays in the site, or, if a publication dies just as I write it, it's kept and I'm told where.
 3. Different contents at one path, or a file where a folder is needed, stop the publication before anything changes.
-4. An asset is never cleared away while a file in the site refers to it, and it does go once none does, unless it's held. That covers what any readable page or stylesheet loads, whoever wrote it, even after a crash.
+4. An asset is never cleared away while a file in the site refers to it, and it does go once none does, unless it's held. That covers what any readable page or stylesheet loads, whoever wrote it.
 5. A page never goes live before the assets that it uses, unless I allowed one to be missing or they refer to each other in a circle.
 6. I can find out who owns any path, and why a leftover is still there.
-7. These rules hold when builders run at the same time, and when one is killed or loses power.
-8. What I wrote by hand is never destroyed, whenever a publication dies. It's in the site, or it's kept and I'm told where.
-9. Whoever could read a file that I made by hand in a folder can read one that I publish there, and nobody else can, unless I'm warned.
-10. A held file isn't cleared away before its hold runs out or is cancelled or lost, whoever publishes meanwhile, and even after a crash.
-11. With no `--grace` and nothing held, every answer is as it was before there were holds.
-12. A run that waited for the lock never publishes an out-of-date build.
-13. A file that I added by hand, and that no builder shares, never stops a publication that has nothing to do with it.
+7. Whoever could read a file that I made by hand in a folder can read one that I publish there, and nobody else can, unless I'm warned.
+8. A held file isn't cleared away before its hold runs out or is cancelled or lost, whoever publishes meanwhile.
+9. A run that waited for the lock never publishes an out-of-date build.
+10. A file that I added by hand, and that no builder shares, never stops a publication that has nothing to do with it. The exception is an unreadable file just where an interrupted publication was about to write. That stops every builder with code 2, since it may be the interrupted builder's, and would lose its owner if it went unread.
+11. These rules hold when builders run at the same time, and when one is killed or loses power.
 
 ## Other rules
 - SITE has to exist, so that a typo doesn't start a second site. It's all on one file system, and one that tells upper case from lower. All builders run on one machine, since a lock on an NFS or SMB folder may not keep out others. Builders that run as different users need to be able to write each other's files and folders, as with a shared group and umask 002.
 - A build holds only regular files and folders, isn't inside the site or around it, and has no `.sitepub` at its top. Its empty folders are ignored, and an empty build is a withdrawal.
 - A build has changed if its name no longer leads to the same files with the same contents. One that's written again identically hasn't.
+- A `--refs` file that changes while a run waits for the lock doesn't stop the run, unless that file is in the build. The run publishes the references that it read.
 - A replaced file keeps its own permissions, and an unchanged one isn't touched. If this user can't keep a replaced file's group, its permissions are narrowed, and its folder gets the same warning as for a new file. A dry run gives no such warnings.
 - To get a folder's group and default ACL, a publication may make an empty folder in it for an instant, named `.sitepub-` and 16 hex digits. After a crash, the next publication removes that, or names it if its user may not.
 - A publication waits for the lock for as long as it takes. It isn't all or nothing: a visitor may see some old files and some new, but each is whole.
@@ -44,6 +38,7 @@
 - A builder that takes over a leftover, by publishing the same contents, owns it and may then change it, even while another builder's page uses it. That's how a file is handed over.
 - Every page and stylesheet in the site protects what it refers to when a command looks, though it isn't published by being read. If one can't be read, or a folder can't, there's a warning, and only the references in the ledger count for it. Other builders' files in such a folder are taken to be there.
 - A publication stops with code 2 if it can't read a leftover, held or not, or a file of its own, or can't list a folder that it needs.
+- A published file that was edited by hand, and then given up, is still a leftover. So it stops every builder while it's unreadable or being written.
 - A person's file that no builder shares any longer stops a command only where one that was never shared would. The references that it was shared with still count, even while its folder can't be entered. `owners` still lists it, and calls it edited only if it can read it.
 - An address is read as a browser reads it, so spaces around it and line breaks in it are dropped, and `\` is `/`. Its path is then read as a web server would, so `a//b` and `a%2Fb` are `a/b`. One that names a folder, or a place in `.sitepub`, is missing.
 - A page's base applies to all of its addresses, even those above it, unless the `<base>` is inside a template or an SVG. Other addresses count inside those, and inside `<noscript>`.
