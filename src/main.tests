@@ -125,6 +125,55 @@ test "an old stylesheet stays until the pages have moved on" with scenarios {
   })
 }
 
+test "two builders and a person take a site through collisions, a hold and an edit" with scenarios {
+  with_site([("site/robots.txt", "User-agent: *\n")], () => {
+    write_file("p1/about", "About\n")
+    write_file("p1/app.js", "fetch('sale.html')\n")
+    write_file("p1/logo.svg", "<svg/>\n")
+    write_file("p1/sale.html", "<img src=logo.svg>\n")
+    expect run_command("publish site pages p1 --refs -", input: `{"app.js": ["sale.html"]}`)
+      == CommandResult { stdout: "add about\nadd logo.svg\nadd sale.html\nadd app.js\n" }
+
+    write_file("b1/about/team.html", "<p>Team\n")
+    expect_failure(
+      "publish site blog b1",
+      1,
+      "about/team.html needs a folder, but about is a file published by pages",
+    )
+
+    write_file("b2/logo.svg", "<svg/>\n")
+    write_file("b2/old.png", "old\n")
+    write_file("b2/post.html", "<img src=logo.svg>\n")
+    expect lines_of("publish site blog b2") == ["add old.png", "add post.html"]
+
+    write_file("p2/logo.svg", "<svg><g/></svg>\n")
+    expect_failure("publish site pages p2", 1, "logo.svg has different contents, published by blog")
+
+    write_file("p3/about/index.html", "<p>About\n")
+    expect lines_of("publish site pages p3 --grace 3600")
+      == ["remove about", "add about/index.html", "hold app.js"]
+
+    write_file("site/post.html", "<p>Corrected\n")
+    traced = run_command("owners site sale.html typo post.html logo.svg")
+    expect (traced.exit_code, traced.stderr) == (1, "sitepub: not in the site: typo\n")
+    expect traced.stdout.lines() == [
+      "logo.svg: owned by blog",
+      "  used by post.html, owned by blog",
+      "  used by sale.html, left by pages",
+      "post.html: owned by blog, but edited by hand",
+      "sale.html: left by pages",
+      "  used by app.js, left by pages",
+    ]
+
+    expect_failure(
+      "publish site blog b2",
+      1,
+      "post.html has different contents, added or edited by hand",
+    )
+    expect lines_of("withdraw site blog") == ["remove old.png"]
+  })
+}
+
 const stylesheet_link = "<link rel=stylesheet href=/v1.css>"
 
 test "references are found without --refs, which only adds to them" with scenarios {
