@@ -31,7 +31,7 @@ pub fn lasting(state: State, submission: Submission) -> Holds {
   in_the_way = layout.in_the_way(state.ledger.holds.keys(), submission)
   var kept = state.ledger.holds.filter((path, hold) => {
     state.disk.time < hold.until
-      and state.ledger.is_leftover(path)
+      and state.ledger.is_unowned(path)
       and state.disk.has_file(path)
       and not submission.outputs.has(path)
       and not referred_to.has(path)

@@ -22,6 +22,16 @@ pub data Record {
   is_by_hand: Bool = false,
 }
 
+// Why a file is in the ledger.
+pub type Standing =
+  | owned     // It's in some builder's latest output.
+  | leftover  // The publisher wrote it, and no builder owns it any longer.
+  | unshared  // It's a person's that was once shared, and is only listed for its references.
+
+pub fn Record.standing(self) -> Standing {
+  if not @owners.is_empty() { :owned } else if @is_by_hand { :unshared } else { :leftover }
+}
+
 // A leftover's grace period. It stays that long, even if nothing refers to it.
 pub data Hold {
   until: Moment,
@@ -58,19 +68,24 @@ pub fn Ledger.refs_of(self, path: SitePath) -> List<SitePath> {
   if @files.get(path) is some(record) { record.refs } else { [] }
 }
 
+// Whether the publisher wrote this file and no builder owns it any longer. It may have been edited.
 pub fn Ledger.is_leftover(self, path: SitePath) -> Bool {
+  @files.get(path)?.standing() == :leftover
+}
+
+// Whether the publisher wrote this file, or a builder shares it. Any other is a person's alone.
+pub fn Ledger.is_published(self, path: SitePath) -> Bool {
+  @files.get(path)?.standing() is some(:owned | :leftover)
+}
+
+// Whether this is a leftover, or a person's file that's no longer shared.
+pub fn Ledger.is_unowned(self, path: SitePath) -> Bool {
   @files.get(path) is some(record) and record.owners.is_empty()
 }
 
-// Whether this is a person's file that no builder shares any longer. It's only listed for the sake
-// of its references, so its contents don't matter.
-pub fn Ledger.is_unshared(self, path: SitePath) -> Bool {
-  @files.get(path) is some(record) and record.owners.is_empty() and record.is_by_hand
-}
-
-// Only a leftover's hold counts. After a crash, one may be listed for a file that has an owner.
+// After a crash, a hold may be listed for a file that has an owner. That one doesn't count.
 pub fn Ledger.hold_on(self, path: SitePath) -> Hold? {
-  if @is_leftover(path) { @holds.get(path) } else { none }
+  if @is_unowned(path) { @holds.get(path) } else { none }
 }
 
 // Returns the references of those of its files that are wanted.

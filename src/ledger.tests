@@ -17,3 +17,14 @@ test "a ledger from before references were inherited still reads" {
 test "a ledger with nothing held is saved as it was before there were holds" {
   expect not Ledger {}.encode().contains("holds")
 }
+
+test "a person's file that nobody shares any longer isn't a leftover" {
+  (owners, is_by_hand, standing): (List<Builder>, Bool, Standing) = each(
+    (["pages"], false, :owned),
+    (["pages"], true, :owned),
+    ([], false, :leftover),
+    ([], true, :unshared),
+  )
+
+  expect Record { digest: "00", owners, is_by_hand }.standing() == standing
+}

@@ -262,7 +262,7 @@ fn due_to_go(
 
   lasting = holds.lasting(state, submission)
   leftovers = after.files.keys().filter(path => {
-    after.is_leftover(path)
+    after.is_unowned(path)
       and state.is_as_published(path)
       and not (lasting.has(path) and holds.is_final(state, submission.builder, path))
   })
@@ -363,10 +363,10 @@ pub fn needs_search(state: State, submission: Submission) -> Bool {
 fn keepers(state: State, after: Ledger, changing: Set<SitePath>) -> Set<SitePath> {
   var first_users = Map<SitePath, SitePath>()
   for user, refs in state.loads().refs {
-    if changing.has(user) or after.is_leftover(user) and not after.is_unshared(user) { continue }
+    if changing.has(user) or after.is_leftover(user) { continue }
     recorded = Set.of(after.refs_of(user))
     for ref in refs {
-      if after.is_leftover(ref) and not recorded.has(ref) {
+      if after.is_unowned(ref) and not recorded.has(ref) {
         _ = first_users.get_or_insert(ref, user)
       }
     }
@@ -542,13 +542,13 @@ pub fn decide(state: State, submission: Submission) -> Plan {
     }
   }
 
-  // A held file stays, and stays a leftover, so its hold still counts.
+  // A held file stays, and stays without an owner, so its hold still counts.
   claim if succeeds {
     every path, _ in state.ledger.holds {
       if stays_held(state, submission, path) {
         not result.removals.has(path)
           and not result.writes.has(path)
-          and result.ledger.is_leftover(path)
+          and result.ledger.is_unowned(path)
       }
     }
   }
@@ -637,7 +637,7 @@ pub fn decide(state: State, submission: Submission) -> Plan {
 
   prove every path, _ in state.ledger.holds {
     if stays_held(state, submission, path) {
-      state.ledger.is_leftover(path)
+      state.ledger.is_unowned(path)
         and is_file(state, path)
         and not submission.outputs.has(path)
         and cleared.holds.has(path)
@@ -645,7 +645,7 @@ pub fn decide(state: State, submission: Submission) -> Plan {
   }
 
   prove every path, _ in state.ledger.holds {
-    if stays_held(state, submission, path) { after.is_leftover(path) }
+    if stays_held(state, submission, path) { after.is_unowned(path) }
   }
 
   prove every path in removals {
@@ -671,7 +671,7 @@ pub fn decide(state: State, submission: Submission) -> Plan {
 
   prove every path, _ in state.ledger.holds {
     if stays_held(state, submission, path) {
-      not removals.has(path) and not writes.has(path) and after.is_leftover(path)
+      not removals.has(path) and not writes.has(path) and after.is_unowned(path)
     }
   }
 

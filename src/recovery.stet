@@ -77,7 +77,7 @@ pub proof fn a_crash_harms_nobody(before: State, submission: Submission, plan: P
   }
 
   claim every path in plan.held {
-    if before.ledger.is_leftover(path) {
+    if before.ledger.is_unowned(path) {
       hold_of(after.ledger, path) is some(hold)
         and hold.until >= submission.end_of_grace(before.disk.time)
     }

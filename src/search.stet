@@ -50,7 +50,7 @@ pub fn Pages.follow(edit self, site: io.Folder, ledger: Ledger, submission: Subm
 
   while waiting.pop() is some((path, is_loaded)) {
     if submission.outputs.has(path) or not done.add((path, is_loaded)) { continue }
-    is_persons = not ledger.files.has(path) or ledger.is_unshared(path)
+    is_persons = not ledger.is_published(path)
     if is_loaded or is_persons or references.format_of(path) is some(:css) { @read(site, path) }
 
     waiting.append(ledger.refs_of(path).map(ref => (ref, false)))

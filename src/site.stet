@@ -58,7 +58,7 @@ fn Site.read_state(
   incoming = saved.unfinished?.incoming else Map()
   arriving = Set.of(incoming.keys()).filter(path => not incoming[path].is_by_hand)
   needed = to_read.union(others).union(arriving)
-  builders = Set.of(saved.files.keys()).filter(path => not saved.is_unshared(path))
+  builders = Set.of(saved.files.keys()).filter(path => saved.is_published(path))
   files = builders.union(needed)
   var disk = survey.look(@folder, files, saved.folders, to_read, builders.difference(needed), pages)
   disk.glance_at(@folder, Set.of(saved.files.keys() + incoming.keys()).difference(files))
@@ -86,7 +86,7 @@ pub fn Site.state_to_publish(self, submission: Submission) -> State {
   // A file that's only other builders' or a person's can't be touched, so it needn't be read.
   var to_read = Set.of(submission.outputs.keys())
   for path, record in saved.files {
-    if record.owners.all(owner => owner == submission.builder) and not saved.is_unshared(path) {
+    if record.owners.all(owner => owner == submission.builder) and saved.is_published(path) {
       to_read.add(path)
     }
   }
@@ -97,7 +97,7 @@ pub fn Site.state_to_publish(self, submission: Submission) -> State {
     found.extend(output.found.paths.filter(path => not submission.outputs.has(path)))
   }
 
-  published = found.filter(path => saved.files.has(path) and not saved.is_unshared(path))
+  published = found.filter(path => saved.is_published(path))
   var state = @read_state(saved, declared.union(published), to_read)
   state.disk.look_for(@folder, found)
   state.disk.pages.follow(@folder, state.ledger, submission)
@@ -105,10 +105,7 @@ pub fn Site.state_to_publish(self, submission: Submission) -> State {
   if not plan.needs_search(state, submission) { return state }
 
   // A leftover can linger under a person's page for months, and mustn't slow every publication.
-  leftovers = state.ledger.files.keys().filter(path => {
-    state.ledger.is_leftover(path) and not state.ledger.is_unshared(path)
-  })
-
+  leftovers = state.ledger.files.keys().filter(path => state.ledger.is_leftover(path))
   for path in state.ledger.keepers.keys() + leftovers { state.disk.pages.read(@folder, path) }
   if plan.needs_search(state, submission) { state.disk.pages.search(@folder) }
   state
@@ -119,12 +116,11 @@ pub fn Site.state_to_trace(self, asked: Set<SitePath>) -> State {
   var pages = Pages {}
   pages.search(@folder)
   shown = saved.files.keys().filter(path => asked.is_empty() or is_among(path, asked))
-  to_read =
-    shown.filter(path => not saved.is_unshared(path) and not is_among(path, pages.unreadable))
+  to_read = shown.filter(path => saved.is_published(path) and not is_among(path, pages.unreadable))
   var state = @read_state(saved, asked, Set.of(to_read), pages)
 
   // An unshared file's contents only tell whether to call it edited.
-  for path in shown.filter(path => saved.is_unshared(path)) {
+  for path in shown.filter(path => not saved.is_published(path)) {
     state.disk.read(@folder, path) catch _ {}
   }
 
