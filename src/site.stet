@@ -61,7 +61,7 @@ fn Site.read_state(
   builders = Set.of(saved.files.keys()).filter(path => saved.is_published(path))
   files = builders.union(needed)
   var disk = survey.look(@folder, files, saved.folders, to_read, builders.difference(needed), pages)
-  disk.glance_at(@folder, Set.of(saved.files.keys() + incoming.keys()).difference(files))
+  disk.glance_at(@folder, Set.of(saved.files.keys() + incoming.keys()).difference(files), :recorded)
 
   // A file that changes as it's read is being written by hand, so it isn't as it was published.
   for path, record in incoming {
@@ -99,7 +99,7 @@ pub fn Site.state_to_publish(self, submission: Submission) -> State {
 
   published = found.filter(path => saved.is_published(path))
   var state = @read_state(saved, declared.union(published), to_read)
-  state.disk.look_for(@folder, found)
+  state.disk.glance_at(@folder, found, :loaded)
   state.disk.pages.follow(@folder, state.ledger, submission)
   lookahead.read_for_order(edit state, @folder, submission)
   if not plan.needs_search(state, submission) { return state }

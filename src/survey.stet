@@ -14,7 +14,7 @@ pub type Found =
 
 pub data Survey {
   entries: Map<SitePath, Found> = Map(),
-  presumed: Set<SitePath> = Set(),  // people's files that are out of reach, and taken to be there
+  presumed: Set<SitePath> = Set(),  // the files that are out of reach, and taken to be there
   pages: Pages = Pages {},
   time: Moment = Moment.epoch(),  // when it was taken, so after any wait for the lock
 }
@@ -26,6 +26,11 @@ pub fn Survey.has_file(self, path: SitePath) -> Bool { @at(path) is :file(_) }
 fn Survey.add(edit self, path: SitePath, found: Found) {
   for folder in folders_above(path) { _ = @entries.get_or_insert(folder, :folder) }
   _ = @entries.get_or_insert(path, found)
+}
+
+fn Survey.presume(edit self, path: SitePath) {
+  @add(path, :file(none))
+  @presumed.add(path)
 }
 
 fn unread(stat: io.Stat) -> Found {
@@ -81,48 +86,37 @@ pub fn look(
   }
 
   if not unlisted.is_empty() {
-    for path in bystanders.filter(path => is_among(path, unlisted)) {
-      survey.add(path, :file(none))
-    }
+    for path in bystanders.filter(path => is_among(path, unlisted)) { survey.presume(path) }
   }
 
   survey
 }
 
-// Whether there's a regular file at a path that a page has named. That may be anywhere, and may be
-// too long to be a name at all, so nothing here stops a command.
-fn is_file_at(site: io.Folder, path: SitePath) -> Bool {
-  found = site.stat(path) catch e {
-    if e.reason is not :link | :invalid { warn_unreadable(e) }
-    return false
-  }
+// Why a path is glanced at.
+pub type Glance =
+  // The ledger lists a person's file there. If it's out of reach, it's taken to be there.
+  | recorded
+  // An output loads it, so only a regular file that's seen will do. It may be anywhere, and may be
+  // too long to be a name at all.
+  | loaded
 
-  found?.kind is some(:file)
-}
-
-// Adds those of these files that are there and weren't seen, without listing their folders.
-pub fn Survey.look_for(edit self, site: io.Folder, files: Set<SitePath>) {
-  for path in files {
-    is_seen = @entries.has(path) and not @presumed.has(path)
-    if not is_seen and is_file_at(site, path) { @add(path, :file(none)) }
-  }
-}
-
-// Adds what's at the paths of these people's files, without listing their folders or reading them.
-// A command has no business with them, so this neither fails nor warns.
-pub fn Survey.glance_at(edit self, site: io.Folder, files: Set<SitePath>) {
+// Adds what's at those of these paths that weren't seen, without listing a folder or reading a
+// file.
+pub fn Survey.glance_at(edit self, site: io.Folder, paths: Set<SitePath>, glance: Glance) {
   claim succeeds
 
-  for path in files.filter(path => not @entries.has(path)) {
+  for path in paths.filter(path => not @entries.has(path) or @presumed.has(path)) {
     stat = site.stat(path) catch e {
-      if e.reason is not :link {
-        @add(path, :file(none))
-        @presumed.add(path)
+      match (glance, e.reason) {
+        (_, :link) | (:loaded, :invalid) => {}
+        (:loaded, _) => warn_unreadable(e)
+        (:recorded, _) => @presume(path)
       }
 
       continue
     }
 
-    if stat is some(found) { @add(path, unread(found)) }
+    found = stat else continue
+    if glance is :recorded or found.kind is :file { @add(path, unread(found)) }
   }
 }
