@@ -6,11 +6,12 @@ import ./contents
 import ./journal { Journal, draft_place, journal_file, removal_place, staging_folder }
 import ./ledger { Digest, Ledger }
 import ./lookahead
-import ./paths { SitePath, is_among, parent, state_folder }
+import ./paths { SitePath, parent, state_folder }
 import ./permissions { Drafter }
 import ./plan
 import ./rescue
 import ./schedule { Step, Wave }
+import ./scope
 import ./search { Pages }
 import ./state { State }
 import ./submission { Submission }
@@ -45,35 +46,6 @@ fn Site.read_ledger(self) -> Ledger {
   }
 }
 
-// Looks at every path that the ledger knows, and at `others`. It reads the files in `to_read`, and
-// those of an unfinished publication. A person's file that's unshared, or that an unfinished
-// publication was only sharing, stops nothing unless it's in `others` or `to_read`.
-fn Site.read_state(
-  self,
-  saved: Ledger,
-  others: Set<SitePath>,
-  to_read: Set<SitePath>,
-  take pages: Pages = Pages {},
-) -> State {
-  incoming = saved.unfinished?.incoming else Map()
-  arriving = Set.of(incoming.keys()).filter(path => not incoming[path].is_by_hand)
-  needed = to_read.union(others).union(arriving)
-  builders = Set.of(saved.files.keys()).filter(path => saved.is_published(path))
-  files = builders.union(needed)
-  var disk = survey.look(@folder, files, saved.folders, to_read, builders.difference(needed), pages)
-  disk.glance_at(@folder, Set.of(saved.files.keys() + incoming.keys()).difference(files), :recorded)
-
-  // A file that changes as it's read is being written by hand, so it isn't as it was published.
-  for path, record in incoming {
-    disk.read(@folder, path) catch e {
-      if not record.is_by_hand and e.reason is not :changed { fail e }
-    }
-  }
-
-  permissions.hide_probe(@folder, edit disk)
-  State.settled(saved, disk)
-}
-
 pub fn Site.state_to_publish(self, submission: Submission) -> State {
   claim if succeeds {
     result.disk.pages.is_whole
@@ -82,24 +54,7 @@ pub fn Site.state_to_publish(self, submission: Submission) -> State {
   }
 
   saved = @read_ledger()
-
-  // A file that's only other builders' or a person's can't be touched, so it needn't be read.
-  var to_read = Set.of(submission.outputs.keys())
-  for path, record in saved.files {
-    if record.owners.all(owner => owner == submission.builder) and saved.is_published(path) {
-      to_read.add(path)
-    }
-  }
-
-  var declared = Set<SitePath>(), found = Set<SitePath>()
-  for _, output in submission.outputs {
-    declared.extend(output.declared)
-    found.extend(output.found.paths.filter(path => not submission.outputs.has(path)))
-  }
-
-  published = found.filter(path => saved.is_published(path))
-  var state = @read_state(saved, declared.union(published), to_read)
-  state.disk.glance_at(@folder, found, :loaded)
+  var state = State.settled(saved, survey.look(@folder, scope.to_publish(saved, submission)))
   state.disk.pages.follow(@folder, state.ledger, submission)
   lookahead.read_for_order(edit state, @folder, submission)
   if not plan.needs_search(state, submission) { return state }
@@ -115,16 +70,7 @@ pub fn Site.state_to_trace(self, asked: Set<SitePath>) -> State {
   saved = @read_ledger()
   var pages = Pages {}
   pages.search(@folder)
-  shown = saved.files.keys().filter(path => asked.is_empty() or is_among(path, asked))
-  to_read = shown.filter(path => saved.is_published(path) and not is_among(path, pages.unreadable))
-  var state = @read_state(saved, asked, Set.of(to_read), pages)
-
-  // An unshared file's contents only tell whether to call it edited.
-  for path in shown.filter(path => not saved.is_published(path)) {
-    state.disk.read(@folder, path) catch _ {}
-  }
-
-  state
+  State.settled(saved, survey.look(@folder, scope.to_trace(saved, asked, pages.unreadable), pages))
 }
 
 // Files move in and out by way of the staging folder, and a move lasts once both ends are synced.

@@ -4,6 +4,8 @@ import ./contents
 import ./ledger { Digest }
 import ./messages { warn_unreadable }
 import ./paths { SitePath, folders_above, is_among }
+import ./permissions
+import ./scope { Reading, Scope }
 import ./search { Pages }
 
 pub type Found =
@@ -42,39 +44,35 @@ fn unread(stat: io.Stat) -> Found {
 }
 
 // Does nothing unless there's a file at this path that hasn't been read yet.
-pub fn Survey.read(edit self, site: io.Folder, path: SitePath) {
-  if @at(path) is :file(none) { @entries[path] = :file(contents.digest(site, path)) }
+fn Survey.read(edit self, site: io.Folder, path: SitePath, reading: Reading) {
+  if @at(path) is not :file(none) { return }
+  digest = contents.digest(site, path) catch e {
+    match reading {
+      :optional => {}
+      :unless_changing => if e.reason is not :changed { fail e }
+      :required => fail e
+    }
+
+    return
+  }
+
+  @entries[path] = :file(digest)
 }
 
-// Lists the `folders`, each folder on the way to those or to the `files`, and the whole of any
-// folder that's where one of the `files` should be. The rest of the site isn't entered, since it
-// may be huge or unreadable. Only the files in `to_read` are read.
-//
-// The `bystanders` are those of the files that the command has no business with. A folder that
-// holds no others needn't be readable, and they're then taken to be there.
-pub fn look(
-  site: io.Folder,
-  files: Set<SitePath>,
-  folders: Set<SitePath>,
-  to_read: Set<SitePath>,
-  bystanders: Set<SitePath> = Set(),
-  take pages: Pages = Pages {},
-) -> Survey {
-  var to_list = copy folders, unlisted = Set<SitePath>()
-  for path in files.keys() + folders.keys() { to_list.extend(folders_above(path)) }
-
+// Takes the pages that have been read already, so that none is warned of twice.
+pub fn look(site: io.Folder, scope: Scope, take pages: Pages = Pages {}) -> Survey {
+  to_list = scope.folders_to_list()
+  var denied = Set<SitePath>()
   listing = site.walk(
     enter: name => {
       folder = SitePath.of(name) else return false
-      to_list.has(folder) or is_among(folder, files)
+      to_list.has(folder) or scope.is_in_files_place(folder)
     },
     on_failure: (name, failure) => {
       folder = SitePath.of(name) else fail failure
-      needed = files.difference(bystanders)
-      is_needed = is_among(folder, needed) or needed.any(path => folders_above(path).has(folder))
-      if is_needed or failure.reason is not :denied { fail failure }
+      if failure.reason is not :denied or scope.needs_folder(folder) { fail failure }
       pages.give_up_on(folder, failure)
-      unlisted.add(folder)
+      denied.add(folder)
     },
   )
 
@@ -82,18 +80,27 @@ pub fn look(
   for entry in listing {
     path = SitePath.of(entry.name) else continue  // This is the publisher's own folder.
     survey.entries[path] = unread(entry.stat)
-    if to_read.has(path) { survey.read(site, path) }
+    if scope.contents.get(path) == :required { survey.read(site, path, :required) }
   }
 
-  if not unlisted.is_empty() {
-    for path in bystanders.filter(path => is_among(path, unlisted)) { survey.presume(path) }
+  if not denied.is_empty() {
+    for path in scope.found_by(:list_if_allowed) {
+      if is_among(path, denied) { survey.presume(path) }
+    }
   }
 
+  survey.glance_at(site, scope.found_by(:glance), :recorded)
+  for path, reading in scope.contents {
+    if reading is not :required { survey.read(site, path, reading) }
+  }
+
+  permissions.hide_probe(site, edit survey)
+  survey.glance_at(site, scope.loaded, :loaded)
   survey
 }
 
 // Why a path is glanced at.
-pub type Glance =
+type Glance =
   // The ledger lists a person's file there. If it's out of reach, it's taken to be there.
   | recorded
   // An output loads it, so only a regular file that's seen will do. It may be anywhere, and may be
@@ -102,7 +109,7 @@ pub type Glance =
 
 // Adds what's at those of these paths that weren't seen, without listing a folder or reading a
 // file.
-pub fn Survey.glance_at(edit self, site: io.Folder, paths: Set<SitePath>, glance: Glance) {
+fn Survey.glance_at(edit self, site: io.Folder, paths: Set<SitePath>, glance: Glance) {
   claim succeeds
 
   for path in paths.filter(path => not @entries.has(path) or @presumed.has(path)) {

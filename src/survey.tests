@@ -11,8 +11,11 @@ test "a survey goes only where it's asked to, and follows no link" {
   file_details.make_symlink("css", "site/link")
   site = io.Folder.open_to_read("site")
 
-  files = Set.of<SitePath>(["css/a", "docs", "link/a"])
-  survey = look(site, files, folders: Set(), to_read: Set.of<SitePath>(["css/a"]))
+  survey = look(site, Scope {
+    files: Map.of_pairs([("css/a", :list), ("docs", :list), ("link/a", :list)]),
+    contents: Map.of_pairs([("css/a", :required)]),
+  })
+
   expect survey.entries.keys()
     == ["css", "css/a", "css/b", "docs", "docs/old", "docs/old/c", "link", "uploads"]
   expect survey.at("css") == :folder
