@@ -3,19 +3,15 @@ import io
 import json
 import ./build_folder { Build }
 import ./contents
+import ./inspection
 import ./journal { Journal, draft_place, journal_file, removal_place, staging_folder }
 import ./ledger { Digest, Ledger }
-import ./lookahead
 import ./paths { SitePath, parent, state_folder }
 import ./permissions { Drafter }
-import ./plan
 import ./rescue
 import ./schedule { Step, Wave }
-import ./scope
-import ./search { Pages }
 import ./state { State }
 import ./submission { Submission }
-import ./survey
 
 const ledger_file = "{state_folder}/ledger.json"
 
@@ -47,30 +43,11 @@ fn Site.read_ledger(self) -> Ledger {
 }
 
 pub fn Site.state_to_publish(self, submission: Submission) -> State {
-  claim if succeeds {
-    result.disk.pages.is_whole
-      or (plan.needs_search(result, submission) returns _
-        and not plan.needs_search(result, submission))
-  }
-
-  saved = @read_ledger()
-  var state = State.settled(saved, survey.look(@folder, scope.to_publish(saved, submission)))
-  state.disk.pages.follow(@folder, state.ledger, submission)
-  lookahead.read_for_order(edit state, @folder, submission)
-  if not plan.needs_search(state, submission) { return state }
-
-  // A leftover can linger under a person's page for months, and mustn't slow every publication.
-  leftovers = state.ledger.files.keys().filter(path => state.ledger.is_leftover(path))
-  for path in state.ledger.keepers.keys() + leftovers { state.disk.pages.read(@folder, path) }
-  if plan.needs_search(state, submission) { state.disk.pages.search(@folder) }
-  state
+  inspection.to_publish(@folder, @read_ledger(), submission)
 }
 
 pub fn Site.state_to_trace(self, asked: Set<SitePath>) -> State {
-  saved = @read_ledger()
-  var pages = Pages {}
-  pages.search(@folder)
-  State.settled(saved, survey.look(@folder, scope.to_trace(saved, asked, pages.unreadable), pages))
+  inspection.to_trace(@folder, @read_ledger(), asked)
 }
 
 // Files move in and out by way of the staging folder, and a move lasts once both ends are synced.
