@@ -1,7 +1,9 @@
 // Runs commands on the simulated machine, and looks at its site.
+import file_details
 import io
 import json
 import sim
+import system
 import server/scenarios {
   HostProcess, main_host, move_clock, read_file, run_command, start_command, write_file,
 }
@@ -48,6 +50,13 @@ pub fn site_tree() -> Tree {
 // What a visitor can fetch.
 pub fn site_files() -> Files { site_tree().files }
 
+// Sets the mode of a file or a folder in the site.
+pub fn set_mode(path: Str, mode: Int) {
+  main_host().run_function(() => file_details.chmod(system.any_path("site/{path}"), mode))
+}
+
+pub fn make_unreadable(path: Str) { set_mode(path, 0) }
+
 // Sets the machine's clock, which then runs on.
 pub fn set_clock(to: Moment) { move_clock(to - main_host().run_function(() => Clock.now())) }
 
@@ -64,16 +73,21 @@ pub fn cut_power() {
   main_host().edit_disk(disk => disk.restart(seed))
 }
 
-// Kills a command as soon as it has changed this file in the site, so before that's been synced.
-pub fn kill_when_changed(command: Str, path: Str) {
-  before = read_file("site/{path}")
+// Kills a command as soon as this is true, which has to be before it ends.
+pub fn kill_when(command: Str, is_time: fn() -> Bool) {
   process = start_command(command)
-  while read_file("site/{path}") == before {
+  while not is_time() {
     expect process.exit_code() is none
     sim.sleep(10us)
   }
 
   kill_now(process)
+}
+
+// Kills a command as soon as it has changed this file in the site, so before that's been synced.
+pub fn kill_when_changed(command: Str, path: Str, site: Str = "site") {
+  before = read_file("{site}/{path}")
+  kill_when(command, () => read_file("{site}/{path}") != before)
 }
 
 // Starts a command, and makes a person's change just before this one of its file operations. If the

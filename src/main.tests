@@ -9,8 +9,8 @@ import server/scenarios {
 }
 import ./history
 import ./machine {
-  all_files, cut_power, kill_now, kill_when_changed, lines_of, publish_command, run_and_kill,
-  run_until_displaced, set_clock, site_files, site_tree, write_build,
+  all_files, cut_power, kill_now, kill_when, kill_when_changed, make_unreadable, set_mode, lines_of,
+  publish_command, run_and_kill, run_until_displaced, set_clock, site_files, site_tree, write_build,
 }
 import ./model { loading, refs_in }
 
@@ -457,10 +457,6 @@ test "a page waits for all that it leads to, by any chain of files" (
   })
 }
 
-fn make_unreadable(path: Str, mode: Int = 0) {
-  main_host().run_function(() => file_details.chmod(system.any_path("site/{path}"), mode))
-}
-
 test "what can't be searched is named, and the references that are known still count"
     with scenarios {
   with_styles(() => {
@@ -495,7 +491,7 @@ test "so is a folder of another builder's pages, unless the publication needs it
   with_styles(() => {
     write_file("p/blog/2027/a.html", "<img src=/font>")
     _ = lines_of("publish site pages p")
-    make_unreadable("blog", mode: each(0, 0o111, 0o444))
+    set_mode("blog", each(0, 0o111, 0o444))
     stderr = "sitepub: warning: can't read site/blog: access is denied\n"
     expect run_command("withdraw site styles")
       == CommandResult { stdout: "remove v1.css\n", stderr }
@@ -512,7 +508,7 @@ test "so is a folder of another builder's pages, unless the publication needs it
         == CommandResult { exit_code: 2, stderr: "sitepub: site/blog: access is denied\n" }
     }
 
-    main_host().run_function(() => file_details.chmod("site/blog", 0o755))
+    set_mode("blog", 0o755)
     expect lines_of("withdraw site pages") == ["remove blog/2027/a.html", "remove font"]
     expect site_tree().paths().is_empty()
   })
@@ -549,18 +545,12 @@ type Trouble =
   | gone_from_unlisted_folder
   | replaced_by_unreadable_folder
 
-fn kill_once_added(command: Str, path: Str) {
-  process = start_command(command)
-  while read_file(path) is none { sim.sleep(10us) }
-  kill_now(process)
-}
-
 // Takes a site that has a person's file in d/, and a build that may share it.
 fn part_and_trouble(site: Str, file: Str, build: Str, parting: Parting, trouble: Trouble) {
   write_file("{site}/d/{file}", "mine")
   _ = lines_of("publish {site} styles s")
   if parting is :was_killed_and_file_was_edited {
-    kill_once_added("publish {site} old {build}", "{site}/new")
+    kill_when_changed("publish {site} old {build}", "new", site)
     write_file("{site}/d/{file}", "edited")
   } else {
     _ = lines_of("publish {site} old {build}")
@@ -568,7 +558,7 @@ fn part_and_trouble(site: Str, file: Str, build: Str, parting: Parting, trouble:
   }
 
   if parting is :withdrew_and_another_was_killed {
-    kill_once_added("publish {site} other unshared", "{site}/new")
+    kill_when_changed("publish {site} other unshared", "new", site)
   }
 
   main_host().run_function(() => {
@@ -646,9 +636,9 @@ test "an unshared file keeps its declared references while its folder is hidden"
     make_unreadable("d")
     expect lines_of("withdraw site blog").is_empty()
 
-    make_unreadable("d", mode: 0o111)
+    set_mode("d", 0o111)
     expect lines_of("withdraw site blog").is_empty()
-    make_unreadable("d", mode: 0o755)
+    set_mode("d", 0o755)
     remove_file("site/d/app.js")
     expect lines_of("withdraw site blog") == ["remove data.json"]
   })
@@ -1495,7 +1485,7 @@ test "a rescued file is out of the site, and each success names its folder" with
 
 test "a rescued folder that can't be listed is named, and stops nothing" with scenarios {
   with_site([("site/.sitepub/rescued/1/a", "mine"), ("s/a", "1")], () => {
-    main_host().run_function(() => file_details.chmod("site/.sitepub/rescued", 0))
+    make_unreadable(".sitepub/rescued")
     result = run_command("publish site styles s")
     expect (result.exit_code, result.stdout) == (0, "add a\n")
     expect result.stderr.lines().size == 1 and result.stderr.contains("site/.sitepub/rescued")
@@ -1588,15 +1578,11 @@ fn crash_large_site(site: Str, pages: Int, work: Work, damage: Damage, are_edite
 
   write_file("{site}/robots", "mine")
   if work is not :adding { _ = lines_of("publish {site} pages {site}.old") }
-  process = start_command(
-    if work is :removing { "withdraw {site} pages" } else { "publish {site} pages {site}.new" }
+  kill_when(
+    if work is :removing { "withdraw {site} pages" } else { "publish {site} pages {site}.new" },
+    () => (read_file("{site}/.sitepub/ledger.json") else "").contains("unfinished"),
   )
 
-  while not (read_file("{site}/.sitepub/ledger.json") else "").contains("unfinished") {
-    sim.sleep(10us)
-  }
-
-  kill_now(process)
   main_host().run_function(() => io.remove_tree(system.any_path(staging)))
   if damage is :cut_journal { write_file("{staging}/journal.json", `{"slots": [`) }
   for page in 0..pages {
@@ -1727,7 +1713,7 @@ test "what a killed run leaves in a folder doesn't keep it from becoming a file"
   set_time_limit(120s)
   with_site([("p1/d/a", "a"), ("p2/d/a", "a"), ("p2/d/b", "b"), ("p3/d", "d")], () => {
     _ = lines_of("publish site pages p1")
-    main_host().run_function(() => file_details.chmod("site/d", 0o2755))
+    set_mode("d", 0o2755)
     operation = each(1..=more_than_enough)
     was_killed = run_and_kill("publish site pages p2", at: operation)
     if operation == more_than_enough { expect not was_killed }

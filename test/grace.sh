@@ -1,13 +1,8 @@
 #!/bin/sh
 # Holds a gallery of $PICTURES pictures by the real clock, while other builders publish at once.
 set -eu
+. "$(dirname "$0")/timed.sh"
 pictures=${PICTURES:-20000}
-
-timed() {
-  start=$(date +%s%N)
-  "$PROGRAM" "$@" > out
-  echo "$((($(date +%s%N) - start) / 1000000)) ms: $*"
-}
 
 mkdir site gallery news styles
 (cd gallery && seq -f %g.png "$pictures" | xargs touch)

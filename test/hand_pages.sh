@@ -1,13 +1,7 @@
 #!/bin/sh
 # Publishes into a site of 50,000 pages that people wrote, and a gallery of 20,000 pictures.
 set -eu
-
-timed() {
-  start=$(date +%s%N)
-  "$PROGRAM" "$@" > out
-  ms=$((($(date +%s%N) - start) / 1000000))
-  echo "$ms ms: $*"
-}
+. "$(dirname "$0")/timed.sh"
 
 mkdir site styles small gallery
 for part in $(seq 0 49); do mkdir "site/part$part"; done

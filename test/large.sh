@@ -1,13 +1,8 @@
 #!/bin/sh
 # Runs each command on a site of $PAGES pages and a large video.
 set -eu
+. "$(dirname "$0")/timed.sh"
 pages=${PAGES:-2000}
-
-timed() {
-  start=$(date +%s%N)
-  "$PROGRAM" "$@" > out
-  echo "$((($(date +%s%N) - start) / 1000000)) ms: $*"
-}
 
 # Every page uses the stylesheet and links to the next, so that they're all in one long circle.
 build_pages() {
