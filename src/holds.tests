@@ -41,7 +41,7 @@ test "a page gets no hold, whatever its case" {
     == ("a.HTML b.hTm", "c.html/d e.xhtml html")
 }
 
-test "but it stays while a held file refers to it" {
+test "a page stays while a held file refers to it" {
   var state = State {}
   publish(edit state, "pages", [("app.js", "1 a.html"), ("a.html", "1 logo"), ("logo", "1")])
   expect cleared(publish_with_grace(edit state, "pages", [])) == ("", "app.js logo")
@@ -61,7 +61,7 @@ test "a file in an output's way gets no hold, and loses one that it has" {
   expect state.ledger.holds.keys() == ["a/font"]
 }
 
-test "it isn't taken from under a file that's held, or would be" {
+test "a file in an output's way isn't taken from under one that's held, or would be" {
   var state = with_holds()
   expect publish(edit state, "styles", [("a", "")]) fails Refused { .. }
 
@@ -70,7 +70,7 @@ test "it isn't taken from under a file that's held, or would be" {
   expect cleared(publish(edit state, "styles", [("a", "")])) == ("a/font css/v1", "")
 }
 
-test "publishing the path, or a file that refers to it, cancels its hold and no other" {
+test "publishing a held path, or a file that refers to it, cancels its hold and no other" {
   var state = with_holds()
   state.disk.time += 30s
   output: (SitePath, Text) = each(("css/v1", "2"), ("a.html", "1 css/v1"))

@@ -217,7 +217,7 @@ test "a found reference that leads to no regular file is refused, or else warned
   })
 }
 
-test "a missing reference that's declared is refused all the same" with scenarios {
+test "a missing reference that's declared is refused, even with --allow-missing" with scenarios {
   with_site([("p/a.html", "<img src=b.png>"), ("refs", `{"a.html": ["b.png"]}`)], () => {
     expect run_command("publish site pages p --refs refs {each("", "--allow-missing")}")
       == CommandResult {
@@ -379,7 +379,8 @@ test "a page waits for what it loads by way of others' files, whoever wrote them
   })
 }
 
-test "so it does by way of a published page that was edited by hand" with scenarios {
+test "a page waits for what it loads by way of a published page that was edited by hand"
+    with scenarios {
   with_site([("site/app.js", "fetch('data.json')\n"), ("a/app.js", "fetch('data.json')\n")], () => {
     write_file("a/data.json", "[]\n")
     write_file("a/frame.html", "<p>Soon\n")
@@ -487,7 +488,8 @@ test "what can't be searched is named, and the references that are known still c
   })
 }
 
-test "so is a folder of another builder's pages, unless the publication needs it" with scenarios {
+test "another builder's unreadable folder is named, and stops only a publication that needs it"
+    with scenarios {
   with_styles(() => {
     write_file("p/blog/2027/a.html", "<img src=/font>")
     _ = lines_of("publish site pages p")
@@ -681,7 +683,8 @@ test "the site isn't searched again while the same page keeps a leftover" with s
   })
 }
 
-test "it waits though a file that was deleted by hand seems to lead there already" with scenarios {
+test "a page waits for what an edited page loads, though a deleted file seems to lead there"
+    with scenarios {
   with_site([], () => {
     write_build("a", [("frame.html", "1 gone"), ("gone", "1 z.png"), ("z.png", "1")])
     _ = lines_of(publish_command("a", "a"))
@@ -847,7 +850,8 @@ test "an old stylesheet is held until a page takes it back" with scenarios {
   })
 }
 
-test "or until its hold runs out by the clock, which owners shows" with scenarios {
+test "an old stylesheet is held until its hold runs out by the clock, which owners shows"
+    with scenarios {
   with_old_stylesheet(() => {
     _ = lines_of(with_grace)
     for time_of_day in ["12:59:59", "01:00:00"] {
@@ -863,7 +867,7 @@ test "or until its hold runs out by the clock, which owners shows" with scenario
   })
 }
 
-test "a withdrawal holds too, unless it's a dry run, and a hold ends only its file's own line"
+test "a withdrawal gives holds unless it's a dry run, and owners shows each on its file's line"
     with scenarios {
   with_styles(() => {
     set_time("12:00:00.7")
@@ -943,7 +947,7 @@ test "waiting for the lock takes nothing from a hold" with scenarios {
   })
 }
 
-test "nor does a slow publication" with scenarios {
+test "a slow publication takes nothing from a hold" with scenarios {
   with_old_stylesheet(() => {
     process = start_command(with_grace)
     while read_file("site/index.html") != read_file("p2/index.html") { sim.sleep(10us) }
@@ -994,7 +998,8 @@ test "a publication that's finished hours later still gives a full hold" with sc
   })
 }
 
-test "so does one that follows an interrupted return to the old stylesheet" with scenarios {
+test "a publication gives a full hold after an interrupted return to the old stylesheet"
+    with scenarios {
   with_old_stylesheet(() => {
     _ = lines_of(with_grace)
     kill_when_changed("publish site pages p1", "index.html")
@@ -1074,7 +1079,8 @@ test "whatever fails, the site works, and running the command again finishes it"
   })
 }
 
-test "so it does if that second run fails too" with scenarios {
+test "whatever fails in the run that follows a kill, the site works, and a third finishes it"
+    with scenarios {
   set_time_limit(120s)
   with_busy_site(() => {
     kill_when_changed(publish_command("pages", "p2"), each("about/index", "index", "css/v1"))
@@ -1192,7 +1198,8 @@ fn move_in_by_hand(path: Str) {
   })
 }
 
-test "so is any kind of entry that a person puts in a file's place" with scenarios {
+test "any kind of entry that a person puts in a file's place during a publication is kept"
+    with scenarios {
   set_time_limit(120s)
   with_busy_site(() => {
     (entry, path) = (each(Entry.all), each("lib/v2", "index", "js/v1"))
@@ -1307,9 +1314,9 @@ test "whatever fails once a person's entry is moved aside, it's put back or resc
   })
 }
 
-// A link is put back in no simulated time, so that test would miss it. Here the disk lets one more
-// change through, which moves the link aside, and then fails.
-test "so is a person's link" with scenarios {
+// A link is put back in no simulated time, so a simulated fault would miss it. Here the disk lets
+// one more change through, which moves the link aside, and then fails.
+test "a person's link that's moved aside as the disk fails is put back or rescued" with scenarios {
   path = each("index", "js/v1")
   operation = operation_that_moves(path)
   with_busy_site(() => {
@@ -1375,7 +1382,8 @@ test "whatever fails during a rescue, the next publication finishes it" with sce
   })
 }
 
-test "so it does if rescues are killed again and again, and lose power" (_run: u64) with scenarios {
+test "a rescue is finished though it's killed again and again, and loses power" (_run: u64)
+    with scenarios {
   set_time_limit(120s)
   with_stranded_edit(() => {
     for _ in 0..6 {
@@ -1519,7 +1527,7 @@ test "whatever fails, an edit that an older version left is rescued" with scenar
   })
 }
 
-test "whatever fails, so are several at once" with scenarios {
+test "whatever fails, several edits that an older version left are all rescued" with scenarios {
   set_time_limit(120s)
   with_older_crash([("0", "mine 0"), ("1", "mine 1"), ("removed", "mine 2")], () => {
     _ = simulate(() => run_command("withdraw site styles"))
@@ -1530,7 +1538,8 @@ test "whatever fails, so are several at once" with scenarios {
   })
 }
 
-test "it's rescued though its path can't be told, or it matches another page" with scenarios {
+test "an older version's edit is rescued though its path is unknown, or it matches another page"
+    with scenarios {
   with_older_crash([("removed", "c2")], () => {
     write_file("site/a", "edited")
     expect run_command("withdraw site styles").stderr.contains("rescued/1/unknown")
@@ -1554,7 +1563,8 @@ test "a damaged journal loses no edit" with scenarios {
 
 const journal_path = "site/.sitepub/staging/journal.json"
 
-test "nor does it take far more room than the site does" with scenarios {
+test "recovery from a damaged journal doesn't take far more room than the site does"
+    with scenarios {
   with_site([], () => {
     for page in 0..100 { write_file("p/{page}.html", "<img src=a.png>{page}") }
     write_file("p/a.png", "a")
@@ -1783,7 +1793,8 @@ test "two commands at once act as if one ran after the other" (
 }
 
 // The ledger has a hold's end to the microsecond, so only what the commands print is compared.
-test "so do they if one holds a file that the other would clear" with scenarios {
+test "two commands at once act as if in turn, when one holds a file that the other would clear"
+    with scenarios {
   set_time_limit(120s)
   with_old_stylesheet(() => {
     other = each("withdraw site styles", "withdraw site pages --grace 60", "owners site")
@@ -1913,8 +1924,9 @@ test "a long history of builders and people agrees with a plain model" (_run: u6
   with_site([], () => history.play(has_crashes: false))
 }
 
-test "so does a history with kills and power cuts, even during recovery" (_run: u64)
-    with scenarios {
+test "a history with kills and power cuts, even during recovery, agrees with a plain model" (
+  _run: u64,
+) with scenarios {
   set_time_limit(120s)
   with_site([], () => history.play(has_crashes: true))
 }

@@ -28,14 +28,14 @@ test "each address in a srcset counts" {
   }
 }
 
-test "so does the CSS in style elements and attributes" {
+test "the CSS in style elements and attributes counts" {
   expect finds(`<p style="background: url(&quot;a&quot;)">url(x)`, ["a"])
   expect finds(`<style>@import "a&amp;"; <img src=x></style>url(x)`, ["a&amp;"])
   expect finds(`<style>/*</style><style/>url(a)</style><style>url(b)`, ["a", "b"])
   expect finds(`<svg><style>url(<![CDATA[a]]>&amp;)</style><style/>url(x)</svg>`, ["a&"])
 }
 
-test "nothing else counts" {
+test "markup that loads no file doesn't count" {
   other = each(
     `<a href=x rel=icon><iframe src=x></iframe><input src=x><object data=x><img href=x>`,
     `<img data-src=x poster=x><video srcset=x><link rel=preload imagesrcset=x src=x>`,
@@ -185,7 +185,7 @@ test "an SVG ends with an element that a browser still has open around it" {
   expect finds("{before}<svg><g>{end}<script><!--</script><img src=a>", ["a"])
 }
 
-test "and not with any other" {
+test "an SVG doesn't end with an end tag that closes nothing around it" {
   (before, end) = each(
     ("<div>", "</span>"),
     ("<span></span>", "</span>"),

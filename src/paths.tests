@@ -3,7 +3,7 @@ test "a path can't leave the site, have a second spelling or reach the publisher
   expect SitePath.of(text) is none
 }
 
-test "any other name will do" {
+test "a path may have any odd name that stays in the site" {
   text = each("a", ".htaccess", "a/.sitepub", ".sitepub2", "a b/ü...", "-")
   expect SitePath.of(text) is not none
 }

@@ -118,7 +118,7 @@ test "a leftover that's in use can be shared, but not changed under someone else
   expect refusals(state, each("styles", "pages"), [("v1.css", "other")]).is_empty()
 }
 
-test "nor under someone else's page that's waiting to be restored" {
+test "a leftover isn't changed under someone else's page that's waiting to be restored" {
   var state = with_leftovers()
   state.disk.entries.swap_remove("index")
   expect refusals(state, "blog", [("v1.css", "other")])
@@ -161,7 +161,7 @@ test "a builder who takes over a leftover doesn't cancel its references" {
   expect publish_undeclared(edit state, "blog", "v1.css", "2") == ["font"]
 }
 
-test "nor does one who is left as the only owner of a shared file" {
+test "a builder who is left as a shared file's only owner doesn't cancel its references" {
   var state = State {}
   is_blog_first = each(false, true)
   if is_blog_first {
@@ -177,7 +177,7 @@ test "nor does one who is left as the only owner of a shared file" {
   expect publish_undeclared(edit state, "blog", "a.css", "1 font").is_empty()
 }
 
-test "nor does one who shares a page that was edited by hand" {
+test "a builder who shares a page that was edited by hand doesn't cancel its references" {
   var state = with_leftovers()
   put(edit state, "index", "edited")
   publish(edit state, "pages", [])

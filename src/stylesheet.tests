@@ -5,7 +5,7 @@ test "a url is found however it's quoted, spaced or capitalized" {
   expect finds("p\{background:{url},url(b.png)}", ["a.png", "b.png"])
 }
 
-test "so is an import" {
+test "an import is found however it's quoted, spaced or capitalized" {
   rule = each(`@import "a"`, `@IMPORT'a'`, `@import/* "x" */ "a"`, `@import url(a)`, `@\69mport"a"`)
   expect finds("{rule} supports(content: 'x');", ["a"])
 }
