@@ -7,6 +7,7 @@ import server/scenarios { main_host, read_file, run_command, write_file }
 import ./machine {
   all_files, cut_power, lines_of, publish_command, run_and_kill, set_clock, site_tree, write_build,
 }
+import ./main { with_site }
 import ./model { Files, Model, clash, closure, loading, refs_in }
 
 // The paths are few, so that builders often meet. "dd" begins like the folder "d", but isn't in it.
@@ -308,7 +309,7 @@ fn change_by_hand(edit expected: Model) {
   }
 }
 
-pub fn play(has_crashes: Bool) {
+fn play(has_crashes: Bool) {
   write_file("elsewhere/x", "0")  // Links lead here.
   main_host().run_function(() => io.sync_tree("."))
   var expected = Model.new()
@@ -328,4 +329,16 @@ pub fn play(has_crashes: Bool) {
 
   expect read_file("elsewhere/x") == "0"
   expect main_host().run_function(() => io.list_names("elsewhere")) == ["x"]
+}
+
+test "a long history of builders and people agrees with a plain model" (_run: u64) with scenarios {
+  set_time_limit(120s)
+  with_site([], () => play(has_crashes: false))
+}
+
+test "a history with kills and power cuts, even during recovery, agrees with a plain model" (
+  _run: u64,
+) with scenarios {
+  set_time_limit(120s)
+  with_site([], () => play(has_crashes: true))
 }

@@ -18,6 +18,15 @@ pub fn lines_of(command: Str) -> List<Text> {
 
 pub fn all_files() -> Map<Text, List<u8>> { main_host().edit_disk(disk => copy disk.files) }
 
+// Runs a command that has to fail with this exit code and this first line, and change no file.
+pub fn expect_failure(command: Str, exit_code: Int, message: Str) {
+  before = all_files()
+  result = run_command(command)
+  expect (result.exit_code, result.stdout) == (exit_code, "")
+  expect result.stderr.cut('\n').0 == "sitepub: {message}"
+  expect all_files() == before
+}
+
 // Writes a build and its declared references, which are the plain words after a file's first.
 pub fn write_build(name: Str, files: [(Str, Str)]) {
   for (path, contents) in files { write_file("{name}/{path}", contents) }
@@ -59,6 +68,9 @@ pub fn make_unreadable(path: Str) { set_mode(path, 0) }
 
 // Sets the machine's clock, which then runs on.
 pub fn set_clock(to: Moment) { move_clock(to - main_host().run_function(() => Clock.now())) }
+
+// No command in these tests has this many file operations.
+pub const more_than_enough = 400
 
 // Kills a command just before this one of its file operations, unless it has ended by then.
 pub fn run_and_kill(command: Str, at: Int) -> ignorable Bool {
