@@ -1,6 +1,6 @@
 // The reasons to refuse a publication.
 import ./layout { Obstacle }
-import ./ledger { Builder, Digest, Ledger }
+import ./ledger { Builder, Digest, Records }
 import ./paths { SitePath }
 import ./rules { is_file, is_free_for, keeps_assets, spares_users }
 import ./state { State }
@@ -47,8 +47,8 @@ pub fn Conflict.text(self) -> Text {
   }
 }
 
-fn holder_of(state: State, after: Ledger, path: SitePath) -> Holder {
-  record = after.files.get(path) else return :hand
+fn holder_of(state: State, kept: Records, path: SitePath) -> Holder {
+  record = kept.get(path) else return :hand
   if not record.owners.is_empty() { return :builders(record.owners) }
   if record.left_by is some(name) and state.is_as_published(path) { return :leftover(name) }
   :hand
@@ -182,13 +182,13 @@ pub fn in_found_refs(state: State, submission: Submission) -> List<Conflict> {
 }
 
 // Takes the obstacles that can't be removed. One conflict is enough for each contested path.
-pub fn in_layout(state: State, after: Ledger, stuck: [Obstacle]) -> List<Conflict> {
+pub fn in_layout(state: State, kept: Records, stuck: [Obstacle]) -> List<Conflict> {
   claim result.is_empty() == stuck.is_empty()
 
   var conflicts = Map<SitePath, Conflict>()
   for obstacle in stuck {
     (path, output) = (obstacle.path, obstacle.output)
-    holder: Holder = if obstacle.is_folder { :hand } else { holder_of(state, after, path) }
+    holder: Holder = if obstacle.is_folder { :hand } else { holder_of(state, kept, path) }
     if output.starts_with("{path}/") {
       conflicts[path] = :needs_folder(output, path, holder)
     } else {

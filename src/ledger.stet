@@ -22,6 +22,8 @@ pub data Record {
   is_by_hand: Bool = false,
 }
 
+pub type Records = Map<SitePath, Record>
+
 // Why a file is in the ledger.
 pub type Standing =
   | owned     // It's in some builder's latest output.
@@ -88,14 +90,14 @@ pub fn Ledger.hold_on(self, path: SitePath) -> Hold? {
   if @is_unowned(path) { @holds.get(path) } else { none }
 }
 
-// Returns the references of those of its files that are wanted.
-pub fn Ledger.graph(self, wanted: Set<SitePath>) -> RefGraph {
+// Returns the references of those of the records that are wanted.
+pub fn graph_of(records: Records, wanted: Set<SitePath>) -> RefGraph {
   claim every path: SitePath {
-    result.refs.get(path) == if wanted.has(path) { @files.get(path)?.refs } else { none }
+    result.refs.get(path) == if wanted.has(path) { records.get(path)?.refs } else { none }
   }
 
   var refs = Map<SitePath, List<SitePath>>()
-  for path, record in @files {
+  for path, record in records {
     if wanted.has(path) { refs[path] = record.refs }
   }
 

@@ -2,6 +2,7 @@
 // Declared links may lead to every page in the site, so they're read only if the order needs it.
 import graph
 import io
+import ./ownership { inherited_refs }
 import ./paths { SitePath }
 import ./plan
 import ./ref_graph { RefGraph }
@@ -15,7 +16,7 @@ fn refs_after(state: State, submission: Submission, path: SitePath) -> List<Site
     return if state.disk.has_file(path) { state.refs_of(path) } else { state.loads().refs_of(path) }
   }
 
-  output.refs() + plan.inherited_refs(state, submission.builder, path, output.digest)
+  output.refs() + inherited_refs(state, submission.builder, path, output.digest)
 }
 
 // Returns the outputs that are to be written, and might have to wait for another by way of a page

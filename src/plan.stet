@@ -3,16 +3,17 @@ import graph
 import ./conflicts { Refused }
 import ./holds { gets_hold }
 import ./layout
-import ./ledger { Builder, Digest, Holds, Ledger, Record, Unfinished }
+import ./ledger { Holds, Ledger, Records, Unfinished, graph_of }
+import ./ownership { records_after }
 import ./paths { SitePath, folders_above }
 import ./ref_graph { RefGraph }
 import ./rules {
-  binds, is_same_file, is_file, spares_users, is_folder_in_the_way, is_free_for, is_in_the_way,
-  is_only_ours, is_persons, is_unreferenced, keeps_declared, keeps_others, keeps_record,
-  marks_persons, records_output, releases, stays_loaded, stays_held, are_holds_after,
+  is_file, spares_users, is_folder_in_the_way, is_free_for, is_in_the_way, is_only_ours, is_persons,
+  is_unreferenced, keeps_declared, keeps_others, keeps_record, marks_persons, records_output,
+  releases, stays_loaded, stays_held, are_holds_after,
 }
 import ./state { State }
-import ./submission { Output, Submission }
+import ./submission { Submission }
 
 pub data Plan {
   // The outputs whose contents aren't in the site yet.
@@ -47,106 +48,6 @@ pub spec fn Plan.ends_with(self, saved: Ledger) -> Bool {
   }
 }
 
-// Returns the references that this builder has no say in, if it publishes these contents here. One
-// builder can't cancel what another has said that a file needs, so they last as long as it does.
-pub fn inherited_refs(
-  state: State,
-  builder: Builder,
-  path: SitePath,
-  digest: Digest,
-) -> List<SitePath> {
-  claim if state.ledger.files.get(path) is some(before)
-      and is_same_file(state, path, before, digest) {
-    every ref in before.refs {
-      if binds(before, ref, builder) { result.has(ref) }
-    }
-  }
-
-  before = state.ledger.files.get(path) else return []
-  if before.digest != digest and state.disk.at(path) != :file(digest) { return [] }
-  is_own = state.other_owners(path, builder).is_empty()
-    and (not before.owners.is_empty() or before.left_by == builder)
-  if is_own { before.inherited_refs } else { before.refs }
-}
-
-// Returns the record of a path once this builder has published this output there.
-fn claimed(state: State, builder: Builder, path: SitePath, output: Output) -> Record {
-  claim records_output(result, builder, output)
-  claim marks_persons(state, path, result)
-  claim keeps_declared(state, builder, path, output.digest, result)
-  claim if state.ledger.files.get(path) is some(before)
-      and is_free_for(state, builder, path, output.digest) {
-    keeps_others(before, result, builder)
-  }
-
-  inherited = inherited_refs(state, builder, path, output.digest)
-  refs = Set.of(output.refs()).union(Set.of(inherited)).keys().sorted()
-  prove every ref in inherited { refs.has(ref) }
-  Record {
-    digest: output.digest,
-    owners: (state.other_owners(path, builder) + [builder]).sorted(),
-    refs,
-    inherited_refs: inherited,
-    is_by_hand: state.disk.has_file(path) and not state.is_as_published(path),
-  }
-}
-
-fn released(record: Record, builder: Builder) -> Record {
-  if not record.owners.has(builder) { return record }
-  owners = record.owners.filter(owner => owner != builder)
-  if owners.is_empty() { return Record { ..record, owners, left_by: builder } }
-  Record { ..record, owners, inherited_refs: record.refs }
-}
-
-// Returns every record once the builder owns its outputs and nothing else.
-fn records_after(state: State, submission: Submission) -> Map<SitePath, Record> {
-  claim every path, _ in state.ledger.files {
-    keeps_record(state, submission, path, result.get(path))
-  }
-
-  claim every path, before in state.ledger.files {
-    keeps_others(before, result.get(path), submission.builder)
-      or (submission.outputs.get(path) is some(output)
-        and not is_free_for(state, submission.builder, path, output.digest))
-  }
-
-  claim every path, output in submission.outputs {
-    records_output(result.get(path), submission.builder, output)
-  }
-
-  claim every path, _ in submission.outputs { marks_persons(state, path, result.get(path)) }
-  claim every path, output in submission.outputs {
-    keeps_declared(state, submission.builder, path, output.digest, result.get(path))
-  }
-
-  claim every path, record in result {
-    if record.owners.is_empty() { is_file(state, path) }
-  }
-
-  claim every path, record in result { releases(state, submission, path, record) }
-  claim every path, before in state.ledger.files {
-    if before.owners.is_empty() and is_file(state, path) and not submission.outputs.has(path) {
-      result.get(path) is some(record) and record.owners.is_empty()
-    }
-  }
-
-  var files = Map<SitePath, Record>()
-  for path, before in state.ledger.files {
-    record = released(before, submission.builder)
-    if not record.owners.is_empty() or state.disk.has_file(path) { files[path] = record }
-  }
-
-  for path, output in submission.outputs {
-    invariant every done, submitted in submission.outputs {
-      _rest.has(done) or records_output(files.get(done), submission.builder, submitted)
-    }
-
-    files[path] = claimed(state, submission.builder, path, output)
-  }
-
-  files
-}
-
 pub fn outputs_to_write(state: State, submission: Submission) -> List<SitePath> {
   claim every path in result { submission.outputs.has(path) }
   claim every path, output in submission.outputs {
@@ -159,8 +60,8 @@ pub fn outputs_to_write(state: State, submission: Submission) -> List<SitePath> 
 }
 
 // Returns the references that count once these files have been written.
-fn graph_after(state: State, after: Ledger, writes: [SitePath]) -> RefGraph {
-  claim every user, record in after.files {
+fn graph_after(state: State, records: Records, writes: [SitePath]) -> RefGraph {
+  claim every user, record in records {
     result.refs.has(user) and every ref in record.refs { result.refs_of(user).has(ref) }
   }
 
@@ -171,42 +72,42 @@ fn graph_after(state: State, after: Ledger, writes: [SitePath]) -> RefGraph {
 
   claim every user: SitePath {
     every ref in result.refs_of(user) {
-      after.files.get(user) is some(record) and record.refs.has(ref)
+      records.get(user) is some(record) and record.refs.has(ref)
         or state.loads().refs.get(user) is some(refs) and refs.has(ref) and not writes.has(user)
     }
   }
 
-  after.graph(Set.of(after.files.keys())).joined(state.loads().without(Set.of(writes)))
+  graph_of(records, Set.of(records.keys())).joined(state.loads().without(Set.of(writes)))
 }
 
 // Returns those of the candidates that no other file leads to, even through candidates. Those that
 // only refer to each other go together.
 fn unneeded(
   state: State,
-  after: Ledger,
+  records: Records,
   writes: [SitePath],
   candidates: Set<SitePath>,
 ) -> Set<SitePath> {
-  proved require every path in candidates { after.files.has(path) }
+  proved require every path in candidates { records.has(path) }
 
   claim every path in result { candidates.has(path) }
-  claim every path, record in after.files {
+  claim every path, record in records {
     result.has(path) or every ref in record.refs { not result.has(ref) }
   }
 
   claim every path in result { not stays_loaded(state, writes, result, path) }
-  claim every path, _ in after.files {
+  claim every path, _ in records {
     result.has(path)
       or not candidates.has(path)
       or stays_loaded(state, writes, result, path)
-      or any user, using in after.files { not result.has(user) and using.refs.has(path) }
+      or any user, using in records { not result.has(user) and using.refs.has(path) }
   }
 
-  files = graph_after(state, after, writes)
+  files = graph_after(state, records, writes)
   staying = files.refs.keys().filter(path => not candidates.has(path))
   needed = files.reached_from(staying)
   prove every path, _ in files.refs { needed.has(path) or candidates.has(path) }
-  prove every user, using in after.files {
+  prove every user, using in records {
     if needed.has(user) {
       every ref in using.refs { needed.has(ref) }
     }
@@ -220,7 +121,7 @@ fn unneeded(
 
   prove every path in needed {
     staying.has(path)
-      or (any user, using in after.files { needed.has(user) and using.refs.has(path) })
+      or (any user, using in records { needed.has(user) and using.refs.has(path) })
       or any user, refs in state.loads().refs {
         needed.has(user) and not writes.has(user) and refs.has(path)
       }
@@ -237,56 +138,54 @@ fn unneeded(
 fn due_to_go(
   state: State,
   submission: Submission,
-  after: Ledger,
+  records: Records,
   writes: [SitePath],
 ) -> Set<SitePath> {
   claim every path in result {
-    after.files.get(path) is some(record)
-      and record.owners.is_empty()
-      and state.is_as_published(path)
+    records.get(path) is some(record) and record.owners.is_empty() and state.is_as_published(path)
   }
 
-  claim every path, record in after.files {
+  claim every path, record in records {
     result.has(path) or every ref in record.refs { not result.has(ref) }
   }
 
   claim every path in result { not stays_loaded(state, writes, result, path) }
-  claim every path, record in after.files {
+  claim every path, record in records {
     result.has(path)
       or not record.owners.is_empty()
       or not state.is_as_published(path)
       or stays_held(state, submission, path)
       or stays_loaded(state, writes, result, path)
-      or any user, using in after.files { not result.has(user) and using.refs.has(path) }
+      or any user, using in records { not result.has(user) and using.refs.has(path) }
   }
 
   lasting = holds.lasting(state, submission)
-  leftovers = after.files.keys().filter(path => {
-    after.is_unowned(path)
+  leftovers = records.keys().filter(path => {
+    records[path].owners.is_empty()
       and state.is_as_published(path)
       and not (lasting.has(path) and holds.is_final(state, submission.builder, path))
   })
 
-  unneeded(state, after, writes, Set.of(leftovers))
+  unneeded(state, records, writes, Set.of(leftovers))
 }
 
 // Returns those of the due files that still go. A file that has just been held keeps what it refers
 // to, even a page.
 fn unheld(
   state: State,
-  after: Ledger,
+  records: Records,
   writes: [SitePath],
   due: Set<SitePath>,
   held: Holds,
 ) -> Set<SitePath> {
-  proved require every path in due { after.files.has(path) }
+  proved require every path in due { records.has(path) }
   proved require every path in due { not stays_loaded(state, writes, due, path) }
-  proved require every path, record in after.files {
+  proved require every path, record in records {
     due.has(path) or every ref in record.refs { not due.has(ref) }
   }
 
   claim every path in result { due.has(path) and not held.has(path) }
-  claim every path, record in after.files {
+  claim every path, record in records {
     result.has(path) or every ref in record.refs { not result.has(ref) }
   }
 
@@ -295,38 +194,41 @@ fn unheld(
     result.has(path)
       or held.has(path)
       or stays_loaded(state, writes, result, path)
-      or any user, using in after.files { not result.has(user) and using.refs.has(path) }
+      or any user, using in records { not result.has(user) and using.refs.has(path) }
   }
 
   if not due.any(path => held.has(path)) { return due }
-  unneeded(state, after, writes, due.filter(path => not held.has(path)))
+  unneeded(state, records, writes, due.filter(path => not held.has(path)))
 }
 
 // What becomes of the leftovers. `holds` has those that last, and a new one for each of `held`.
 data Clearing { removals: Set<SitePath>, held: List<SitePath>, holds: Holds }
 
-fn clearing(state: State, submission: Submission, after: Ledger, writes: [SitePath]) -> Clearing {
+fn clearing(
+  state: State,
+  submission: Submission,
+  records: Records,
+  writes: [SitePath],
+) -> Clearing {
   claim every path: SitePath {
     if result.removals.has(path) or result.held.has(path) {
-      after.files.get(path) is some(record)
-        and record.owners.is_empty()
-        and state.is_as_published(path)
+      records.get(path) is some(record) and record.owners.is_empty() and state.is_as_published(path)
     }
   }
 
-  claim if due_to_go(state, submission, after, writes).is_empty() { result.removals.is_empty() }
-  claim every path, record in after.files {
+  claim if due_to_go(state, submission, records, writes).is_empty() { result.removals.is_empty() }
+  claim every path, record in records {
     result.removals.has(path) or every ref in record.refs { not result.removals.has(ref) }
   }
 
   claim every path in result.removals { not stays_loaded(state, writes, result.removals, path) }
-  claim every path, record in after.files {
+  claim every path, record in records {
     result.removals.has(path)
       or not record.owners.is_empty()
       or not state.is_as_published(path)
       or result.holds.has(path)
       or stays_loaded(state, writes, result.removals, path)
-      or any user, using in after.files { not result.removals.has(user) and using.refs.has(path) }
+      or any user, using in records { not result.removals.has(user) and using.refs.has(path) }
   }
 
   claim every path in result.removals {
@@ -336,11 +238,11 @@ fn clearing(state: State, submission: Submission, after: Ledger, writes: [SitePa
   claim every path in result.held { gets_hold(state, submission, path) }
   claim are_holds_after(state, submission, result.held, result.holds)
 
-  due = due_to_go(state, submission, after, writes)
+  due = due_to_go(state, submission, records, writes)
   held = holds.granted(state, submission, due)
   end = submission.end_of_grace(state.disk.time)
   all_holds = holds.extended(holds.lasting(state, submission), held, end)
-  removals = unheld(state, after, writes, due, all_holds)
+  removals = unheld(state, records, writes, due, all_holds)
   prove every path: SitePath {
     if stays_loaded(state, writes, due, path) { stays_loaded(state, writes, removals, path) }
   }
@@ -352,21 +254,21 @@ fn clearing(state: State, submission: Submission, after: Ledger, writes: [SitePa
 // save a file from going, or stop another builder's leftover from being changed.
 pub fn needs_search(state: State, submission: Submission) -> Bool {
   writes = outputs_to_write(state, submission)
-  after = Ledger { files: records_after(state, submission) }
+  records = records_after(state, submission)
   writes.any(path => {
     state.ledger.files.get(path)?.left_by is some(left_by) and left_by != submission.builder
-  }) or not due_to_go(state, submission, after, writes).is_empty()
+  }) or not due_to_go(state, submission, records, writes).is_empty()
 }
 
 // Returns, for each leftover that only a page's contents show to be in use, one such page. It's not
 // another leftover, since those may only be keeping each other.
-fn keepers(state: State, after: Ledger, changing: Set<SitePath>) -> Set<SitePath> {
+fn keepers(state: State, kept: Records, changing: Set<SitePath>) -> Set<SitePath> {
   var first_users = Map<SitePath, SitePath>()
   for user, refs in state.loads().refs {
-    if changing.has(user) or after.is_leftover(user) { continue }
-    recorded = Set.of(after.refs_of(user))
+    if changing.has(user) or kept.get(user)?.standing() == :leftover { continue }
+    recorded = Set.of(kept.get(user)?.refs else [])
     for ref in refs {
-      if after.is_unowned(ref) and not recorded.has(ref) {
+      if kept.get(ref) is some(record) and record.owners.is_empty() and not recorded.has(ref) {
         _ = first_users.get_or_insert(ref, user)
       }
     }
@@ -620,12 +522,11 @@ pub fn decide(state: State, submission: Submission) -> Plan {
     }
   }
 
-  var after = Ledger { files: records_after(state, submission) }
+  records = records_after(state, submission)
   writes = outputs_to_write(state, submission)
-  cleared = clearing(state, submission, after, writes)
+  cleared = clearing(state, submission, records, writes)
   removals = cleared.removals
-  spec everything = after
-  prove every path, record in after.files {
+  prove every path, record in records {
     if record.owners.is_empty() and state.is_as_published(path) {
       is_only_ours(state, submission.builder, path) and not submission.outputs.has(path)
     }
@@ -645,40 +546,51 @@ pub fn decide(state: State, submission: Submission) -> Plan {
   }
 
   prove every path, _ in state.ledger.holds {
-    if stays_held(state, submission, path) { after.is_unowned(path) }
+    if stays_held(state, submission, path) {
+      records.get(path) is some(record) and record.owners.is_empty()
+    }
   }
 
   prove every path in removals {
     is_only_ours(state, submission.builder, path) and not submission.outputs.has(path)
   }
 
-  prove every path, record in after.files {
+  prove every path, record in records {
     if record.owners.is_empty() and not is_persons(state, path) { state.is_as_published(path) }
   }
 
-  after.files.retain((path, _) => not removals.has(path))
-  prove every user, using in everything.files {
-    removals.has(user) or after.files.get(user) == using
-  }
+  spec everything = records
+  var kept = records
+  kept.retain((path, _) => not removals.has(path))
+  prove every user, using in everything { removals.has(user) or kept.get(user) == using }
 
-  prove every path, record in after.files {
+  prove every path, record in kept {
     not record.owners.is_empty()
       or is_persons(state, path)
       or cleared.holds.has(path)
       or stays_loaded(state, writes, removals, path)
-      or any _, using in after.files { using.refs.has(path) }
+      or any _, using in kept { using.refs.has(path) }
   }
 
   prove every path, _ in state.ledger.holds {
     if stays_held(state, submission, path) {
-      not removals.has(path) and not writes.has(path) and after.is_unowned(path)
+      not removals.has(path)
+        and not writes.has(path)
+        and kept.get(path) is some(record)
+        and record.owners.is_empty()
     }
   }
 
-  prove every path in cleared.held { not removals.has(path) and after.is_leftover(path) }
-  prove every path in removals { is_unreferenced(after, path) }
+  prove every path in cleared.held {
+    not removals.has(path) and kept.get(path)?.standing() == :leftover
+  }
+
+  prove every path in removals {
+    every _, record in kept { not record.refs.has(path) }
+  }
+
   prove every path, output in submission.outputs {
-    records_output(after.files.get(path), submission.builder, output)
+    records_output(kept.get(path), submission.builder, output)
   }
 
   prove every _, output in submission.outputs {
@@ -704,7 +616,7 @@ pub fn decide(state: State, submission: Submission) -> Plan {
   }
 
   found = conflicts.in_contents(state, submission)
-    + conflicts.in_layout(state, after, stuck)
+    + conflicts.in_layout(state, kept, stuck)
     + conflicts.in_early_removal(state, early_files)
     + conflicts.in_refs(state, submission)
     + conflicts.in_found_refs(state, submission)
@@ -720,9 +632,6 @@ pub fn decide(state: State, submission: Submission) -> Plan {
   occupied = occupied_folders(state, writes, removals)
   new_folders = occupied.filter(folder => state.disk.at(folder) is not :folder)
   prove every path in new_folders { state.disk.entries.get(path) is not some(:folder) }
-  after.folders = own_folders.intersection(occupied).union(new_folders)
-  after.holds = cleared.holds
-  after.keepers = keepers(state, after, removals.union(Set.of(writes)))
   Plan {
     writes,
     removals,
@@ -730,7 +639,12 @@ pub fn decide(state: State, submission: Submission) -> Plan {
     new_folders: new_folders.keys().sorted(),
     emptied_folders: own_folders.difference(occupied).keys().sorted(),
     early: early_files.union(Set.of(obstacles.map(obstacle => obstacle.path))),
-    ledger: after,
+    ledger: Ledger {
+      keepers: keepers(state, kept, removals.union(Set.of(writes))),
+      files: kept,
+      folders: own_folders.intersection(occupied).union(new_folders),
+      holds: cleared.holds,
+    },
   }
 }
 

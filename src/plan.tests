@@ -1,5 +1,7 @@
 import sim
 import ./helpers { publish, put, submission_of, submit }
+import ./ledger { Builder }
+import ./submission { Output }
 
 fn refusals(state: State, builder: Builder, files: [(SitePath, Text)]) -> List<Text> {
   _ = decide(state, submission_of(builder, files)) catch refused {

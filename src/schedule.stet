@@ -1,4 +1,5 @@
 // Puts a plan's changes in an order that keeps the site working all the way through.
+import ./ledger { graph_of }
 import ./paths { SitePath }
 import ./plan { Plan }
 import ./ranks { leads_to, ranks_of }
@@ -39,7 +40,7 @@ fn staying(state: State, plan: Plan) -> RefGraph {
 
   present = plan.ledger.files.keys().filter(path => state.disk.has_file(path))
   loads = state.loads().without(plan.removals.union(Set.of(plan.writes)))
-  plan.ledger.graph(Set.of(present + plan.writes)).joined(loads)
+  graph_of(plan.ledger.files, Set.of(present + plan.writes)).joined(loads)
 }
 
 // The files that a plan adds, or those that it replaces.
@@ -52,7 +53,10 @@ fn written(state: State, plan: Plan, is_new: Bool) -> RefGraph {
     if is_file(state, path) != is_new { result.refs_of(path) == plan.ledger.refs_of(path) }
   }
 
-  plan.ledger.graph(Set.of(plan.writes).filter(path => state.disk.has_file(path) != is_new))
+  graph_of(
+    plan.ledger.files,
+    Set.of(plan.writes).filter(path => state.disk.has_file(path) != is_new),
+  )
 }
 
 // The files that a plan removes. No file that stays refers to them any longer, so only their own

@@ -1,5 +1,5 @@
 // A site as a publication finds it: what the ledger says, beside what the disk holds.
-import ./ledger { Builder, Ledger, Record }
+import ./ledger { Builder, Ledger, Record, graph_of }
 import ./paths { SitePath }
 import ./ref_graph { RefGraph }
 import ./survey { Found, Survey }
@@ -39,7 +39,7 @@ fn State.users_among(self, recorded: [SitePath]) -> Map<SitePath, List<SitePath>
     every ref in refs { result.get(ref) is some(users) and users.has(user) }
   }
 
-  files = @ledger.graph(Set.of(recorded)).joined(@loads())
+  files = graph_of(@ledger.files, Set.of(recorded)).joined(@loads())
   files.users_among(files.refs.keys())
 }
 
