@@ -1,12 +1,12 @@
 // Decides what a publication changes, without touching the disk.
 import graph
+import ./clearing { Clearing, due_to_go, keepers }
 import ./conflicts { Refused }
 import ./holds { gets_hold }
 import ./layout
 import ./ledger { Holds, Ledger, Records, Unfinished, graph_of }
 import ./ownership { records_after }
 import ./paths { SitePath, folders_above }
-import ./ref_graph { RefGraph }
 import ./rules {
   is_file, spares_users, is_folder_in_the_way, is_free_for, is_in_the_way, is_only_ours, is_persons,
   is_unreferenced, keeps_declared, keeps_others, keeps_record, marks_persons, records_output,
@@ -59,197 +59,6 @@ pub fn outputs_to_write(state: State, submission: Submission) -> List<SitePath> 
   })
 }
 
-// Returns the references that count once these files have been written.
-fn graph_after(state: State, records: Records, writes: [SitePath]) -> RefGraph {
-  claim every user, record in records {
-    result.refs.has(user) and every ref in record.refs { result.refs_of(user).has(ref) }
-  }
-
-  claim every user, refs in state.loads().refs {
-    writes.has(user)
-      or result.refs.has(user) and every ref in refs { result.refs_of(user).has(ref) }
-  }
-
-  claim every user: SitePath {
-    every ref in result.refs_of(user) {
-      records.get(user) is some(record) and record.refs.has(ref)
-        or state.loads().refs.get(user) is some(refs) and refs.has(ref) and not writes.has(user)
-    }
-  }
-
-  graph_of(records, Set.of(records.keys())).joined(state.loads().without(Set.of(writes)))
-}
-
-// Returns those of the candidates that no other file leads to, even through candidates. Those that
-// only refer to each other go together.
-fn unneeded(
-  state: State,
-  records: Records,
-  writes: [SitePath],
-  candidates: Set<SitePath>,
-) -> Set<SitePath> {
-  proved require every path in candidates { records.has(path) }
-
-  claim every path in result { candidates.has(path) }
-  claim every path, record in records {
-    result.has(path) or every ref in record.refs { not result.has(ref) }
-  }
-
-  claim every path in result { not stays_loaded(state, writes, result, path) }
-  claim every path, _ in records {
-    result.has(path)
-      or not candidates.has(path)
-      or stays_loaded(state, writes, result, path)
-      or any user, using in records { not result.has(user) and using.refs.has(path) }
-  }
-
-  files = graph_after(state, records, writes)
-  staying = files.refs.keys().filter(path => not candidates.has(path))
-  needed = files.reached_from(staying)
-  prove every path, _ in files.refs { needed.has(path) or candidates.has(path) }
-  prove every user, using in records {
-    if needed.has(user) {
-      every ref in using.refs { needed.has(ref) }
-    }
-  }
-
-  prove every user, refs in state.loads().refs {
-    if needed.has(user) and not writes.has(user) {
-      every ref in refs { needed.has(ref) }
-    }
-  }
-
-  prove every path in needed {
-    staying.has(path)
-      or (any user, using in records { needed.has(user) and using.refs.has(path) })
-      or any user, refs in state.loads().refs {
-        needed.has(user) and not writes.has(user) and refs.has(path)
-      }
-  }
-
-  going = candidates.difference(needed)
-  prove every path in needed { not going.has(path) }
-  prove every path in candidates { not staying.has(path) }
-  going
-}
-
-// Returns the leftovers that would go if there were no grace: those that no builder's file, no
-// person's and no held one leads to.
-fn due_to_go(
-  state: State,
-  submission: Submission,
-  records: Records,
-  writes: [SitePath],
-) -> Set<SitePath> {
-  claim every path in result {
-    records.get(path) is some(record) and record.owners.is_empty() and state.is_as_published(path)
-  }
-
-  claim every path, record in records {
-    result.has(path) or every ref in record.refs { not result.has(ref) }
-  }
-
-  claim every path in result { not stays_loaded(state, writes, result, path) }
-  claim every path, record in records {
-    result.has(path)
-      or not record.owners.is_empty()
-      or not state.is_as_published(path)
-      or stays_held(state, submission, path)
-      or stays_loaded(state, writes, result, path)
-      or any user, using in records { not result.has(user) and using.refs.has(path) }
-  }
-
-  lasting = holds.lasting(state, submission)
-  leftovers = records.keys().filter(path => {
-    records[path].owners.is_empty()
-      and state.is_as_published(path)
-      and not (lasting.has(path) and holds.is_final(state, submission.builder, path))
-  })
-
-  unneeded(state, records, writes, Set.of(leftovers))
-}
-
-// Returns those of the due files that still go. A file that has just been held keeps what it refers
-// to, even a page.
-fn unheld(
-  state: State,
-  records: Records,
-  writes: [SitePath],
-  due: Set<SitePath>,
-  held: Holds,
-) -> Set<SitePath> {
-  proved require every path in due { records.has(path) }
-  proved require every path in due { not stays_loaded(state, writes, due, path) }
-  proved require every path, record in records {
-    due.has(path) or every ref in record.refs { not due.has(ref) }
-  }
-
-  claim every path in result { due.has(path) and not held.has(path) }
-  claim every path, record in records {
-    result.has(path) or every ref in record.refs { not result.has(ref) }
-  }
-
-  claim every path in result { not stays_loaded(state, writes, result, path) }
-  claim every path in due {
-    result.has(path)
-      or held.has(path)
-      or stays_loaded(state, writes, result, path)
-      or any user, using in records { not result.has(user) and using.refs.has(path) }
-  }
-
-  if not due.any(path => held.has(path)) { return due }
-  unneeded(state, records, writes, due.filter(path => not held.has(path)))
-}
-
-// What becomes of the leftovers. `holds` has those that last, and a new one for each of `held`.
-data Clearing { removals: Set<SitePath>, held: List<SitePath>, holds: Holds }
-
-fn clearing(
-  state: State,
-  submission: Submission,
-  records: Records,
-  writes: [SitePath],
-) -> Clearing {
-  claim every path: SitePath {
-    if result.removals.has(path) or result.held.has(path) {
-      records.get(path) is some(record) and record.owners.is_empty() and state.is_as_published(path)
-    }
-  }
-
-  claim if due_to_go(state, submission, records, writes).is_empty() { result.removals.is_empty() }
-  claim every path, record in records {
-    result.removals.has(path) or every ref in record.refs { not result.removals.has(ref) }
-  }
-
-  claim every path in result.removals { not stays_loaded(state, writes, result.removals, path) }
-  claim every path, record in records {
-    result.removals.has(path)
-      or not record.owners.is_empty()
-      or not state.is_as_published(path)
-      or result.holds.has(path)
-      or stays_loaded(state, writes, result.removals, path)
-      or any user, using in records { not result.removals.has(user) and using.refs.has(path) }
-  }
-
-  claim every path in result.removals {
-    not result.holds.has(path) and not gets_hold(state, submission, path)
-  }
-
-  claim every path in result.held { gets_hold(state, submission, path) }
-  claim are_holds_after(state, submission, result.held, result.holds)
-
-  due = due_to_go(state, submission, records, writes)
-  held = holds.granted(state, submission, due)
-  end = submission.end_of_grace(state.disk.time)
-  all_holds = holds.extended(holds.lasting(state, submission), held, end)
-  removals = unheld(state, records, writes, due, all_holds)
-  prove every path: SitePath {
-    if stays_loaded(state, writes, due, path) { stays_loaded(state, writes, removals, path) }
-  }
-
-  Clearing { removals, held, holds: all_holds }
-}
-
 // Whether a page that hasn't been read could stand in this publication's way. More pages can only
 // save a file from going, or stop another builder's leftover from being changed.
 pub fn needs_search(state: State, submission: Submission) -> Bool {
@@ -258,23 +67,6 @@ pub fn needs_search(state: State, submission: Submission) -> Bool {
   writes.any(path => {
     state.ledger.files.get(path)?.left_by is some(left_by) and left_by != submission.builder
   }) or not due_to_go(state, submission, records, writes).is_empty()
-}
-
-// Returns, for each leftover that only a page's contents show to be in use, one such page. It's not
-// another leftover, since those may only be keeping each other.
-fn keepers(state: State, kept: Records, changing: Set<SitePath>) -> Set<SitePath> {
-  var first_users = Map<SitePath, SitePath>()
-  for user, refs in state.loads().refs {
-    if changing.has(user) or kept.get(user)?.standing() == :leftover { continue }
-    recorded = Set.of(kept.get(user)?.refs else [])
-    for ref in refs {
-      if kept.get(ref) is some(record) and record.owners.is_empty() and not recorded.has(ref) {
-        _ = first_users.get_or_insert(ref, user)
-      }
-    }
-  }
-
-  Set.of(first_users.values())
 }
 
 // Returns the folders that have something in them after these changes.
@@ -524,7 +316,7 @@ pub fn decide(state: State, submission: Submission) -> Plan {
 
   records = records_after(state, submission)
   writes = outputs_to_write(state, submission)
-  cleared = clearing(state, submission, records, writes)
+  cleared = Clearing.of(state, submission, records, writes)
   removals = cleared.removals
   prove every path, record in records {
     if record.owners.is_empty() and state.is_as_published(path) {
@@ -541,7 +333,7 @@ pub fn decide(state: State, submission: Submission) -> Plan {
       state.ledger.is_unowned(path)
         and is_file(state, path)
         and not submission.outputs.has(path)
-        and cleared.holds.has(path)
+        and cleared.all_holds.has(path)
     }
   }
 
@@ -567,7 +359,7 @@ pub fn decide(state: State, submission: Submission) -> Plan {
   prove every path, record in kept {
     not record.owners.is_empty()
       or is_persons(state, path)
-      or cleared.holds.has(path)
+      or cleared.all_holds.has(path)
       or stays_loaded(state, writes, removals, path)
       or any _, using in kept { using.refs.has(path) }
   }
@@ -643,7 +435,7 @@ pub fn decide(state: State, submission: Submission) -> Plan {
       keepers: keepers(state, kept, removals.union(Set.of(writes))),
       files: kept,
       folders: own_folders.intersection(occupied).union(new_folders),
-      holds: cleared.holds,
+      holds: cleared.all_holds,
     },
   }
 }
