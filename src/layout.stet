@@ -1,4 +1,6 @@
-// Finds the places where one side has a file and the other needs a folder.
+// Finds the places where one side has a file and the other needs a folder, and what has to go
+// to make room.
+import graph
 import ./paths { SitePath, folders_above }
 import ./rules { is_folder_in_the_way, is_in_the_way }
 import ./state { State }
@@ -7,8 +9,75 @@ import ./submission { Submission }
 // A file or a folder that would have to go before `output` could be installed.
 pub data Obstacle { path: SitePath, is_folder: Bool, output: SitePath }
 
+// How a publication clears the way for its outputs.
+pub data Room {
+  // The removals that are in an output's way, and the removals that lead to them.
+  early_files: Set<SitePath>,
+  // Those, and all else that's in the way.
+  early: Set<SitePath>,
+  // The obstacles that aren't the publisher's to remove.
+  stuck: List<Obstacle>,
+}
+
+pub fn make_room(state: State, submission: Submission, removals: Set<SitePath>) -> Room {
+  claim every path: SitePath {
+    result.early_files.has(path) == (removals.has(path) and result.early.has(path))
+  }
+
+  claim if result.stuck.is_empty() {
+    every path, record in state.ledger.files {
+      if is_in_the_way(path, submission)
+          and any owner in record.owners { owner != submission.builder } {
+        removals.has(path)
+      }
+    }
+  }
+
+  claim if result.stuck.is_empty() {
+    every path, found in state.disk.entries {
+      if found is :file(_) | :special and is_in_the_way(path, submission) {
+        result.early_files.has(path)
+      }
+    }
+  }
+
+  claim if result.stuck.is_empty() {
+    every path, found in state.disk.entries {
+      if found is :folder and is_folder_in_the_way(path, submission) {
+        state.ledger.folders.has(path)
+      }
+    }
+  }
+
+  found = obstacles(state, submission)
+  paths = found.map(obstacle => obstacle.path)
+  early_files = early_removals(state, paths, removals)
+  stuck = found.filter(obstacle => {
+    if obstacle.is_folder {
+      not state.ledger.folders.has(obstacle.path)
+    } else {
+      not removals.has(obstacle.path)
+    }
+  })
+
+  Room { early: early_files.union(Set.of(paths)), early_files, stuck }
+}
+
+// Returns the obsolete files that are in an output's way, and the obsolete files that lead to them.
+fn early_removals(state: State, blocking: [SitePath], removals: Set<SitePath>) -> Set<SitePath> {
+  claim every path in result { removals.has(path) }
+  claim every path in blocking {
+    if removals.has(path) { result.has(path) }
+  }
+
+  users = state.live_users()
+  graph.reachable(blocking.filter(path => removals.has(path)), path => {
+    (users.get(path) else []).filter(user => removals.has(user))
+  })
+}
+
 // Files come before folders, since a file says more about whose folder it is.
-pub fn obstacles(state: State, submission: Submission) -> List<Obstacle> {
+fn obstacles(state: State, submission: Submission) -> List<Obstacle> {
   claim every path, record in state.ledger.files {
     if is_in_the_way(path, submission)
         and any owner in record.owners { owner != submission.builder } {

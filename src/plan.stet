@@ -1,12 +1,12 @@
 // Decides what a publication changes, without touching the disk.
-import graph
 import ./clearing { Clearing, due_to_go, keepers }
 import ./conflicts { Refused }
+import ./folders { Folders }
 import ./holds { gets_hold }
 import ./layout
-import ./ledger { Holds, Ledger, Records, Unfinished, graph_of }
+import ./ledger { Holds, Ledger, Unfinished }
 import ./ownership { records_after }
-import ./paths { SitePath, folders_above }
+import ./paths { SitePath }
 import ./rules {
   is_file, spares_users, is_folder_in_the_way, is_free_for, is_in_the_way, is_only_ours, is_persons,
   is_unreferenced, keeps_declared, keeps_others, keeps_record, marks_persons, records_output,
@@ -67,35 +67,6 @@ pub fn needs_search(state: State, submission: Submission) -> Bool {
   writes.any(path => {
     state.ledger.files.get(path)?.left_by is some(left_by) and left_by != submission.builder
   }) or not due_to_go(state, submission, records, writes).is_empty()
-}
-
-// Returns the folders that have something in them after these changes.
-fn occupied_folders(state: State, writes: [SitePath], removals: Set<SitePath>) -> Set<SitePath> {
-  var occupied = Set.of(writes.flat_map(path => folders_above(path)))
-  for path, found in state.disk.entries {
-    stays = if found is :folder {
-      not state.ledger.folders.has(path)
-    } else {
-      not removals.has(path)
-    }
-
-    if stays { occupied.extend(folders_above(path)) }
-  }
-
-  occupied
-}
-
-// Returns the obsolete files that are in an output's way, and the obsolete files that lead to them.
-fn early_removals(state: State, in_the_way: [SitePath], removals: Set<SitePath>) -> Set<SitePath> {
-  claim every path in result { removals.has(path) }
-  claim every path in in_the_way {
-    if removals.has(path) { result.has(path) }
-  }
-
-  users = state.live_users()
-  graph.reachable(in_the_way.filter(path => removals.has(path)), path => {
-    (users.get(path) else []).filter(user => removals.has(user))
-  })
 }
 
 pub fn decide(state: State, submission: Submission) -> Plan {
@@ -389,27 +360,10 @@ pub fn decide(state: State, submission: Submission) -> Plan {
     every ref in output.refs() { not removals.has(ref) }
   }
 
-  obstacles = layout.obstacles(state, submission)
-  early_files = early_removals(state, obstacles.map(obstacle => obstacle.path), removals)
-  own_folders = state.ledger.folders.filter(folder => state.disk.at(folder) is :folder)
-  stuck = obstacles.filter(obstacle => {
-    if obstacle.is_folder {
-      not own_folders.has(obstacle.path)
-    } else {
-      not removals.has(obstacle.path)
-    }
-  })
-
-  prove every path in own_folders { state.ledger.folders.has(path) }
-  prove if stuck.is_empty() {
-    every obstacle in obstacles {
-      if obstacle.is_folder { own_folders.has(obstacle.path) }
-    }
-  }
-
+  room = layout.make_room(state, submission, removals)
   found = conflicts.in_contents(state, submission)
-    + conflicts.in_layout(state, kept, stuck)
-    + conflicts.in_early_removal(state, early_files)
+    + conflicts.in_layout(state, kept, room.stuck)
+    + conflicts.in_early_removal(state, room.early_files)
     + conflicts.in_refs(state, submission)
     + conflicts.in_found_refs(state, submission)
   if not found.is_empty() { fail Refused { conflicts: found } }
@@ -420,21 +374,18 @@ pub fn decide(state: State, submission: Submission) -> Plan {
   }
 
   prove submission.allows_missing or conflicts.are_found_refs_there(state, submission)
-  prove every obstacle in obstacles { obstacle.is_folder or removals.has(obstacle.path) }
-  occupied = occupied_folders(state, writes, removals)
-  new_folders = occupied.filter(folder => state.disk.at(folder) is not :folder)
-  prove every path in new_folders { state.disk.entries.get(path) is not some(:folder) }
+  folders = Folders.after(state, writes, removals)
   Plan {
     writes,
     removals,
     held: cleared.held,
-    new_folders: new_folders.keys().sorted(),
-    emptied_folders: own_folders.difference(occupied).keys().sorted(),
-    early: early_files.union(Set.of(obstacles.map(obstacle => obstacle.path))),
+    new_folders: folders.new,
+    emptied_folders: folders.emptied,
+    early: room.early,
     ledger: Ledger {
       keepers: keepers(state, kept, removals.union(Set.of(writes))),
       files: kept,
-      folders: own_folders.intersection(occupied).union(new_folders),
+      folders: folders.own,
       holds: cleared.all_holds,
     },
   }
