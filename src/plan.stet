@@ -4,7 +4,7 @@ import ./conflicts { Refused }
 import ./folders { Folders }
 import ./holds { gets_hold }
 import ./layout
-import ./ledger { Holds, Ledger, Unfinished }
+import ./ledger { Ledger }
 import ./ownership { records_after }
 import ./paths { SitePath }
 import ./rules {
@@ -33,19 +33,6 @@ pub data Plan {
 
 pub spec fn Plan.goes_early(self, path: SitePath) -> Bool {
   @removals.has(path) and @early.has(path)
-}
-
-// This is the plan's ledger, though its new holds may end later.
-pub spec fn Plan.ends_with(self, saved: Ledger) -> Bool {
-  identical(saved, Ledger { ..@ledger, holds: saved.holds }) and every path: SitePath {
-    if @held.has(path) {
-      saved.holds.get(path) is some(hold)
-        and hold.unfinished_by is none
-        and (if @ledger.holds.get(path) is some(planned) { planned.until <= hold.until })
-    } else {
-      saved.holds.get(path) == @ledger.holds.get(path)
-    }
-  }
 }
 
 pub fn outputs_to_write(state: State, submission: Submission) -> List<SitePath> {
@@ -389,49 +376,4 @@ pub fn decide(state: State, submission: Submission) -> Plan {
       holds: cleared.all_holds,
     },
   }
-}
-
-// Returns the ledger to save before the first change. However far the publication then gets, the
-// next one can tell its files and folders from a person's.
-pub fn Plan.interim_ledger(self, before: Ledger, submission: Submission) -> Ledger {
-  claim identical(result.files, before.files)
-  claim every path: SitePath {
-    result.folders.has(path) == (before.folders.has(path) or @ledger.folders.has(path))
-  }
-
-  claim result.unfinished is some(unfinished) and every path: SitePath {
-    is_new = submission.outputs.has(path) and before.files.get(path) != @ledger.files.get(path)
-    unfinished.incoming.get(path) == if is_new { @ledger.files.get(path) } else { none }
-  }
-
-  claim every path: SitePath {
-    result.holds.get(path)?.until
-      == if @held.has(path) {
-        @ledger.holds.get(path)?.until
-      } else {
-        before.holds.get(path)?.until
-      }
-  }
-
-  incoming = @ledger.files.filter((path, record) => {
-    submission.outputs.has(path) and before.files.get(path) != record
-  })
-
-  Ledger {
-    ..before,
-    folders: before.folders.union(@ledger.folders),
-    holds: holds.interim(before.holds, @ledger.holds, @held, submission),
-    unfinished: Unfinished { builder: submission.builder, incoming },
-  }
-}
-
-// Returns the ledger to save after the last step. The new holds run from then, since a page may
-// only just have been replaced.
-pub fn Plan.final_ledger(self, submission: Submission, now: Moment) -> Ledger {
-  claim @ends_with(result)
-  claim every path in @held {
-    result.holds.get(path) is some(hold) and hold.until >= submission.end_of_grace(now)
-  }
-
-  Ledger { ..@ledger, holds: holds.extended(@ledger.holds, @held, submission.end_of_grace(now)) }
 }

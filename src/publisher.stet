@@ -7,6 +7,7 @@ import ./messages { complain }
 import ./paths { SitePath }
 import ./plan { Plan }
 import ./rules { is_only_ours, is_unreferenced, stays_held, stays_loaded }
+import ./saved_ledgers { is_final }
 import ./schedule { Step, can_be_ordered, is_complete, is_safe_order }
 import ./site { Site }
 import ./state { State }
@@ -126,7 +127,7 @@ fn carry_out(
   claim before Site.apply(_, _, _, wave) {
     wave.is_empty()
       or (last Site.save_ledger(_, saved) returned _
-        and identical(saved, decided.interim_ledger(state.ledger, submission)))
+        and identical(saved, saved_ledgers.interim(decided, state.ledger, submission)))
   }
 
   claim before Site.save_ledger(_, saved) {
@@ -137,7 +138,7 @@ fn carry_out(
   }
 
   claim if succeeds {
-    last Site.save_ledger(_, saved) returned _ and decided.ends_with(saved)
+    last Site.save_ledger(_, saved) returned _ and is_final(decided, saved)
   }
 
   // The staging folder is only emptied once a person's edits are out of it. No step can move one in
@@ -145,7 +146,7 @@ fn carry_out(
   claim before Site.clear_staging(_) {
     Site.rescue_edits returned _
       and (Site.apply never called
-        or (last Site.save_ledger(_, saved) returned _ and decided.ends_with(saved)))
+        or (last Site.save_ledger(_, saved) returned _ and is_final(decided, saved)))
   }
 
   claim before Site.stage(_, _, _, _, _) {
@@ -169,7 +170,7 @@ fn carry_out(
   {
     if waves.any(wave => not wave.is_empty()) {
       target.save_journal(Journal.of(state, submission, decided))
-      target.save_ledger(decided.interim_ledger(state.ledger, submission))
+      target.save_ledger(saved_ledgers.interim(decided, state.ledger, submission))
     }
 
     for at, wave in waves {
@@ -178,7 +179,7 @@ fn carry_out(
       target.apply(state, submission, wave)
     }
 
-    target.save_ledger(decided.final_ledger(submission, Clock.now()))
+    target.save_ledger(saved_ledgers.final(decided, submission, Clock.now()))
     target.clear_staging()
   } catch cause {
     fail Interrupted { cause }

@@ -5,6 +5,7 @@ import ./rules {
   hold_of, stays_held, is_file, is_persons, keeps_declared, keeps_others, marks_persons,
   records_output,
 }
+import ./saved_ledgers
 import ./state { State }
 import ./submission { Submission }
 
@@ -15,7 +16,7 @@ pub proof fn a_crash_harms_nobody(before: State, submission: Submission, plan: P
   require decide(before, submission) returns decided and identical(decided, plan)
   require identical(
     after,
-    State.settled(plan.interim_ledger(before.ledger, submission), after.disk),
+    State.settled(saved_ledgers.interim(plan, before.ledger, submission), after.disk),
   )
 
   // Other builders keep their files and their references.
