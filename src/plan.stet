@@ -2,15 +2,13 @@
 import ./clearing { Clearing, due_to_go, keepers }
 import ./conflicts { Refused }
 import ./folders { Folders }
-import ./holds { gets_hold }
 import ./layout
 import ./ledger { Ledger }
 import ./ownership { records_after }
 import ./paths { SitePath }
+import ./promises
 import ./rules {
-  is_file, spares_users, is_folder_in_the_way, is_free_for, is_in_the_way, is_only_ours, is_persons,
-  is_unreferenced, keeps_declared, keeps_others, keeps_record, marks_persons, records_output,
-  releases, stays_loaded, stays_held, are_holds_after,
+  are_holds_after, is_file, is_only_ours, is_persons, records_output, stays_held, stays_loaded,
 }
 import ./state { State }
 import ./submission { Submission }
@@ -57,80 +55,25 @@ pub fn needs_search(state: State, submission: Submission) -> Bool {
 }
 
 pub fn decide(state: State, submission: Submission) -> Plan {
-  // Nothing is removed or overwritten that's another builder's or a person's.
+  claim if succeeds { promises.touches_only_ours(state, submission, result) }
+  claim if succeeds { promises.keeps_records(state, submission, result) }
+  claim if succeeds { promises.records_outputs(state, submission, result) }
+  claim if succeeds { promises.keeps_declared_refs(state, submission, result) }
+  claim if succeeds { promises.marks_persons_files(state, submission, result) }
+  claim if succeeds { promises.removes_nothing_in_use(state, submission, result) }
+  claim if succeeds { promises.takes_users_early(state, result) }
+  claim if succeeds { promises.writes_what_differs(state, submission, result) }
+  claim if succeeds { promises.has_what_outputs_need(state, submission, result) }
+  claim if succeeds { promises.clears_unused_leftovers(state, result) }
+  claim if succeeds { promises.spares_leftovers_users(state, submission) }
+  claim if succeeds { promises.keeps_held_files(state, submission, result) }
+  claim if succeeds { promises.gives_holds(state, submission, result) }
   claim if succeeds {
-    every path in result.removals {
-      is_only_ours(state, submission.builder, path) and not submission.outputs.has(path)
-    }
+    are_holds_after(state, submission, result.held, result.ledger.holds)
   }
 
-  claim if succeeds {
-    every path in result.writes {
-      if state.disk.entries.get(path) is some(:file(_)) {
-        is_only_ours(state, submission.builder, path)
-      }
-    }
-  }
-
-  // Other builders keep their files and their references, and this one's are all recorded.
-  claim if succeeds {
-    every path, before in state.ledger.files {
-      keeps_others(before, result.ledger.files.get(path), submission.builder)
-    }
-  }
-
-  claim if succeeds {
-    every path, output in submission.outputs {
-      records_output(result.ledger.files.get(path), submission.builder, output)
-    }
-  }
-
-  // No builder can cancel a reference that another has declared, now or in a later publication.
-  claim if succeeds {
-    every path, output in submission.outputs {
-      keeps_declared(state, submission.builder, path, output.digest, result.ledger.files.get(path))
-    }
-  }
-
-  // A person's file stays theirs when a builder shares it, and no other file becomes a person's.
-  claim if succeeds {
-    every path, _ in submission.outputs {
-      marks_persons(state, path, result.ledger.files.get(path))
-    }
-  }
-
-  // Nothing that's removed is referred to by a file that stays.
-  claim if succeeds {
-    every path in result.removals { is_unreferenced(result.ledger, path) }
-  }
-
-  claim if succeeds {
-    every path in result.removals {
-      not stays_loaded(state, result.writes, result.removals, path)
-    }
-  }
-
-  claim if succeeds {
-    every path, _ in state.ledger.files {
-      result.removals.has(path)
-        or keeps_record(state, submission, path, result.ledger.files.get(path))
-    }
-  }
-
-  // That holds from the start for the files that go before anything is installed.
-  claim if succeeds {
-    every user, record in state.ledger.files {
-      if is_file(state, user) and any ref in record.refs { result.goes_early(ref) } {
-        result.goes_early(user)
-      }
-    }
-  }
-
-  claim if succeeds {
-    every user, refs in state.loads().refs {
-      if any ref in refs { result.goes_early(ref) } { result.goes_early(user) }
-    }
-  }
+  claim if succeeds { promises.collides_with_nothing(state, submission, result) }
+  claim if succeeds { promises.spares_persons_folders(state, result) }
 
   // Nothing is removed, and no other builder's leftover is changed, without a search of the site.
   claim if succeeds and not needs_search(state, submission) {
@@ -138,137 +81,6 @@ pub fn decide(state: State, submission: Submission) -> Plan {
       if state.ledger.files.get(path) is some(record) and record.left_by is some(left_by) {
         left_by == submission.builder
       }
-    }
-  }
-
-  // Just the outputs that aren't there yet are written, and each reference leads to a file that is
-  // there afterwards, unless it was only found and may be missing.
-  claim if succeeds {
-    every path in result.writes { submission.outputs.has(path) }
-  }
-
-  claim if succeeds {
-    every path, output in submission.outputs {
-      result.writes.has(path) == (state.disk.at(path) != :file(output.digest))
-    }
-  }
-
-  claim if succeeds {
-    every _, output in submission.outputs {
-      every ref in output.refs() { not result.removals.has(ref) }
-    }
-  }
-
-  claim if succeeds {
-    every _, output in submission.outputs {
-      every ref in output.declared { result.writes.has(ref) or is_file(state, ref) }
-    }
-  }
-
-  claim if succeeds and not submission.allows_missing {
-    every _, output in submission.outputs {
-      output.found.dead_ends.is_empty()
-        and every ref in output.found.paths { result.writes.has(ref) or is_file(state, ref) }
-    }
-  }
-
-  // What the builder has left out is no longer its own.
-  claim if succeeds {
-    every path, record in result.ledger.files { releases(state, submission, path, record) }
-  }
-
-  // A leftover does go once nothing refers to it, unless it's held, and isn't changed under someone
-  // else's page.
-  claim if succeeds {
-    every path, record in result.ledger.files {
-      if is_unreferenced(result.ledger, path)
-          and not stays_loaded(state, result.writes, result.removals, path) {
-        not record.owners.is_empty() or is_persons(state, path) or result.ledger.holds.has(path)
-      }
-    }
-  }
-
-  claim if succeeds {
-    every path, output in submission.outputs {
-      spares_users(state, submission.builder, path, output.digest)
-    }
-  }
-
-  // A held file stays, and stays without an owner, so its hold still counts.
-  claim if succeeds {
-    every path, _ in state.ledger.holds {
-      if stays_held(state, submission, path) {
-        not result.removals.has(path)
-          and not result.writes.has(path)
-          and result.ledger.is_unowned(path)
-      }
-    }
-  }
-
-  // No file that's to get a hold is removed, and each that gets one was the publisher's to remove.
-  claim if succeeds {
-    every path in result.removals { not gets_hold(state, submission, path) }
-  }
-
-  claim if succeeds {
-    every path in result.held {
-      gets_hold(state, submission, path)
-        and is_only_ours(state, submission.builder, path)
-        and not submission.outputs.has(path)
-        and not result.removals.has(path)
-        and result.ledger.is_leftover(path)
-    }
-  }
-
-  claim if succeeds {
-    are_holds_after(state, submission, result.held, result.ledger.holds)
-  }
-
-  // A collision is always refused.
-  claim if succeeds {
-    every path, record in state.ledger.files {
-      if is_in_the_way(path, submission) {
-        every owner in record.owners { owner == submission.builder }
-      }
-    }
-  }
-
-  claim if succeeds {
-    every path, output in submission.outputs {
-      is_free_for(state, submission.builder, path, output.digest)
-    }
-  }
-
-  // So is a person's file, link or folder where the other kind is needed, since whatever is in the
-  // way has to be the publisher's to remove.
-  claim if succeeds {
-    every path, found in state.disk.entries {
-      if found is :file(_) | :special and is_in_the_way(path, submission) {
-        result.removals.has(path) and result.early.has(path)
-      }
-    }
-  }
-
-  claim if succeeds {
-    every path, found in state.disk.entries {
-      if found is :folder and is_folder_in_the_way(path, submission) {
-        state.ledger.folders.has(path)
-      }
-    }
-  }
-
-  // A person's folder is never removed, nor taken for the publisher's, but each new one is.
-  claim if succeeds {
-    every path in result.new_folders { result.ledger.folders.has(path) }
-  }
-
-  claim if succeeds {
-    every path in result.emptied_folders { state.ledger.folders.has(path) }
-  }
-
-  claim if succeeds {
-    every path in result.ledger.folders {
-      state.ledger.folders.has(path) or state.disk.entries.get(path) is not some(:folder)
     }
   }
 
