@@ -193,6 +193,16 @@ pub fn Clearing.of(
   Clearing { removals, held, all_holds }
 }
 
+// Returns the records of the files that aren't removed.
+pub fn Clearing.kept_of(self, take records: Records) -> Records {
+  claim every path: SitePath {
+    result.get(path) == if @removals.has(path) { none } else { (old records).get(path) }
+  }
+
+  records.retain((path, _) => not @removals.has(path))
+  records
+}
+
 // Returns, for each leftover that only a page's contents show to be in use, one such page. It's not
 // another leftover, since those may only be keeping each other.
 pub fn keepers(state: State, kept: Records, changing: Set<SitePath>) -> Set<SitePath> {

@@ -1,5 +1,5 @@
 // The reasons to refuse a publication.
-import ./layout { Obstacle }
+import ./layout { Obstacle, Room }
 import ./ledger { Builder, Digest, Records }
 import ./paths { SitePath }
 import ./rules { is_file, is_free_for, keeps_assets, spares_users }
@@ -102,7 +102,7 @@ fn rival(
   }
 }
 
-pub fn in_contents(state: State, submission: Submission) -> List<Conflict> {
+fn in_contents(state: State, submission: Submission) -> List<Conflict> {
   claim if result.is_empty() {
     every path, output in submission.outputs {
       is_free_for(state, submission.builder, path, output.digest)
@@ -128,7 +128,7 @@ pub fn in_contents(state: State, submission: Submission) -> List<Conflict> {
 }
 
 // A link doesn't count as a file, since nothing would protect the file that it leads to.
-pub fn in_refs(state: State, submission: Submission) -> List<Conflict> {
+fn in_refs(state: State, submission: Submission) -> List<Conflict> {
   claim result.is_empty() == every _, output in submission.outputs {
     every ref in output.declared { submission.outputs.has(ref) or is_file(state, ref) }
   }
@@ -174,7 +174,7 @@ pub fn missing_found_refs(state: State, submission: Submission) -> List<Missing>
   missing
 }
 
-pub fn in_found_refs(state: State, submission: Submission) -> List<Conflict> {
+fn in_found_refs(state: State, submission: Submission) -> List<Conflict> {
   claim result.is_empty() == (submission.allows_missing or are_found_refs_there(state, submission))
 
   if submission.allows_missing { return [] }
@@ -182,7 +182,7 @@ pub fn in_found_refs(state: State, submission: Submission) -> List<Conflict> {
 }
 
 // Takes the obstacles that can't be removed. One conflict is enough for each contested path.
-pub fn in_layout(state: State, kept: Records, stuck: [Obstacle]) -> List<Conflict> {
+fn in_layout(state: State, kept: Records, stuck: [Obstacle]) -> List<Conflict> {
   claim result.is_empty() == stuck.is_empty()
 
   var conflicts = Map<SitePath, Conflict>()
@@ -201,7 +201,7 @@ pub fn in_layout(state: State, kept: Records, stuck: [Obstacle]) -> List<Conflic
 
 // The files in `early` go before anything is installed, so even a page that's about to be replaced
 // would lose them.
-pub fn in_early_removal(state: State, early: Set<SitePath>) -> List<Conflict> {
+fn in_early_removal(state: State, early: Set<SitePath>) -> List<Conflict> {
   claim if result.is_empty() {
     every user, record in state.ledger.files {
       if is_file(state, user) and any ref in record.refs { early.has(ref) } { early.has(user) }
@@ -229,4 +229,13 @@ pub fn in_early_removal(state: State, early: Set<SitePath>) -> List<Conflict> {
   }
 
   conflicts
+}
+
+// Returns every reason to refuse. `kept` has the records that would be left if there were none.
+pub fn all(state: State, submission: Submission, kept: Records, room: Room) -> List<Conflict> {
+  in_contents(state, submission)
+    + in_layout(state, kept, room.stuck)
+    + in_early_removal(state, room.early_files)
+    + in_refs(state, submission)
+    + in_found_refs(state, submission)
 }

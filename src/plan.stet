@@ -1,5 +1,5 @@
 // Decides what a publication changes, without touching the disk.
-import ./clearing { Clearing, due_to_go, keepers }
+import ./clearing { Clearing, due_to_go, is_clearable, keepers }
 import ./conflicts { Refused }
 import ./folders { Folders }
 import ./layout
@@ -7,9 +7,7 @@ import ./ledger { Ledger }
 import ./ownership { records_after }
 import ./paths { SitePath }
 import ./promises
-import ./rules {
-  are_holds_after, is_file, is_only_ours, is_persons, records_output, stays_held, stays_loaded,
-}
+import ./rules { are_holds_after, is_file, is_only_ours, is_persons, stays_loaded }
 import ./state { State }
 import ./submission { Submission }
 
@@ -88,44 +86,21 @@ pub fn decide(state: State, submission: Submission) -> Plan {
   writes = outputs_to_write(state, submission)
   cleared = Clearing.of(state, submission, records, writes)
   removals = cleared.removals
-  prove every path, record in records {
-    if record.owners.is_empty() and state.is_as_published(path) {
+  prove every path, _ in records {
+    if is_clearable(state, records, path) {
       is_only_ours(state, submission.builder, path) and not submission.outputs.has(path)
     }
   }
 
-  prove every path in cleared.held {
-    is_only_ours(state, submission.builder, path) and not submission.outputs.has(path)
-  }
-
-  prove every path, _ in state.ledger.holds {
-    if stays_held(state, submission, path) {
-      state.ledger.is_unowned(path)
-        and is_file(state, path)
-        and not submission.outputs.has(path)
-        and cleared.all_holds.has(path)
+  prove every path: SitePath {
+    if removals.has(path) or cleared.held.has(path) {
+      is_only_ours(state, submission.builder, path) and not submission.outputs.has(path)
     }
-  }
-
-  prove every path, _ in state.ledger.holds {
-    if stays_held(state, submission, path) {
-      records.get(path) is some(record) and record.owners.is_empty()
-    }
-  }
-
-  prove every path in removals {
-    is_only_ours(state, submission.builder, path) and not submission.outputs.has(path)
-  }
-
-  prove every path, record in records {
-    if record.owners.is_empty() and not is_persons(state, path) { state.is_as_published(path) }
   }
 
   spec everything = records
-  var kept = records
-  kept.retain((path, _) => not removals.has(path))
+  kept = cleared.kept_of(records)
   prove every user, using in everything { removals.has(user) or kept.get(user) == using }
-
   prove every path, record in kept {
     not record.owners.is_empty()
       or is_persons(state, path)
@@ -134,44 +109,15 @@ pub fn decide(state: State, submission: Submission) -> Plan {
       or any _, using in kept { using.refs.has(path) }
   }
 
-  prove every path, _ in state.ledger.holds {
-    if stays_held(state, submission, path) {
-      not removals.has(path)
-        and not writes.has(path)
-        and kept.get(path) is some(record)
-        and record.owners.is_empty()
-    }
-  }
-
-  prove every path in cleared.held {
-    not removals.has(path) and kept.get(path)?.standing() == :leftover
-  }
-
   prove every path in removals {
     every _, record in kept { not record.refs.has(path) }
   }
 
-  prove every path, output in submission.outputs {
-    records_output(kept.get(path), submission.builder, output)
-  }
-
-  prove every _, output in submission.outputs {
-    every ref in output.refs() { not removals.has(ref) }
-  }
-
   room = layout.make_room(state, submission, removals)
-  found = conflicts.in_contents(state, submission)
-    + conflicts.in_layout(state, kept, room.stuck)
-    + conflicts.in_early_removal(state, room.early_files)
-    + conflicts.in_refs(state, submission)
-    + conflicts.in_found_refs(state, submission)
+  found = conflicts.all(state, submission, kept, room)
   if not found.is_empty() { fail Refused { conflicts: found } }
 
   prove every path, _ in submission.outputs { writes.has(path) or is_file(state, path) }
-  prove every _, output in submission.outputs {
-    every ref in output.declared { writes.has(ref) or is_file(state, ref) }
-  }
-
   prove submission.allows_missing or conflicts.are_found_refs_there(state, submission)
   folders = Folders.after(state, writes, removals)
   Plan {
