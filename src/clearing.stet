@@ -1,9 +1,9 @@
 // Which leftovers a publication removes, and which it holds. Throughout, `records` are those from
 // `ownership.records_after`, and `writes` are the outputs that aren't in the site yet.
 import ./holds { gets_hold }
-import ./ledger { Holds, Records, graph_of }
+import ./ledger { Holds, Records }
+import ./outlook
 import ./paths { SitePath }
-import ./ref_graph { RefGraph }
 import ./rules { are_holds_after, stays_held, stays_loaded }
 import ./state { State }
 import ./submission { Submission }
@@ -43,27 +43,6 @@ pub spec fn can_all_go(
   every path in going { not stays_in_use(state, records, writes, going, path) }
 }
 
-// Returns the references that count once these files have been written.
-fn graph_after(state: State, records: Records, writes: [SitePath]) -> RefGraph {
-  claim every user, record in records {
-    result.refs.has(user) and every ref in record.refs { result.refs_of(user).has(ref) }
-  }
-
-  claim every user, refs in state.loads().refs {
-    writes.has(user)
-      or result.refs.has(user) and every ref in refs { result.refs_of(user).has(ref) }
-  }
-
-  claim every user: SitePath {
-    every ref in result.refs_of(user) {
-      records.get(user) is some(record) and record.refs.has(ref)
-        or state.loads().refs.get(user) is some(refs) and refs.has(ref) and not writes.has(user)
-    }
-  }
-
-  graph_of(records, Set.of(records.keys())).joined(state.loads().without(Set.of(writes)))
-}
-
 // Returns those of the candidates that no other file leads to, even through candidates. Those that
 // only refer to each other go together.
 fn unneeded(
@@ -80,7 +59,7 @@ fn unneeded(
     result.has(path) or stays_in_use(state, records, writes, result, path)
   }
 
-  files = graph_after(state, records, writes)
+  files = outlook.keeping(state, records, writes)
   staying = files.refs.keys().filter(path => not candidates.has(path))
   needed = files.reached_from(staying)
   prove every path, _ in files.refs { needed.has(path) or candidates.has(path) }

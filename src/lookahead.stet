@@ -2,34 +2,24 @@
 // Declared links may lead to every page in the site, so they're read only if the order needs it.
 import graph
 import io
-import ./ownership { inherited_refs }
+import ./outlook { live_refs_of }
 import ./paths { SitePath }
 import ./plan
 import ./ref_graph { RefGraph }
 import ./state { State }
 import ./submission { Submission }
 
-// What a file will refer to after this publication, as far as that's known.
-fn refs_after(state: State, submission: Submission, path: SitePath) -> List<SitePath> {
-  output = submission.outputs.get(path) else {
-    // A file that was deleted by hand leads nowhere.
-    return if state.disk.has_file(path) { state.refs_of(path) } else { state.loads().refs_of(path) }
-  }
-
-  output.refs() + inherited_refs(state, submission.builder, path, output.digest)
-}
-
 // Returns the outputs that are to be written, and might have to wait for another by way of a page
 // or a stylesheet that hasn't been read.
 fn unsettled(state: State, submission: Submission) -> List<SitePath> {
   writes = plan.outputs_to_write(state, submission)
   if writes.size < 2 { return [] }
-  reached = graph.reachable(writes, path => refs_after(state, submission, path)).keys()
+  reached = graph.reachable(writes, path => live_refs_of(state, submission, path)).keys()
   unread =
     reached.filter(path => not submission.outputs.has(path) and state.disk.pages.is_unread(path))
   if unread.is_empty() { return [] }
 
-  known = RefGraph { refs: Map.of(reached, path => (path, refs_after(state, submission, path))) }
+  known = RefGraph { refs: Map.of(reached, path => (path, live_refs_of(state, submission, path))) }
   users = known.users_among(reached)
   leading = graph.reachable(unread, path => users.get(path) else [])
   doubtful = writes.filter(path => leading.has(path))
@@ -48,6 +38,6 @@ pub fn read_for_order(edit state: State, site: io.Folder, submission: Submission
   while waiting.pop() is some(path) {
     if not done.add(path) { continue }
     if not submission.outputs.has(path) { state.disk.pages.read(site, path) }
-    waiting.append(refs_after(state, submission, path))
+    waiting.append(live_refs_of(state, submission, path))
   }
 }

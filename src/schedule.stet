@@ -1,5 +1,6 @@
 // Puts a plan's changes in an order that keeps the site working all the way through.
 import ./ledger { graph_of }
+import ./outlook
 import ./paths { SitePath }
 import ./plan { Plan }
 import ./ranks { leads_to, ranks_of }
@@ -22,25 +23,6 @@ spec fn is_planned(state: State, plan: Plan, step: Step) -> Bool {
     :remove_folder => plan.emptied_folders.has(step.path)
     :make_folder | :add => true
   }
-}
-
-// The files that are in the site after a plan. A file that was deleted by hand leads nowhere, and
-// mustn't seem to close a circle.
-fn staying(state: State, plan: Plan) -> RefGraph {
-  claim every path, refs in result.refs {
-    every ref in refs {
-      plan.ledger.refs_of(path).has(ref) and (plan.writes.has(path) or is_file(state, path))
-        or state.loads().refs_of(path).has(ref)
-          and not plan.writes.has(path)
-          and not plan.removals.has(path)
-    }
-  }
-
-  claim every path in plan.writes { result.refs_of(path) == plan.ledger.refs_of(path) }
-
-  present = plan.ledger.files.keys().filter(path => state.disk.has_file(path))
-  loads = state.loads().without(plan.removals.union(Set.of(plan.writes)))
-  graph_of(plan.ledger.files, Set.of(present + plan.writes)).joined(loads)
 }
 
 // The files that a plan adds, or those that it replaces.
@@ -81,7 +63,7 @@ pub spec fn may_precede(state: State, plan: Plan, first: Step, second: Step) -> 
     if first.action == second.action {
       leads_to(written(state, plan, is_new: first.action is :add), second.path, first.path)
     } else {
-      first.action is :add and leads_to(staying(state, plan), second.path, first.path)
+      first.action is :add and leads_to(outlook.live(state, plan), second.path, first.path)
     }
   } else if first.action is :remove
       and second.action is :remove | :replace
@@ -188,7 +170,7 @@ fn write_waves(state: State, plan: Plan) -> List<Wave> {
 
   claim is_safe_order(state, plan, result)
 
-  ranks = ranks_of(Set.of(plan.writes), staying(state, plan))
+  ranks = ranks_of(Set.of(plan.writes), outlook.live(state, plan))
   (added, replaced) = (written(state, plan, is_new: true), written(state, plan, is_new: false))
   added_ranks = ranks_of(Set.of(added.refs.keys()), added)
   replaced_ranks = ranks_of(Set.of(replaced.refs.keys()), replaced)
