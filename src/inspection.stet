@@ -1,7 +1,7 @@
 // Gathers the state that a command decides from. It only reads, and its caller holds the lock.
 import io
+import ./following
 import ./ledger { Ledger }
-import ./lookahead
 import ./paths { SitePath }
 import ./plan { needs_search }
 import ./scope
@@ -25,8 +25,7 @@ pub fn to_publish(site: io.Folder, saved: Ledger, submission: Submission) -> Sta
   }
 
   var state = State.settled(saved, survey.look(site, scope.to_publish(saved, submission)))
-  state.disk.pages.follow(site, state.ledger, submission)
-  lookahead.read_for_order(edit state, site, submission)
+  following.read_from_outputs(edit state, site, submission)
   if not needs_search(state, submission) { return state }
 
   read_likely_users(edit state, site)

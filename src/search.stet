@@ -1,11 +1,9 @@
 // Reads what the site's pages and stylesheets refer to now, whoever wrote them.
 import io
-import ./ledger { Ledger }
 import ./messages { warn_unreadable }
 import ./paths { SitePath, state_folder }
 import ./ref_graph { RefGraph }
 import ./references
-import ./submission { Submission }
 
 // The pages and stylesheets that have been looked at.
 pub data Pages {
@@ -36,26 +34,6 @@ pub fn Pages.read(edit self, site: io.Folder, path: SitePath) {
   }
 
   @loads.refs[path] = references.find(path, contents).paths
-}
-
-// Reads the files that the outputs lead to, since an output may need another by way of those. A
-// published page that's only declared is left to `lookahead`, since declared links may lead to
-// every page in the site.
-pub fn Pages.follow(edit self, site: io.Folder, ledger: Ledger, submission: Submission) {
-  var waiting = List<(SitePath, Bool)>(), done = Set<(SitePath, Bool)>()
-  for _, output in submission.outputs {
-    waiting.append(output.declared.map(ref => (ref, false)))
-    waiting.append(output.found.paths.map(ref => (ref, true)))
-  }
-
-  while waiting.pop() is some((path, is_loaded)) {
-    if submission.outputs.has(path) or not done.add((path, is_loaded)) { continue }
-    is_persons = not ledger.is_published(path)
-    if is_loaded or is_persons or references.format_of(path) is some(:css) { @read(site, path) }
-
-    waiting.append(ledger.refs_of(path).map(ref => (ref, false)))
-    waiting.append(@loads.refs_of(path).map(ref => (ref, true)))
-  }
 }
 
 pub fn Pages.search(edit self, site: io.Folder) {
