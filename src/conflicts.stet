@@ -17,7 +17,7 @@ pub type Conflict =
   | needs_folder(output: SitePath, file: SitePath, holder: Holder)
   | needs_file(output: SitePath, entry: SitePath, holder: Holder)
   | in_use(obstacle: SitePath, user: SitePath)
-  | missing_ref(Missing)
+  | missing_declared_ref(Missing)
   | missing_found_ref(Missing)
 
 pub data Refused { conflicts: List<Conflict> }
@@ -42,7 +42,7 @@ pub fn Conflict.text(self) -> Text {
     :needs_file(output, entry, holder) if entry == output => "{output} is a folder {holder.text()}"
     :needs_file(output, entry, holder) => "{output} is a folder that holds {entry}, {holder.text()}"
     :in_use(obstacle, user) => "{obstacle} would have to go first, but {user} still refers to it"
-    :missing_ref(missing) => missing.text()
+    :missing_declared_ref(missing) => missing.text()
     :missing_found_ref(missing) => "{missing.text()}. To publish it anyway, pass --allow-missing"
   }
 }
@@ -128,7 +128,7 @@ fn in_contents(state: State, submission: Submission) -> List<Conflict> {
 }
 
 // A link doesn't count as a file, since nothing would protect the file that it leads to.
-fn in_refs(state: State, submission: Submission) -> List<Conflict> {
+fn in_declared_refs(state: State, submission: Submission) -> List<Conflict> {
   claim result.is_empty() == every _, output in submission.outputs {
     every ref in output.declared { submission.outputs.has(ref) or is_file(state, ref) }
   }
@@ -137,7 +137,7 @@ fn in_refs(state: State, submission: Submission) -> List<Conflict> {
   for path, output in submission.outputs {
     for ref in output.declared {
       if not submission.outputs.has(ref) and not state.disk.has_file(ref) {
-        conflicts.push(:missing_ref(Missing { output: path, ref }))
+        conflicts.push(:missing_declared_ref(Missing { output: path, ref }))
       }
     }
   }
@@ -236,6 +236,6 @@ pub fn all(state: State, submission: Submission, kept: Records, room: Room) -> L
   in_contents(state, submission)
     + in_layout(state, kept, room.stuck)
     + in_early_removal(state, room.early_files)
-    + in_refs(state, submission)
+    + in_declared_refs(state, submission)
     + in_found_refs(state, submission)
 }

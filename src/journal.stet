@@ -10,6 +10,9 @@ import ./submission { Submission }
 pub const staging_folder = "{state_folder}/staging"
 pub const journal_file = "{staging_folder}/journal.json"
 
+// Older versions used this name too, so it can't change.
+const removal_prefix = "removed"
+
 // A place in the staging folder, which only the step at `path` uses.
 pub data Slot {
   place: Text,
@@ -32,7 +35,16 @@ pub fn draft_place(submission: Submission, path: SitePath) -> Text {
 
 pub fn removal_place(state: State, path: SitePath) -> Text {
   position = state.ledger.files.position(path) else panic("only published files are removed")
-  "{staging_folder}/removed-{position}"
+  "{staging_folder}/{removal_prefix}-{position}"
+}
+
+// Whether this name in the staging folder is a removal's, by this version or an older one. Without
+// a good journal, nothing else tells a removed file from a draft.
+pub fn is_removal_name(name: Str) -> Bool { name.starts_with(removal_prefix) }
+
+// Older versions kept no journal. They numbered their drafts, and had one place for all removals.
+pub fn is_older_name(name: Str) -> Bool {
+  name == removal_prefix or name.parse_digits(10) is not none
 }
 
 // A new file has a slot too, since a power cut can undo its move after a person has edited it.

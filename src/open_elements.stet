@@ -153,7 +153,10 @@ fn OpenElements.end_html(edit self, name: Str) {
   at = @position(name)
   if at == nowhere { return }
   (kind, innermost) = (@stack[at].kind, @innermost())
-  furthest = match (name, kind) {
+
+  // An end tag can't reach past certain elements, which the standard calls its scope. This is the
+  // position of the innermost of those, and the tag is ignored if its own element is outside that.
+  barrier = match (name, kind) {
     ("template", _) => at
     ("table", _) | (_, :table_part) => @table_position()
     ("p", _) => max(innermost.wall, @position("button"))
@@ -162,7 +165,7 @@ fn OpenElements.end_html(edit self, name: Str) {
     else => innermost.wall
   }
 
-  if at < furthest { return }
+  if at < barrier { return }
   if kind is not :formatting and name != "form" { return @close_from(at) }
 
   // All that's open inside a form outlasts it. In a formatting element, only the blocks do.

@@ -20,7 +20,7 @@ fn refs_after(
   counted: Set<SitePath>,
   changing: Set<SitePath>,
 ) -> RefGraph {
-  graph_of(records, counted).joined(state.loads().without(changing))
+  graph_of(records, counted).union(state.loads().without(changing))
 }
 
 // The removals are chosen by this graph, so the files that will go are still in it.

@@ -42,7 +42,7 @@ pub proof fn a_crash_harms_nobody(before: State, submission: Submission, plan: P
 
   // Any other published file keeps its owners or whoever left it, its references and its mark.
   claim every path, record in before.ledger.files {
-    holds_output(after, submission, path)
+    has_arrived(after, submission, path)
       or (after.ledger.files.get(path) is some(kept)
         and kept.owners == record.owners
         and kept.left_by == record.left_by
@@ -56,7 +56,7 @@ pub proof fn a_crash_harms_nobody(before: State, submission: Submission, plan: P
   // they've edited, so it keeps that output's assets.
   claim every path: SitePath {
     if is_persons(State { ledger: before.ledger, disk: after.disk }, path)
-        and not holds_output(after, submission, path) {
+        and not has_arrived(after, submission, path) {
       is_persons(after, path)
     }
   }
@@ -93,6 +93,7 @@ pub proof fn a_crash_harms_nobody(before: State, submission: Submission, plan: P
   }
 }
 
-spec fn holds_output(state: State, submission: Submission, path: SitePath) -> Bool {
+// An output has this path, and the site has its contents there.
+spec fn has_arrived(state: State, submission: Submission, path: SitePath) -> Bool {
   submission.outputs.get(path) is some(output) and state.disk.at(path) == :file(output.digest)
 }

@@ -15,7 +15,7 @@ pub fn RefGraph.without(self, files: Set<SitePath>) -> RefGraph {
 }
 
 // Returns the references of both. One that they share is listed twice.
-pub fn RefGraph.joined(self, other: RefGraph) -> RefGraph {
+pub fn RefGraph.union(self, other: RefGraph) -> RefGraph {
   claim every path: SitePath {
     result.refs.has(path) == (@refs.has(path) or other.refs.has(path))
       and result.refs_of(path) == @refs_of(path) + other.refs_of(path)

@@ -2,7 +2,7 @@
 import io
 import json
 import ./contents
-import ./journal { Journal, Slot, journal_file, staging_folder }
+import ./journal { Journal, Slot, is_older_name, is_removal_name, journal_file, staging_folder }
 import ./ledger { Digest, Ledger }
 import ./messages { complain }
 import ./paths { SitePath, folders_above, state_folder }
@@ -24,7 +24,7 @@ fn digest_at(site: io.Folder, place: Str) -> Digest? {
 
 // Whether this is a regular file with one of these contents, which nobody is writing. One that
 // can't be read may be anything.
-fn holds(site: io.Folder, place: Str, digests: [Digest]) -> Bool {
+fn has_contents(site: io.Folder, place: Str, digests: [Digest]) -> Bool {
   digest = digest_at(site, place) else return false
   (digests.has(digest) and site.is_open_for_writing(place) != true) catch e {
     if not is_unreadable(e) { fail e }
@@ -42,7 +42,7 @@ fn only_one(paths: [SitePath]) -> SitePath {
 fn guess_removed(site: io.Folder, ledger: Ledger) -> Guess {
   incoming = ledger.unfinished?.incoming else Map()
   gone = ledger.files.filter((path, record) => {
-    not holds(site, path, [record.digest, incoming.get(path)?.digest else record.digest])
+    not has_contents(site, path, [record.digest, incoming.get(path)?.digest else record.digest])
   })
 
   Guess { path: only_one(gone.keys()), digests: Set.of(gone.map((_, record) => record.digest)) }
@@ -58,8 +58,6 @@ fn guess_swapped(ledger: Ledger) -> Guess {
   Guess { path: only_one(replaced.keys()), digests: Set.of(digests) }
 }
 
-fn is_removal(entry: io.Entry) -> Bool { entry.name.starts_with("removed") }
-
 // Works out the slots of these entries from the ledger, and leaves out those that are only drafts.
 fn guess_slots(site: io.Folder, ledger: Ledger, entries: [io.Entry]) -> List<Slot> {
   // The slots are saved, so each lists just the contents that it has, of all that it might.
@@ -68,13 +66,16 @@ fn guess_slots(site: io.Folder, ledger: Ledger, entries: [io.Entry]) -> List<Slo
   }
 
   if entries.is_empty() { return [] }
-  removed = if entries.any(is_removal) { guess_removed(site, ledger) } else { Guess {} }
+  has_removals = entries.any(entry => is_removal_name(entry.name))
+  removed = if has_removals { guess_removed(site, ledger) } else { Guess {} }
   swapped = guess_swapped(ledger)
   var slots = List<Slot>()
   for entry in entries {
+    is_removal = is_removal_name(entry.name)
+
     // Files are only swapped in under an interim ledger.
-    if not is_removal(entry) and ledger.unfinished is none and entry.stat.kind is :file { continue }
-    guess = if is_removal(entry) { removed } else { swapped }
+    if not is_removal and ledger.unfinished is none and entry.stat.kind is :file { continue }
+    guess = if is_removal { removed } else { swapped }
     var slot = Slot { place: "{staging_folder}/{entry.name}", path: guess.path, digests: [] }
     if digest_at(site, slot.place) is some(digest) and guess.digests.has(digest) {
       slot.digests.push(digest)
@@ -85,9 +86,6 @@ fn guess_slots(site: io.Folder, ledger: Ledger, entries: [io.Entry]) -> List<Slo
 
   slots
 }
-
-// Older versions kept no journal. They numbered their drafts, and had one place for all removals.
-fn is_older_name(name: Str) -> Bool { name == "removed" or name.parse_digits(10) is not none }
 
 fn read_slots(site: io.Folder, ledger: Ledger) -> List<Slot> {
   journal: Journal? = json.decode_saved<Journal>(site.read(journal_file)) catch failure {
@@ -159,7 +157,7 @@ fn deliver(site: io.Folder, slots: [Slot]) {
 pub fn keep_edits(site: io.Folder, ledger: Ledger) {
   // A slot is only deleted if it has just been found to hold the publisher's contents.
   claim before io.Folder.remove(_, removed, _) {
-    last holds(_, place, _) returned true and place == removed
+    last has_contents(_, place, _) returned true and place == removed
   }
 
   slots = read_slots(site, ledger)
@@ -169,7 +167,7 @@ pub fn keep_edits(site: io.Folder, ledger: Ledger) {
 
   // The publisher's files go first, so that there's room for the rescue on a full disk.
   for slot in slots {
-    if holds(site, slot.place, slot.digests) { site.remove(slot.place, durable: false) }
+    if has_contents(site, slot.place, slot.digests) { site.remove(slot.place, durable: false) }
   }
 
   deliver(site, slots.filter(slot => site.stat(packed_place(slot)) is not none))

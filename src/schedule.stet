@@ -289,7 +289,7 @@ proof fn safe_by_turns(state: State, plan: Plan, turns: Map<Step, Turn>, waves: 
   claim is_safe_order(state, plan, waves)
 }
 
-proof fn joined(state: State, plan: Plan, earlier: [Wave], later: [Wave]) {
+proof fn safe_in_sequence(state: State, plan: Plan, earlier: [Wave], later: [Wave]) {
   require is_safe_order(state, plan, earlier), is_safe_order(state, plan, later)
   require every a in earlier {
     every b in later {
@@ -321,10 +321,10 @@ pub fn waves(state: State, plan: Plan) -> List<Wave> {
   prove if can_be_ordered(state, plan) {
     is_safe_order(state, plan, early + folders + writes + late + last)
   } by {
-    joined(state, plan, early, folders)
-    joined(state, plan, early + folders, writes)
-    joined(state, plan, early + folders + writes, late)
-    joined(state, plan, early + folders + writes + late, last)
+    safe_in_sequence(state, plan, early, folders)
+    safe_in_sequence(state, plan, early + folders, writes)
+    safe_in_sequence(state, plan, early + folders + writes, late)
+    safe_in_sequence(state, plan, early + folders + writes + late, last)
   }
 
   early + folders + writes + late + last

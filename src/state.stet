@@ -39,7 +39,7 @@ fn State.users_among(self, recorded: [SitePath]) -> Map<SitePath, List<SitePath>
     every ref in refs { result.get(ref) is some(users) and users.has(user) }
   }
 
-  files = graph_of(@ledger.files, Set.of(recorded)).joined(@loads())
+  files = graph_of(@ledger.files, Set.of(recorded)).union(@loads())
   files.users_among(files.refs.keys())
 }
 
