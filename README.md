@@ -113,7 +113,7 @@ A run reads its build before it takes the lock. If the build has changed by the 
 A new file gets the group, mode and ACL that it would have if you had made it in that folder by hand, even if you aren't in the folder's group. A replaced file keeps its own. If sitepub can't arrange that, it warns you and names the folder.
 
 ### Rescued edits
-If you save a file just as sitepub replaces or removes it, your file is put back. If the run dies in that instant, the next publication or withdrawal that isn't refused moves your file, link or folder to `SITE/.sitepub/rescued/N/PATH`, and says so on standard error. N is the lowest free number.
+If you save a file just as sitepub replaces or removes it, your file is put back. If the run dies or fails in that instant, the next publication or withdrawal that isn't refused moves your file, link or folder to `SITE/.sitepub/rescued/N/PATH`, and says so on standard error. N is the lowest free number.
 
 What's there isn't part of the site, and sitepub never changes it. Every command that succeeds reminds you of that folder until you've emptied it, numbered folders and all.
 
